@@ -3,7 +3,7 @@
 
 pub module
 
-part mapping
+part mapping, passes
 
 // Why a request was refused.
 pub type Error = too_many_bits(Int) | no_such_bit(Int) | repeated_position(Int) | repeated_flip(Int)
