@@ -3,10 +3,18 @@
 
 pub module
 
-part mapping, passes
+part mapping, passes, tiles
 
 // Why a request was refused.
-pub type Error = too_many_bits(Int) | no_such_bit(Int) | repeated_position(Int) | repeated_flip(Int)
+pub type Error =
+  | too_many_bits(Int)
+  | no_such_bit(Int)
+  | repeated_position(Int)
+  | repeated_flip(Int)
+  | wrong_size(SizeMismatch)
+
+// The number of items that a mapping is for, and the number that the array has.
+pub data SizeMismatch { expected: Int, found: Int }
 
 Error is Shown {
   fn text(self) -> Text {
@@ -15,6 +23,29 @@ Error is Shown {
       :no_such_bit(bit) => "the index has no bit {bit}"
       :repeated_position(position) => "two bits move to position {position}"
       :repeated_flip(bit) => "bit {bit} is listed twice among the flips"
+      :wrong_size(sizes) => "the mapping is for {sizes.expected} items, and not {sizes.found}"
     }
   }
+}
+
+// Moves the item at each index `i` to `mapping.destination(i)`, and returns the number of passes
+// that it made over the array.
+pub fn permute<T: Plain>(
+  edit items: [T],
+  mapping: Mapping,
+  tile_bits: TileBits = default_tile_bits,
+) -> Int fails Error {
+  claim fails == (items.size != 1 << mapping.bit_count())
+  claim if fails or mapping.is_identity() { run_pass never called }
+  claim run_pass.calls.size <= 2
+
+  mapping.check_size(items.size)
+  passes = mapping.passes(tile_bits)
+  for pass in passes { run_pass(edit items, pass, tile_bits) }
+  passes.size
+}
+
+fn Mapping.check_size(self, size: Size) fails Error {
+  expected = 1 << @bit_count()
+  if size != expected { fail :wrong_size(SizeMismatch { expected, found: size }) }
 }

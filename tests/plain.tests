@@ -33,3 +33,13 @@ pub fn random_request(edit rng: random.Rng, bit_count: Size) -> Request {
 
   Request { positions, flipped }
 }
+
+// Moves the items one at a time, into a second list.
+pub fn Request.permuted<T: Plain>(self, items: [T]) -> List<T> {
+  var moved = copy items
+  for index, item in items { moved[@destination(index)] = item }
+  moved
+}
+
+// Returns a list in which each item is its own index.
+pub fn numbered(bit_count: Size) -> List<Int> { List.filled_by(1 << bit_count, index => index) }

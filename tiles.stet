@@ -1,0 +1,175 @@
+// One pass over the array, a tile at a time.
+//
+// Each tile is swapped through a buffer: its rows are copied out, and then overwritten with the
+// rearranged items of the tile that was copied out before it. So the array is only read and written
+// in whole rows, and all of the scattered reads stay in the cache.
+
+part of indexbits
+
+// Longer rows are cut up, which keeps the table of columns small.
+const max_row_bits = 6
+
+// Without a gap between a buffer's rows, each of its columns would compete for one set of the
+// cache.
+const row_gap = 4
+
+// The processor can't guess where the next row is, so it's told this many rows early.
+const rows_ahead = 4
+
+// This many complex doubles fill a cache line.
+const items_per_line = 4
+
+// What all of a pass's tiles have in common. A tile is known by the index of its first item.
+type Tiling {
+  mapping: Mapping,
+
+  // The index bits that say which tile an item is in.
+  outer_mask: Int,
+
+  // Where each row is, from the start of its tile. A buffer holds the rows in this order.
+  row_offsets: List<Int>,
+
+  // The item for a row and a column is at `row_sources[row] + column_sources[column]` in a buffer.
+  row_sources: List<Int>,
+  column_sources: List<Int>,
+
+  // Whether items move within a tile. If not, a tile that's sent to itself can be skipped.
+  rearranges_tiles: Bool,
+}
+
+fn Tiling.new(mapping: Mapping, tile_bits: TileBits) -> Tiling {
+  tile = mapping.tile_mask(tile_bits)
+  bits = List.filled_by(mapping.bit_count(), bit => bit).filter(bit => (tile >> bit) & 1 == 1)
+  column_bits = bits[..min((~tile).trailing_zeros(), max_row_bits)]
+
+  // Rows that are filled from the same cache lines of the buffer are visited one after another.
+  row_bits = bits[column_bits.size..].sorted_by(bit => mapping.bit_at(bit) >= 2)
+
+  // How far a step in each bit of an index goes in a buffer.
+  var strides = List.filled(mapping.bit_count(), 0)
+  for bit in column_bits { strides[bit] = 1 << bit }
+  for rank, bit in row_bits { strides[bit] = ((1 << column_bits.size) + row_gap) << rank }
+
+  Tiling {
+    mapping,
+    outer_mask: ((1 << mapping.bit_count()) - 1) & ~tile,
+    row_offsets: sums_by_bit(row_bits.map(bit => (0, 1 << bit))),
+    row_sources: source_table(mapping, row_bits, strides),
+    column_sources: source_table(mapping, column_bits, strides),
+    rearranges_tiles: not bits.all(bit => mapping.keeps(bit)),
+  }
+}
+
+// For each value of some bits of a destination, returns what they add to its item's place in a
+// buffer.
+fn source_table(mapping: Mapping, positions: [Int], strides: [Int]) -> List<Int> {
+  sums_by_bit(positions.map(position => {
+    bit = mapping.bit_at(position)
+    if mapping.is_flipped(bit) { (strides[bit], 0) } else { (0, strides[bit]) }
+  }))
+}
+
+// Returns a sum for each number of `terms.size` bits. Each bit adds one term if it's clear, and the
+// other if it's set.
+fn sums_by_bit(terms: [(Int, Int)]) -> List<Int> {
+  var sums: List<Int> = [0]
+  for (if_clear, if_set) in terms {
+    sums = sums.map(sum => sum + if_clear) + sums.map(sum => sum + if_set)
+  }
+
+  sums
+}
+
+// Returns the tile that a tile's items move to.
+fn Tiling.target(self, tile: Int) -> Int { @mapping.destination(tile) & @outer_mask }
+
+// Tiles move in cycles. Returns the first tile of the next cycle after the one that `leader`
+// begins.
+fn Tiling.next_leader(self, leader: Int) -> Int? {
+  var tile = leader
+  loop {
+    // This adds one, with a carry that skips the bits inside a tile.
+    tile = (tile - @outer_mask) & @outer_mask
+    if tile == 0 { return none }
+    if @is_leader(tile) { return tile }
+  }
+}
+
+// Whether a tile is the lowest of a cycle that has anything to move.
+fn Tiling.is_leader(self, tile: Int) -> Bool {
+  var other = @target(tile)
+  if other == tile { return @rearranges_tiles }
+  while other > tile { other = @target(other) }
+  other == tile
+}
+
+// The tiles that one sweep over the rows works on.
+type Sweep {
+  // The tile to copy out.
+  saved: Int?,
+
+  // The tile to overwrite. It's either the one being copied out, or one that has been already.
+  filled: Int?,
+
+  // The tile that the next sweep copies out.
+  upcoming: Int?,
+}
+
+fn run_pass<T: Plain>(edit items: [T], mapping: Mapping, tile_bits: TileBits) {
+  tiling = Tiling.new(mapping, tile_bits)
+  buffer_size = tiling.row_offsets.size * (tiling.column_sources.size + row_gap)
+  var held = List.filled(buffer_size, items[0]), spare = List.filled(buffer_size, items[0])
+  var leader = if tiling.is_leader(0) { some(0) } else { tiling.next_leader(0) }
+  var saved = leader, filled: Int? = none
+  while saved is some(tile) and leader is some(first) {
+    target = tiling.target(tile)
+    if target == first { leader = tiling.next_leader(first) }
+    upcoming = if target == first { leader } else { some(target) }
+    sweep_rows(edit items, tiling, Sweep { saved, filled, upcoming }, held, edit spare)
+    swap(edit held, edit spare)
+    (saved, filled) = (upcoming, target)
+  }
+
+  sweep_rows(edit items, tiling, Sweep { saved: none, filled, upcoming: none }, held, edit spare)
+}
+
+// Copies one tile to `spare`, and fills one from `held`.
+simd fn sweep_rows<T: Plain>(
+  edit items: [T],
+  tiling: Tiling,
+  sweep: Sweep,
+  held: [T],
+  edit spare: [T],
+) {
+  offsets = tiling.row_offsets[..]
+  columns = tiling.column_sources[..]
+  width = columns.size
+  for row, offset in offsets {
+    ahead = row + min(rows_ahead, offsets.size)
+    to_save = if ahead < offsets.size { sweep.saved } else { sweep.upcoming }
+    to_fill = if ahead < offsets.size { sweep.filled } else { none }
+    ahead_offset = offsets[ahead & (offsets.size - 1)]
+    if to_save is some(tile) { prefetch_row(items[tile + ahead_offset..][..width]) }
+    if to_fill is some(tile) and to_fill != to_save {
+      prefetch_row(items[tile + ahead_offset..][..width])
+    }
+
+    if sweep.saved is some(tile) {
+      spare[row * (width + row_gap)..][..width].copy_from(items[tile + offset..][..width])
+    }
+
+    if sweep.filled is some(tile) {
+      gather(edit items[tile + offset..][..width], held[tiling.row_sources[row]..], columns)
+    }
+  }
+}
+
+inline fn prefetch_row<T: Plain>(row: [T]) {
+  for at in 0..row.size by items_per_line { row.prefetch(at) }
+}
+
+inline fn gather<T: Plain>(edit row: [T], buffer: [T], sources: [Int]) {
+  require sources.size == row.size
+
+  for column, source in sources { row[column] = buffer[source] }
+}
