@@ -9,8 +9,8 @@ part of indexbits
 // A tile has at most 2^tile_bits items. It takes two bits to hold a swap.
 pub type TileBits = Int where 2 <= it <= max_bits
 
-// That's 64 KB of complex doubles. A pass works with about four tiles at once.
-pub const default_tile_bits = 12
+// That's 256 KB of complex doubles, so a pass's two buffers fit in a level 2 cache.
+pub const default_tile_bits = 14
 
 // Returns the mappings that `permute` would make a pass over the array for, in order.
 pub fn Mapping.passes(self, tile_bits: TileBits = default_tile_bits) -> List<Mapping> {

@@ -7,14 +7,14 @@
 part of indexbits
 
 // Longer rows are cut up, which keeps the table of columns small.
-const max_row_bits = 6
+const max_row_bits = 7
 
 // Without a gap between a buffer's rows, each of its columns would compete for one set of the
 // cache.
 const row_gap = 4
 
 // The processor can't guess where the next row is, so it's told this many rows early.
-const rows_ahead = 4
+const rows_ahead = 2
 
 // This many complex doubles fill a cache line.
 const items_per_line = 4
@@ -26,16 +26,19 @@ type Tiling {
   // The index bits that say which tile an item is in.
   outer_mask: Int,
 
-  // Where each row is, from the start of its tile. A buffer holds the rows in this order.
-  row_offsets: List<Int>,
+  rows: List<Row>,
 
-  // The item for a row and a column is at `row_sources[row] + column_sources[column]` in a buffer.
-  row_sources: List<Int>,
+  // The item for a row and a column is at `row.source + column_sources[column]` in a buffer.
   column_sources: List<Int>,
+
+  buffer_size: Size,
 
   // Whether items move within a tile. If not, a tile that's sent to itself can be skipped.
   rearranges_tiles: Bool,
 }
+
+// A row is at `offset` from the start of its tile, and is copied to `place` in a buffer.
+type Row { offset: Int, place: Int, source: Int }
 
 fn Tiling.new(mapping: Mapping, tile_bits: TileBits) -> Tiling {
   tile = mapping.tile_mask(tile_bits)
@@ -46,16 +49,24 @@ fn Tiling.new(mapping: Mapping, tile_bits: TileBits) -> Tiling {
   row_bits = bits[column_bits.size..].sorted_by(bit => mapping.bit_at(bit) >= 2)
 
   // How far a step in each bit of an index goes in a buffer.
+  row_stride = (1 << column_bits.size) + row_gap
   var strides = List.filled(mapping.bit_count(), 0)
   for bit in column_bits { strides[bit] = 1 << bit }
-  for rank, bit in row_bits { strides[bit] = ((1 << column_bits.size) + row_gap) << rank }
+  for rank, bit in row_bits { strides[bit] = row_stride << rank }
+
+  offsets = sums_by_bit(row_bits.map(bit => (0, 1 << bit)))
+  sources = source_table(mapping, row_bits, strides)
 
   Tiling {
     mapping,
     outer_mask: ((1 << mapping.bit_count()) - 1) & ~tile,
-    row_offsets: sums_by_bit(row_bits.map(bit => (0, 1 << bit))),
-    row_sources: source_table(mapping, row_bits, strides),
+    rows: List.filled_by(offsets.size, row => Row {
+      offset: offsets[row],
+      place: row * row_stride,
+      source: sources[row],
+    }),
     column_sources: source_table(mapping, column_bits, strides),
+    buffer_size: offsets.size * row_stride,
     rearranges_tiles: not bits.all(bit => mapping.keeps(bit)),
   }
 }
@@ -117,8 +128,7 @@ type Sweep {
 
 fn run_pass<T: Plain>(edit items: [T], mapping: Mapping, tile_bits: TileBits) {
   tiling = Tiling.new(mapping, tile_bits)
-  buffer_size = tiling.row_offsets.size * (tiling.column_sources.size + row_gap)
-  var held = List.filled(buffer_size, items[0]), spare = List.filled(buffer_size, items[0])
+  var held = List.filled(tiling.buffer_size, items[0]), spare = copy held
   var leader = if tiling.is_leader(0) { some(0) } else { tiling.next_leader(0) }
   var saved = leader, filled: Int? = none
   while saved is some(tile) and leader is some(first) {
@@ -141,35 +151,33 @@ simd fn sweep_rows<T: Plain>(
   held: [T],
   edit spare: [T],
 ) {
-  offsets = tiling.row_offsets[..]
+  rows = tiling.rows[..]
   columns = tiling.column_sources[..]
   width = columns.size
-  for row, offset in offsets {
-    ahead = row + min(rows_ahead, offsets.size)
-    to_save = if ahead < offsets.size { sweep.saved } else { sweep.upcoming }
-    to_fill = if ahead < offsets.size { sweep.filled } else { none }
-    ahead_offset = offsets[ahead & (offsets.size - 1)]
-    if to_save is some(tile) { prefetch_row(items[tile + ahead_offset..][..width]) }
-    if to_fill is some(tile) and to_fill != to_save {
-      prefetch_row(items[tile + ahead_offset..][..width])
-    }
+  for number, row in rows {
+    edit copied = spare[row.place..][..width]
+    sources = held[row.source..]
+    ahead = number + rows_ahead
+    is_ending = ahead >= rows.size
+    offset_ahead = rows[ahead & (rows.size - 1)].offset
 
-    if sweep.saved is some(tile) {
-      spare[row * (width + row_gap)..][..width].copy_from(items[tile + offset..][..width])
-    }
-
-    if sweep.filled is some(tile) {
-      gather(edit items[tile + offset..][..width], held[tiling.row_sources[row]..], columns)
+    if sweep.saved is some(saved) and sweep.filled is some(filled) and width >= items_per_line {
+      // Doing all of this a line at a time keeps memory busy while the items are rearranged.
+      to_save = offset_ahead + if is_ending { sweep.upcoming else saved } else { saved }
+      to_fill = offset_ahead + if is_ending { saved } else { filled }
+      for at in 0..width by items_per_line {
+        items.prefetch(to_save + at)
+        items.prefetch(to_fill + at)
+        for k in 0..items_per_line { copied[at + k] = items[saved + row.offset + at + k] }
+        for k in 0..items_per_line {
+          items[filled + row.offset + at + k] = sources[columns[at + k]]
+        }
+      }
+    } else {
+      if sweep.saved is some(saved) { copied.copy_from(items[saved + row.offset..][..width]) }
+      if sweep.filled is some(filled) {
+        for at, column in columns { items[filled + row.offset + at] = sources[column] }
+      }
     }
   }
-}
-
-inline fn prefetch_row<T: Plain>(row: [T]) {
-  for at in 0..row.size by items_per_line { row.prefetch(at) }
-}
-
-inline fn gather<T: Plain>(edit row: [T], buffer: [T], sources: [Int]) {
-  require sources.size == row.size
-
-  for column, source in sources { row[column] = buffer[source] }
 }

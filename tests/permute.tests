@@ -46,7 +46,7 @@ test "random mappings match the plain version" (
 
 test "tiles of the default size match the plain version" {
   var rng = random.new(each(0..12))
-  expect_as_plain(random_request(edit rng, 15), indexbits.default_tile_bits)
+  expect_as_plain(random_request(edit rng, 16), indexbits.default_tile_bits)
 }
 
 data Complex { re: F64, im: F64 }
