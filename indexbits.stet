@@ -3,7 +3,9 @@
 
 pub module
 
-part mapping, passes, tiles
+part mapping, passes, jobs, tiles
+
+import parallel
 
 // Why a request was refused.
 pub type Error =

@@ -166,10 +166,10 @@ pub fn Mapping.then_swap(self, a: Int, b: Int) -> Mapping {
       and result.is_flipped(bit) == @is_flipped(bit)
   }
 
-  var positions = @positions, sources = @sources
+  var positions = copy @positions, sources = copy @sources
   positions.swap(sources[a], sources[b])
   sources.swap(a, b)
-  Mapping { positions, sources, flips: @flips }
+  Mapping { positions, sources, flips: copy @flips }
 }
 
 // Returns the mapping that does this one, and then inverts the bit at a position.

@@ -1,4 +1,4 @@
-// One pass over the array, a tile at a time.
+// Moves one job's items, a tile at a time. They're in four slices, which are its quarters.
 //
 // Each tile is swapped through a buffer: its rows are copied out, and then overwritten with the
 // rearranged items of the tile that was copied out before it. So the array is only read and written
@@ -26,7 +26,11 @@ type Tiling {
   // The index bits that say which tile an item is in.
   outer_mask: Int,
 
-  rows: List<Row>,
+  // The two bits from here up say which quarter an item is in.
+  quarter_shift: Int,
+
+  // The rows that a tile has in each quarter, if it reaches that quarter.
+  rows: List<List<Row>>,
 
   // The item for a row and a column is at `row.source + column_sources[column]` in a buffer.
   column_sources: List<Int>,
@@ -37,13 +41,16 @@ type Tiling {
   rearranges_tiles: Bool,
 }
 
-// A row is at `offset` from the start of its tile, and is copied to `place` in a buffer.
+// A row is at `offset` from where its tile starts in the quarter, and is copied to `place` in a
+// buffer.
 type Row { offset: Int, place: Int, source: Int }
 
 fn Tiling.new(mapping: Mapping, tile_bits: TileBits) -> Tiling {
   tile = mapping.tile_mask(tile_bits)
   bits = List.filled_by(mapping.bit_count(), bit => bit).filter(bit => (tile >> bit) & 1 == 1)
-  column_bits = bits[..min((~tile).trailing_zeros(), max_row_bits)]
+  outer_mask = ((1 << mapping.bit_count()) - 1) & ~tile
+  quarter_shift = mapping.bit_count() - 2
+  column_bits = bits[..min((~tile).trailing_zeros(), min(max_row_bits, quarter_shift))]
 
   // Rows that are filled from the same cache lines of the buffer are visited one after another.
   row_bits = bits[column_bits.size..].sorted_by(bit => mapping.bit_at(bit) >= 2)
@@ -56,15 +63,24 @@ fn Tiling.new(mapping: Mapping, tile_bits: TileBits) -> Tiling {
 
   offsets = sums_by_bit(row_bits.map(bit => (0, 1 << bit)))
   sources = source_table(mapping, row_bits, strides)
+  var rows = List.filled(4, List<Row>())
+  for number, offset in offsets {
+    row = Row {
+      offset: offset % (1 << quarter_shift),
+      place: number * row_stride,
+      source: sources[number],
+    }
+
+    for quarter in 0..4 {
+      if offset >> quarter_shift == quarter & (tile >> quarter_shift) { rows[quarter].push(row) }
+    }
+  }
 
   Tiling {
     mapping,
-    outer_mask: ((1 << mapping.bit_count()) - 1) & ~tile,
-    rows: List.filled_by(offsets.size, row => Row {
-      offset: offsets[row],
-      place: row * row_stride,
-      source: sources[row],
-    }),
+    outer_mask,
+    quarter_shift,
+    rows,
     column_sources: source_table(mapping, column_bits, strides),
     buffer_size: offsets.size * row_stride,
     rearranges_tiles: not bits.all(bit => mapping.keeps(bit)),
@@ -114,6 +130,13 @@ fn Tiling.is_leader(self, tile: Int) -> Bool {
   other == tile
 }
 
+// Returns where a tile starts within a quarter, or none if it has no items there.
+fn Tiling.start_in(self, quarter: Int, tile: Int?) -> Int? {
+  index = try tile
+  if index >> @quarter_shift != quarter & (@outer_mask >> @quarter_shift) { return none }
+  index % (1 << @quarter_shift)
+}
+
 // The tiles that one sweep over the rows works on.
 type Sweep {
   // The tile to copy out.
@@ -126,57 +149,71 @@ type Sweep {
   upcoming: Int?,
 }
 
-fn run_pass<T: Plain>(edit items: [T], mapping: Mapping, tile_bits: TileBits) {
-  tiling = Tiling.new(mapping, tile_bits)
-  var held = List.filled(tiling.buffer_size, items[0]), spare = copy held
-  var leader = if tiling.is_leader(0) { some(0) } else { tiling.next_leader(0) }
+fn move_tiles<T: Plain>(edit a: [T], edit b: [T], edit c: [T], edit d: [T], tiling: Tiling) {
+  var held = List.filled(tiling.buffer_size, a[0]), spare = copy held
+  tiling.each_sweep(sweep => {
+    sweep_quarter(edit a, 0, tiling, sweep, held, edit spare)
+    sweep_quarter(edit b, 1, tiling, sweep, held, edit spare)
+    sweep_quarter(edit c, 2, tiling, sweep, held, edit spare)
+    sweep_quarter(edit d, 3, tiling, sweep, held, edit spare)
+    swap(edit held, edit spare)
+  })
+}
+
+// Follows each cycle of tiles. A sweep fills the target of the tile that the one before it saved.
+fn Tiling.each_sweep(self, run: fn(Sweep)) {
+  var leader = if @is_leader(0) { some(0) } else { @next_leader(0) }
   var saved = leader, filled: Int? = none
   while saved is some(tile) and leader is some(first) {
-    target = tiling.target(tile)
-    if target == first { leader = tiling.next_leader(first) }
+    target = @target(tile)
+    if target == first { leader = @next_leader(first) }
     upcoming = if target == first { leader } else { some(target) }
-    sweep_rows(edit items, tiling, Sweep { saved, filled, upcoming }, held, edit spare)
-    swap(edit held, edit spare)
+    run(Sweep { saved, filled, upcoming })
     (saved, filled) = (upcoming, target)
   }
 
-  sweep_rows(edit items, tiling, Sweep { saved: none, filled, upcoming: none }, held, edit spare)
+  run(Sweep { saved: none, filled, upcoming: none })
 }
 
-// Copies one tile to `spare`, and fills one from `held`.
-simd fn sweep_rows<T: Plain>(
+// Copies one tile to `spare`, and fills one from `held`, as far as they lie in this quarter.
+simd fn sweep_quarter<T: Plain>(
   edit items: [T],
+  quarter: Int,
   tiling: Tiling,
   sweep: Sweep,
   held: [T],
   edit spare: [T],
 ) {
-  rows = tiling.rows[..]
+  saved = tiling.start_in(quarter, sweep.saved)
+  filled = tiling.start_in(quarter, sweep.filled)
+  upcoming = tiling.start_in(quarter, sweep.upcoming)
+  either = saved else filled else return
+  rows = tiling.rows[quarter][..]
   columns = tiling.column_sources[..]
   width = columns.size
   for number, row in rows {
     edit copied = spare[row.place..][..width]
     sources = held[row.source..]
-    ahead = number + rows_ahead
-    is_ending = ahead >= rows.size
-    offset_ahead = rows[ahead & (rows.size - 1)].offset
 
-    if sweep.saved is some(saved) and sweep.filled is some(filled) and width >= items_per_line {
+    // These are only hints, so it does no harm when they're wrong.
+    ahead = number + rows_ahead
+    offset_ahead = rows[ahead & (rows.size - 1)].offset
+    soon_saved = offset_ahead + if ahead < rows.size { either } else { upcoming else either }
+    soon_filled = offset_ahead + if ahead < rows.size { filled else either } else { either }
+
+    if saved is some(from) and filled is some(to) and width >= items_per_line {
       // Doing all of this a line at a time keeps memory busy while the items are rearranged.
-      to_save = offset_ahead + if is_ending { sweep.upcoming else saved } else { saved }
-      to_fill = offset_ahead + if is_ending { saved } else { filled }
       for at in 0..width by items_per_line {
-        items.prefetch(to_save + at)
-        items.prefetch(to_fill + at)
-        for k in 0..items_per_line { copied[at + k] = items[saved + row.offset + at + k] }
-        for k in 0..items_per_line {
-          items[filled + row.offset + at + k] = sources[columns[at + k]]
-        }
+        items.prefetch(soon_saved + at)
+        items.prefetch(soon_filled + at)
+        for k in 0..items_per_line { copied[at + k] = items[from + row.offset + at + k] }
+        for k in 0..items_per_line { items[to + row.offset + at + k] = sources[columns[at + k]] }
       }
     } else {
-      if sweep.saved is some(saved) { copied.copy_from(items[saved + row.offset..][..width]) }
-      if sweep.filled is some(filled) {
-        for at, column in columns { items[filled + row.offset + at] = sources[column] }
+      for at in 0..width by items_per_line { items.prefetch(soon_saved + at) }
+      if saved is some(from) { copied.copy_from(items[from + row.offset..][..width]) }
+      if filled is some(to) {
+        for at, column in columns { items[to + row.offset + at] = sources[column] }
       }
     }
   }

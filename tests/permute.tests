@@ -44,6 +44,20 @@ test "random mappings match the plain version" (
   expect_as_plain(random_request(edit rng, bit_count), tile_bits)
 }
 
+test "every way of dividing a pass into jobs matches the plain version" {
+  // Each of the top five bits stays, is flipped, or is swapped with a lower one.
+  var positions = List.filled_by(11, bit => bit), flipped = List<Int>()
+  for bit in 6..11 {
+    match each("stays", "flips", "swaps") {
+      "flips" => flipped.push(bit)
+      "swaps" => positions.swap(bit, bit - 6)
+      else => {}
+    }
+  }
+
+  expect_as_plain(Request { positions, flipped }, 2)
+}
+
 test "tiles of the default size match the plain version" {
   var rng = random.new(each(0..12))
   expect_as_plain(random_request(edit rng, 16), indexbits.default_tile_bits)

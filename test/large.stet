@@ -1,0 +1,39 @@
+// Reorders an array that's far larger than the caches, on real threads, and checks every value.
+import indexbits { Mapping }
+import parallel
+import random
+
+const qubits = 24
+
+// Both halves of a value say where it started, so one that's torn in two is noticed.
+data Value { start: u64, check: u64 }
+
+fn expect_in_place(items: [Value], positions: [Int], flips: Int) {
+  parallel.each_index(items.size, index => {
+    var moved = 0
+    for bit, position in positions { moved |= (((index ^ flips) >> bit) & 1) << position }
+    if items[moved] != value_for(index) { panic("the value from {index} isn't at {moved}") }
+  })
+}
+
+fn value_for(index: Int) -> Value { Value { start: u64(index), check: ~u64(index) } }
+
+fn reorder_and_check(positions: [Int], flipped: [Int]) {
+  var items = List.filled_by(1 << qubits, value_for)
+  _ = indexbits.permute(edit items, Mapping.of(positions, flipped))
+  expect_in_place(items, positions, flipped.sum(bit => 1 << bit))
+}
+
+fn main() {
+  bits = List.filled_by(qubits, bit => bit)
+  reorder_and_check(bits, flipped: bits)
+  reorder_and_check(bits.reversed(), flipped: [])
+  reorder_and_check(bits.map(bit => (bit + 1) % qubits), flipped: [3])
+
+  var rng = random.new(1)
+  for swaps in [1, 2, 3, 4, 6, 8, 12, 24, 48] {
+    var positions = copy bits
+    for _ in 0..swaps { positions.swap(rng.below(qubits), rng.below(qubits)) }
+    reorder_and_check(positions, flipped: [rng.below(qubits)])
+  }
+}
