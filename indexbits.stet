@@ -3,7 +3,7 @@
 
 pub module
 
-part mapping, passes, jobs, tiles
+part mapping, passes, jobs, tiles, register
 
 import parallel
 
@@ -14,6 +14,7 @@ pub type Error =
   | repeated_position(Int)
   | repeated_flip(Int)
   | wrong_size(SizeMismatch)
+  | not_a_power_of_two(Int)
 
 // The number of items that a mapping is for, and the number that the array has.
 pub data SizeMismatch { expected: Int, found: Int }
@@ -26,6 +27,7 @@ Error is Shown {
       :repeated_position(position) => "two bits move to position {position}"
       :repeated_flip(bit) => "bit {bit} is listed twice among the flips"
       :wrong_size(sizes) => "the mapping is for {sizes.expected} items, and not {sizes.found}"
+      :not_a_power_of_two(size) => "the array has {size} items, which isn't a power of two"
     }
   }
 }
@@ -40,6 +42,11 @@ pub fn permute<T: Plain>(
   claim fails == (items.size != 1 << mapping.bit_count())
   claim if fails or mapping.is_identity() { run_pass never called }
   claim run_pass.calls.size <= 2
+  claim if fails or mapping.is_identity() { identical(items, old items) }
+  claim if succeeds { result == mapping.passes(tile_bits).size }
+  tested claim if succeeds {
+    every index, item in old items { identical(items[mapping.destination(index)], item) }
+  }
 
   mapping.check_size(items.size)
   passes = mapping.passes(tile_bits)

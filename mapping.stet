@@ -181,7 +181,7 @@ pub fn Mapping.then_flip(self, position: Int) -> Mapping {
       and result.is_flipped(bit) == (@is_flipped(bit) != (@position_of(bit) == position))
   }
 
-  var flips = @flips
+  var flips = copy @flips
   flips[@sources[position]] = not flips[@sources[position]]
-  Mapping { ..self, flips }
+  Mapping { ..copy self, flips }
 }

@@ -1,0 +1,133 @@
+// An array whose reorderings are put off, and combined, until its items are needed.
+
+part of indexbits
+
+// Qubit `q` is bit `q` of the array's indexes as they were when the register was made. The register
+// owns the array so that nobody can see it in an order that's out of date, and it's unique so that
+// gigabytes are never copied by accident.
+pub unique type Register<T: Plain> {
+  values: List<T>,
+  tile_bits: TileBits,
+
+  // The mapping from the first order to the one that's in memory.
+  stored: Mapping,
+
+  // The mapping from the first order to the one that's been asked for. So qubit `q` is at
+  // `layout.position_of(q)`.
+  pub readonly layout: Mapping,
+
+  // The number of passes that have been made over the array.
+  pub readonly pass_count: Int,
+}
+  claim @stored.bit_count() == @layout.bit_count()
+
+pub fn Register.new(take items: List<T>, tile_bits: TileBits = default_tile_bits) -> Register<T>
+    fails Error {
+  claim fails == not (old items).size.is_power_of_two()
+  claim if succeeds {
+    result.layout.is_identity() and result.pending().is_identity()
+  }
+
+  if not items.size.is_power_of_two() { fail :not_a_power_of_two(items.size) }
+  layout = Mapping.identity(items.size.trailing_zeros())
+  Register { values: items, tile_bits, stored: layout, layout, pass_count: 0 }
+}
+
+// Asks for the items to be moved as `mapping` says, after all of the earlier requests.
+pub fn Register.request(edit self, mapping: Mapping) fails Error {
+  claim fails == (mapping.bit_count() != (old @layout).bit_count())
+  claim @layout == if succeeds { (old @layout).then(mapping) } else { old @layout }
+  claim identical(@values, old @values) and @stored == old @stored
+
+  @check_fits(mapping)
+  @layout = @layout.then(mapping)
+}
+
+// Asks for the bits at two positions to be exchanged.
+pub fn Register.swap(edit self, a: Int, b: Int) fails Error {
+  claim succeeds == (0 <= a < @layout.bit_count() and 0 <= b < @layout.bit_count())
+  claim @layout == if succeeds { (old @layout).then_swap(a, b) } else { old @layout }
+  claim identical(@values, old @values) and @stored == old @stored
+
+  @layout.check_bit(a)
+  @layout.check_bit(b)
+  @layout = @layout.then_swap(a, b)
+}
+
+// Asks for the bit at a position to be inverted.
+pub fn Register.flip(edit self, position: Int) fails Error {
+  claim succeeds == (0 <= position < @layout.bit_count())
+  claim @layout == if succeeds { (old @layout).then_flip(position) } else { old @layout }
+  claim identical(@values, old @values) and @stored == old @stored
+
+  @layout.check_bit(position)
+  @layout = @layout.then_flip(position)
+}
+
+// Asks for whatever reordering leads to `layout`.
+pub fn Register.move_to(edit self, layout: Mapping) fails Error {
+  claim fails == (layout.bit_count() != (old @layout).bit_count())
+  claim @layout == if succeeds { layout } else { old @layout }
+  claim identical(@values, old @values) and @stored == old @stored
+
+  @check_fits(layout)
+  @layout = layout
+}
+
+// Asks for the first order again, which undoes flips too.
+pub fn Register.restore(edit self) {
+  claim @layout.is_identity()
+  claim identical(@values, old @values) and @stored == old @stored
+
+  @layout = Mapping.identity(@layout.bit_count())
+}
+
+// Returns the requests that haven't been carried out yet, as one mapping.
+pub fn Register.pending(self) -> Mapping {
+  claim result.bit_count() == @layout.bit_count() and @stored.then(result) == @layout
+  claim result.is_identity() == (@layout == @stored)
+
+  @stored.inverse().then(@layout)
+}
+
+// Carries out the pending requests now.
+pub fn Register.flush(edit self) {
+  claim @layout == old @layout and @pending().is_identity()
+  claim old @pass_count <= @pass_count <= old @pass_count + 2
+  claim if old @layout == old @stored {
+    @pass_count == old @pass_count and identical(@values, old @values)
+  }
+
+  passes = permute(edit @values, @pending(), @tile_bits) catch _ {
+    panic("the array's size never changes")
+  }
+
+  @pass_count += passes
+  @stored = @layout
+}
+
+// Carries out the pending requests, and returns the array itself, to read or to change.
+pub fn Register.items(edit self) -> edit [T] {
+  @flush()
+  @values[..]
+}
+
+// Carries out the pending requests, and gives the array back.
+pub fn Register.into_items(take self) -> List<T> {
+  @flush()
+  take @values
+}
+
+// Returns an item by its index in the first order, wherever it is now. It makes no pass.
+pub fn Register.get(self, first_index: Int) -> T? {
+  if not (0 <= first_index < @values.size) { return none }
+  @values[@stored.destination(first_index)]
+}
+
+fn Register.check_fits(self, mapping: Mapping) fails Error {
+  mapping.check_size(1 << @layout.bit_count())
+}
+
+fn Mapping.check_bit(self, bit: Int) fails Error {
+  if not (0 <= bit < @bit_count()) { fail :no_such_bit(bit) }
+}
