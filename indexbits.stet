@@ -3,7 +3,7 @@
 
 pub module
 
-part mapping, passes, jobs, tiles, register
+part mapping, passes, jobs, tiles, register, planner
 
 import parallel
 
@@ -15,6 +15,7 @@ pub type Error =
   | repeated_flip(Int)
   | wrong_size(SizeMismatch)
   | not_a_power_of_two(Int)
+  | too_many_qubits(Int)
 
 // The number of items that a mapping is for, and the number that the array has.
 pub data SizeMismatch { expected: Int, found: Int }
@@ -28,6 +29,8 @@ Error is Shown {
       :repeated_flip(bit) => "bit {bit} is listed twice among the flips"
       :wrong_size(sizes) => "the mapping is for {sizes.expected} items, and not {sizes.found}"
       :not_a_power_of_two(size) => "the array has {size} items, which isn't a power of two"
+      :too_many_qubits(operation) =>
+        "operation {operation} has more qubits than there are low positions"
     }
   }
 }

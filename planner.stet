@@ -1,0 +1,198 @@
+// Chooses which qubits to bring low for a list of operations, and when.
+
+part of indexbits
+
+// The operations from `start` up to `end`, and a layout in which all of their qubits are low.
+pub data Stage { start: Int, end: Int, layout: Mapping }
+
+// Divides operations into as few stages as it can. Each operation is the list of qubits that it
+// uses, `layout` says where the qubits are now, and the positions below `low_count` are the low
+// ones.
+//
+// Nothing moves until an operation needs it. Then a stage brings in the qubits for as many
+// operations as fit, since they all come for the price of one pass.
+pub fn plan(layout: Mapping, operations: [List<Int>], low_count: Size) -> List<Stage> fails Error {
+  claim succeeds == every qubits in operations {
+    Set.of(qubits).size <= low_count and every qubit in qubits { 0 <= qubit < layout.bit_count() }
+  }
+
+  claim if succeeds { cover(result, operations.size) }
+  claim if succeeds {
+    every number, stage in result {
+      before = if number == 0 { layout } else { result[number - 1].layout }
+      is_ready(stage, operations, low_count)
+        and displaces_furthest(before, stage, operations, low_count)
+    }
+  }
+
+  check_operations(layout, operations, low_count)
+
+  var stages = List<Stage>(), current = copy layout, start = 0
+  var next_uses = List.filled_by(layout.bit_count(), qubit => find_use(operations, qubit, 0))
+  while start < operations.size {
+    invariant 0 <= start <= operations.size and cover(stages, start)
+    invariant current == if stages.is_empty() { layout } else { stages[stages.size - 1].layout }
+    invariant current.bit_count() == layout.bit_count() and next_uses.size == layout.bit_count()
+    invariant every qubit, at in next_uses { at == next_use(operations, qubit, start) }
+    invariant every number, stage in stages {
+      before = if number == 0 { layout } else { stages[number - 1].layout }
+      is_ready(stage, operations, low_count)
+        and displaces_furthest(before, stage, operations, low_count)
+    }
+
+    decreases operations.size - start
+
+    if current.first_miss(operations, start, low_count) == start {
+      current = current.bring_low(next_uses, low_count, operations.size)
+    }
+
+    end = current.first_miss(operations, start, low_count)
+    if end == start { panic("an operation that fits wasn't brought low") }
+    stages.push(Stage { start, end, layout: current })
+
+    // Only the qubits that this stage used are looked for again, so the search never goes back.
+    next_uses = List.filled_by(next_uses.size, qubit => {
+      if next_uses[qubit] < end { find_use(operations, qubit, end) } else { next_uses[qubit] }
+    })
+
+    start = end
+  }
+
+  stages
+}
+
+fn check_operations(layout: Mapping, operations: [List<Int>], low_count: Size) fails Error {
+  for number, qubits in operations {
+    for qubit in qubits { layout.check_bit(qubit) }
+    if Set.of(qubits).size > low_count { fail :too_many_qubits(number) }
+  }
+}
+
+// Returns the first operation from `start` on that uses a qubit, or the number of operations.
+fn find_use(operations: [List<Int>], qubit: Int, start: Int) -> Int {
+  require 0 <= start <= operations.size
+  claim result == next_use(operations, qubit, start)
+
+  for at in start..operations.size {
+    invariant next_use(operations, qubit, at) == next_use(operations, qubit, start)
+
+    if operations[at].has(qubit) { return at }
+  }
+
+  operations.size
+}
+
+// Returns the first operation from `start` on that uses a high qubit, or the number of operations.
+fn Mapping.first_miss(self, operations: [List<Int>], start: Int, low_count: Size) -> Int {
+  for at in start..operations.size {
+    if operations[at].any(qubit => @position_of(qubit) >= low_count) { return at }
+  }
+
+  operations.size
+}
+
+// Swaps in the qubits of the longest run of operations that the low positions can hold.
+fn Mapping.bring_low(self, next_uses: [Int], low_count: Size, operation_count: Size) -> Mapping {
+  require next_uses.size == @bit_count()
+  claim result.bit_count() == @bit_count()
+  claim are_furthest_out(self, result, next_uses, low_count)
+
+  // The run ends at the operation that needs one qubit too many.
+  end = next_uses.sorted().get(low_count) else operation_count
+  var layout = copy self
+  for high in low_count..@bit_count() {
+    invariant layout.bit_count() == @bit_count()
+    invariant every position in high..@bit_count() { layout.bit_at(position) == @bit_at(position) }
+    invariant are_furthest_out(self, layout, next_uses, low_count)
+
+    if next_uses[layout.bit_at(high)] < end {
+      layout = layout.then_swap(layout.furthest_low(next_uses, low_count), high)
+    }
+  }
+
+  layout
+}
+
+// Returns the low position whose qubit's next use is furthest away. A tie goes to the highest
+// position, since a pass has longer rows if the lowest bits stay put.
+fn Mapping.furthest_low(self, next_uses: [Int], low_count: Size) -> Int {
+  require next_uses.size == @bit_count(), 0 < low_count <= @bit_count()
+  claim 0 <= result < low_count
+  claim every low in 0..low_count { next_uses[@bit_at(low)] <= next_uses[@bit_at(result)] }
+
+  var furthest = 0
+  for low in 1..low_count {
+    if next_uses[@bit_at(low)] >= next_uses[@bit_at(furthest)] { furthest = low }
+  }
+
+  furthest
+}
+
+// The claims above are written in these terms, which are never compiled.
+
+// The number of the first operation from `start` on that uses a qubit. If none does, it's past them
+// all.
+pub spec fn next_use(operations: [List<Int>], qubit: Int, start: Int) -> Int {
+  decreases operations.size - start
+
+  if not (0 <= start < operations.size) { return operations.size }
+  if operations[start].has(qubit) { start } else { next_use(operations, qubit, start + 1) }
+}
+
+// The stages take the first `count` operations once each, in order.
+pub spec fn cover(stages: [Stage], count: Int) -> Bool {
+  (every number, stage in stages {
+    stage.start < stage.end and stage.start == if number == 0 { 0 } else { stages[number - 1].end }
+  }) and count == if stages.size == 0 { 0 } else { stages[stages.size - 1].end }
+}
+
+pub spec fn is_low(layout: Mapping, qubit: Int, low_count: Int) -> Bool {
+  0 <= qubit < layout.bit_count() and layout.position_of(qubit) < low_count
+}
+
+// All of a stage's qubits are low.
+pub spec fn is_ready(stage: Stage, operations: [List<Int>], low_count: Int) -> Bool {
+  every at, qubits in operations {
+    if stage.start <= at < stage.end {
+      every qubit in qubits { is_low(stage.layout, qubit, low_count) }
+    }
+  }
+}
+
+// No qubit that stays low is next used later than one that the stage displaces.
+pub spec fn displaces_furthest(
+  before: Mapping,
+  stage: Stage,
+  operations: [List<Int>],
+  low_count: Int,
+) -> Bool {
+  every displaced in 0..max_bits {
+    every kept in 0..max_bits {
+      if is_low(before, displaced, low_count)
+          and not is_low(stage.layout, displaced, low_count)
+          and is_low(before, kept, low_count)
+          and is_low(stage.layout, kept, low_count) {
+        next_use(operations, displaced, stage.start) >= next_use(operations, kept, stage.start)
+      }
+    }
+  }
+}
+
+// The same rule, for a table of each qubit's next use.
+spec fn are_furthest_out(
+  before: Mapping,
+  after: Mapping,
+  next_uses: [Int],
+  low_count: Int,
+) -> Bool {
+  every displaced, displaced_use in next_uses {
+    every kept, kept_use in next_uses {
+      if is_low(before, displaced, low_count)
+          and not is_low(after, displaced, low_count)
+          and is_low(before, kept, low_count)
+          and is_low(after, kept, low_count) {
+        displaced_use >= kept_use
+      }
+    }
+  }
+}
