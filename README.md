@@ -1,3 +1,81 @@
 # indexbits
 
-A Stet package that permutes a huge power-of-two array by rearranging and flipping its index bits, in place and in cache-sized tiles.
+A Stet package that permutes a huge power-of-two array by rearranging and flipping its index bits, in place and in cache-sized tiles. It's made for quantum simulators, where each qubit is one bit of the index and operations run fastest on the low bits.
+
+Add it to a program with `stet add path/to/this/folder lab/indexbits`.
+
+```stet
+import lab/indexbits { Mapping, Register }
+
+fn main() {
+  // Reorder an array now. Bit 0 moves to position 2, bit 1 stays, and bit 2 moves to position 0.
+  var values: List<Int> = [0, 1, 2, 3, 4, 5, 6, 7]
+  _ = indexbits.permute(edit values, Mapping.of([2, 1, 0]))
+  Console.print("{values}")  // [0, 4, 2, 6, 1, 5, 3, 7]
+
+  // Or give the array to a register, which combines requests until its items are needed.
+  var register = Register.new(values)
+  register.swap(0, 2)
+  register.swap(2, 0)
+  register.flush()
+  Console.print("{register.pass_count}")  // 0
+
+  // Have the qubits of each operation brought into the two lowest positions.
+  operations: List<List<Int>> = [[0, 1], [2], [0, 2]]
+  for stage in indexbits.plan(register.layout, operations, low_count: 2) {
+    register.move_to(stage.layout)
+    edit items = register.items()
+    for qubits in operations[stage.start..stage.end] {
+      positions = qubits.map(qubit => stage.layout.position_of(qubit))
+      Console.print("run {qubits} on bits {positions} of {items.size} items")
+    }
+  }
+}
+```
+
+The items can be of any plain type, such as your own record of two F64s. demo/main.stet is a tiny simulator to start from: `stet build demo/main.stet -o tmp/demo && tmp/demo`.
+
+| Call | What it does |
+|-|-|
+| `Mapping.of(positions, flipped)` | Moves bit `b` to `positions[b]`, and inverts the bits in `flipped`, numbered as before the move. |
+| `Mapping.identity(n)`, `then`, `then_swap`, `then_flip`, `inverse` | Build and combine mappings. |
+| `destination(index)`, `position_of(bit)`, `bit_at(position)`, `is_flipped(bit)` | Say where things go. |
+| `permute(edit items, mapping)` | Reorders any slice now, and returns the number of passes. `mapping.passes()` lists them beforehand. |
+| `Register.new(items)` | Takes over a list. Qubit `q` is bit `q` of its indexes at that time. |
+| `request(mapping)`, `swap(a, b)`, `flip(position)`, `move_to(layout)`, `restore()` | Ask for a reordering, without touching the array. `layout` is all that's been asked for, and `pending()` what's still to do. |
+| `items()`, `into_items()`, `flush()` | Carry out what's pending. The first lends the array, and the second gives it back. |
+| `get(index)` | Reads an item by its index in the first order, with no pass. |
+| `plan(layout, operations, low_count)` | Divides operations into stages, each with a layout in which its qubits are low. |
+
+A stage's layout is the whole layout, so moving to it undoes any swap or flip that you requested after planning. Plan again if you make one.
+
+## Speed
+Any reordering takes one or two passes. Separate swaps and flips, however many, take one, and so does each stage of a plan. A pass works on tiles of up to 2^14 items, with two buffers of about that size for each core. For another cache or item size, pass `tile_bits` to `permute` or `Register.new`.
+
+These are for 2^30 complex doubles (16 GB) on four cores of an AMD EPYC, where the package used about 5 MB beyond the array. To time your own machine, run `stet build bench/main.stet -o tmp/bench && tmp/bench 30`.
+
+| Reordering | Passes | Seconds |
+|-|-:|-:|
+| A plain loop over the array on one core, for comparison | 1 | 0.73 |
+| Swap the lowest bit and the highest | 1 | 0.36 |
+| Bring six bits low | 1 | 0.38 |
+| Bring eight bits low, including three of the top four | 1 | 0.70 |
+| Reverse the bits | 1 | 2.1 |
+| Rotate the bits by one | 2 | 3.2 |
+
+Cores divide a pass at high bits that it leaves alone. So a pass that moves or flips all of the top three bits, as a reversal does, runs on one core.
+
+## What's proved
+These cover the calls that return. It isn't proved that no call panics.
+- A mapping sends each bit of an index to the position that was asked for, flipped if that was asked for, and no two indexes collide.
+- Combined mappings send every index where they would one after the other, and a mapping's inverse cancels it.
+- A mapping is broken into at most two passes, which together equal it.
+- A request to a register doesn't touch its array, and one that's refused changes nothing. If the pending requests cancel out, a flush makes no pass.
+- `permute` refuses an array only if its size is wrong, and then leaves it as it was.
+- A plan is refused only for a qubit that doesn't exist, or an operation with too many. Otherwise it has every operation once, in order, with all of its qubits low. That each stage gets past at least one operation is checked on every call.
+- No qubit that stays low is next used later than one that's displaced.
+
+## What's only tested
+- That the passes put every value, bit for bit, at its destination. They're compared with a plain version on every mapping of up to four bits, on random larger ones, and through random sequences of requests. test/large.stet checks every value of a 256 MB array, on real threads.
+- That each pass's tiles stay within `tile_bits`, and that separate swaps take one pass.
+- That a plan moves only the qubits that it needs, and has the fewest reorderings, which is compared with trying every choice.
