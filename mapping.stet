@@ -114,7 +114,6 @@ pub fn Mapping.destination(self, index: Int) -> Int {
   }
 
   var moved: u64 = 0
-  proof zero_has_no_bits()
   for position, bit in @sources {
     invariant moved < 1 << position
     invariant every k in 0..64 {
@@ -123,7 +122,6 @@ pub fn Mapping.destination(self, index: Int) -> Int {
     }
 
     is_set = (((u64(index) >> bit) & 1) == 1) != @flips[bit]
-    proof set_bit_if(moved, position, is_set)
     moved |= if is_set { u64(1) << position } else { 0 }
   }
 

@@ -74,8 +74,6 @@ fn find_use(operations: [List<Int>], qubit: Int, start: Int) -> Int {
   claim result == next_use(operations, qubit, start)
 
   for at in start..operations.size {
-    invariant next_use(operations, qubit, at) == next_use(operations, qubit, start)
-
     if operations[at].has(qubit) { return at }
   }
 

@@ -5,11 +5,6 @@ import ./indexbits { Mapping }
 pub proof fn combining_keeps_destinations(first: Mapping, second: Mapping, index: Int) {
   require second.bit_count() == first.bit_count(), 0 <= index < 1 << first.bit_count()
   claim first.then(second).destination(index) == second.destination(first.destination(index))
-
-  same_bits_are_equal(
-    u64(first.then(second).destination(index)),
-    u64(second.destination(first.destination(index))),
-  )
 }
 
 pub proof fn an_inverse_cancels(mapping: Mapping) {
@@ -31,14 +26,9 @@ proof fn an_inverse_undoes(mapping: Mapping, index: Int) {
   claim mapping.inverse().destination(mapping.destination(index)) == index
 
   no_higher_bits(u64(index), mapping.bit_count())
-  same_bits_are_equal(u64(mapping.inverse().destination(mapping.destination(index))), u64(index))
 }
 
 proof fn no_higher_bits(word: u64, count: Int) {
   require 0 <= count <= 56, word < 1 << count
   claim every k in 0..64 { k < count or not has_bit(word, k) } by bits
-}
-
-proof fn same_bits_are_equal(a: u64, b: u64) {
-  claim if (every k in 0..64 { has_bit(a, k) == has_bit(b, k) }) { a == b } by bits
 }
