@@ -67,7 +67,7 @@ Cores divide a pass at high bits that it leaves alone. So a pass that moves or f
 
 ## What's proved
 These cover the calls that return. It isn't proved that no call panics.
-- A mapping sends each bit of an index to the position that was asked for, flipped if that was asked for, and no two indexes collide.
+- `Mapping.of` accepts exactly the lists that are reorderings. A mapping sends each bit of an index to the position that was asked for, flipped if that was asked for, and no two indexes collide.
 - Combined mappings send every index where they would one after the other, and a mapping's inverse cancels it.
 - A mapping is broken into at most two passes, which together equal it.
 - A request to a register doesn't touch its array, and one that's refused changes nothing. If the pending requests cancel out, a flush makes no pass.

@@ -26,6 +26,10 @@ Mapping is Equal
 // Returns the mapping that moves bit `b` to `positions[b]`, and inverts the bits in `flipped`,
 // which are numbered as they were before the move.
 pub fn Mapping.of(positions: [Int], flipped: [Int] = []) -> Mapping fails Error {
+  claim succeeds
+    == (positions.size <= max_bits
+      and are_different_bits(positions, positions.size)
+      and are_different_bits(flipped, positions.size))
   claim if succeeds {
     result.bit_count() == positions.size and every bit, position in positions {
       result.position_of(bit) == position and result.is_flipped(bit) == flipped.has(bit)
@@ -53,6 +57,12 @@ pub fn Mapping.of(positions: [Int], flipped: [Int] = []) -> Mapping fails Error 
   }
 
   Mapping { positions, sources, flips }
+}
+
+spec fn are_different_bits(bits: [Int], bit_count: Int) -> Bool {
+  every at, bit in bits {
+    0 <= bit < bit_count and every earlier in 0..at { bits[earlier] != bit }
+  }
 }
 
 // Returns the mapping that leaves every index as it is.

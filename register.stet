@@ -37,7 +37,7 @@ pub fn Register.new(take items: List<T>, tile_bits: TileBits = default_tile_bits
 pub fn Register.request(edit self, mapping: Mapping) fails Error {
   claim fails == (mapping.bit_count() != (old @layout).bit_count())
   claim @layout == if succeeds { (old @layout).then(mapping) } else { old @layout }
-  claim identical(@values, old @values) and @stored == old @stored
+  claim identical(self, Register { ..old self, layout: @layout })
 
   @check_fits(mapping)
   @layout = @layout.then(mapping)
@@ -47,7 +47,7 @@ pub fn Register.request(edit self, mapping: Mapping) fails Error {
 pub fn Register.swap(edit self, a: Int, b: Int) fails Error {
   claim succeeds == (0 <= a < @layout.bit_count() and 0 <= b < @layout.bit_count())
   claim @layout == if succeeds { (old @layout).then_swap(a, b) } else { old @layout }
-  claim identical(@values, old @values) and @stored == old @stored
+  claim identical(self, Register { ..old self, layout: @layout })
 
   @layout.check_bit(a)
   @layout.check_bit(b)
@@ -58,7 +58,7 @@ pub fn Register.swap(edit self, a: Int, b: Int) fails Error {
 pub fn Register.flip(edit self, position: Int) fails Error {
   claim succeeds == (0 <= position < @layout.bit_count())
   claim @layout == if succeeds { (old @layout).then_flip(position) } else { old @layout }
-  claim identical(@values, old @values) and @stored == old @stored
+  claim identical(self, Register { ..old self, layout: @layout })
 
   @layout.check_bit(position)
   @layout = @layout.then_flip(position)
@@ -68,7 +68,7 @@ pub fn Register.flip(edit self, position: Int) fails Error {
 pub fn Register.move_to(edit self, layout: Mapping) fails Error {
   claim fails == (layout.bit_count() != (old @layout).bit_count())
   claim @layout == if succeeds { layout } else { old @layout }
-  claim identical(@values, old @values) and @stored == old @stored
+  claim identical(self, Register { ..old self, layout: @layout })
 
   @check_fits(layout)
   @layout = layout
@@ -77,7 +77,7 @@ pub fn Register.move_to(edit self, layout: Mapping) fails Error {
 // Asks for the first order again, which undoes flips too.
 pub fn Register.restore(edit self) {
   claim @layout.is_identity()
-  claim identical(@values, old @values) and @stored == old @stored
+  claim identical(self, Register { ..old self, layout: @layout })
 
   @layout = Mapping.identity(@layout.bit_count())
 }
@@ -93,6 +93,7 @@ pub fn Register.pending(self) -> Mapping {
 // Carries out the pending requests now.
 pub fn Register.flush(edit self) {
   claim @layout == old @layout and @pending().is_identity()
+  claim if old @layout == old @stored { run_pass never called }
   claim old @pass_count <= @pass_count <= old @pass_count + 2
   claim if old @layout == old @stored {
     @pass_count == old @pass_count and identical(@values, old @values)
