@@ -1,0 +1,155 @@
+// Times the reorderings of a simulator's run on 2^QUBITS complex doubles. QUBITS is the argument,
+// and 28 by default. The answers go to standard output and the times to standard error, so that two
+// builds can be compared.
+import indexbits { Mapping, Register }
+import parallel
+import random
+
+// With fewer, 20 low positions would hold every qubit.
+type Qubits = Int where 21 <= it <= indexbits.max_bits
+
+type Circuit = List<List<Int>>
+
+data Complex { re: F64, im: F64 }
+
+const layer_count = 20
+
+fn fourier_transform(qubits: Qubits) -> Circuit {
+  var operations: Circuit = []
+  for qubit in 0..qubits {
+    operations.push([qubit])
+    for later in qubit + 1..qubits { operations.push([qubit, later]) }
+  }
+
+  operations
+}
+
+fn neighboring_pairs(qubits: Qubits) -> Circuit {
+  var operations: Circuit = []
+  for layer in 0..layer_count {
+    for qubit in 0..qubits { operations.push([qubit]) }
+    for qubit in layer % 2..qubits - 1 by 2 { operations.push([qubit, qubit + 1]) }
+  }
+
+  operations
+}
+
+fn random_pairs(edit rng: random.Rng, qubits: Qubits) -> Circuit {
+  var operations: Circuit = []
+  for _ in 0..layer_count {
+    for pair in shuffled_bits(edit rng, qubits).chunks(2) { operations.push(pair) }
+  }
+
+  operations
+}
+
+// Each has from one to three different qubits.
+fn random_operations(edit rng: random.Rng, qubits: Qubits, count: Size) -> Circuit {
+  List.filled_by(count, _ => {
+    a = rng.below(qubits)
+    var b = rng.below(qubits - 1), c = rng.below(qubits - 2)
+    b += Int(b >= a)
+    c += Int(c >= min(a, b))
+    c += Int(c >= max(a, b))
+    copy [a, b, c][..1 + rng.below(3)]
+  })
+}
+
+fn shuffled_bits(edit rng: random.Rng, qubits: Qubits) -> List<Int> {
+  var bits = List.filled_by(qubits, bit => bit)
+  rng.shuffle(edit bits)
+  bits
+}
+
+// Reads a few items from all over the array, in place of running the operations.
+fn sample(items: [Complex]) -> u64 {
+  var rng = random.new(0), digest: u64 = 0
+  for _ in 0..256 {
+    digest = digest.rotate_left(7) +% items[rng.below(items.size)].re.bits()
+  }
+
+  digest
+}
+
+fn run_circuit(edit register: Register<Complex>, circuit: Circuit, low_count: Size) -> Text {
+  passes_before = register.pass_count
+  stages = indexbits.plan(register.layout, circuit, low_count)
+  var digest: u64 = 0
+  for stage in stages {
+    register.move_to(stage.layout)
+    digest = digest.rotate_left(1) +% sample(register.items())
+  }
+
+  register.restore()
+  digest = digest.rotate_left(1) +% sample(register.items())
+  "{stages.size} stages, {register.pass_count - passes_before} passes, digest {digest}"
+}
+
+fn reorder(edit register: Register<Complex>, mapping: Mapping) -> Text {
+  passes_before = register.pass_count
+  register.request(mapping)
+  digest = sample(register.items())
+  "{(register.pass_count - passes_before).with_noun("pass", "passes")}, digest {digest}"
+}
+
+fn time<E>(name: Str, work: fn() -> Text fails E) fails E {
+  start = Clock.monotonic()
+  answer = work()
+  Log.line("{(Clock.monotonic() - start).ms()} ms for {name}")
+  Console.print("{name}: {answer}")
+}
+
+fn run_register(edit rng: random.Rng, qubits: Qubits) {
+  var register =
+    Register.new(parallel.filled_by(1 << qubits, index => Complex { re: F64(index), im: 0.0 }))
+  circuits: List<(Text, Circuit)> = [
+    ("Fourier transform", fourier_transform(qubits)),
+    ("neighboring pairs", neighboring_pairs(qubits)),
+    ("random pairs", random_pairs(edit rng, qubits)),
+  ]
+
+  for (name, circuit) in circuits {
+    for low_count in [14, 20] {
+      time("{name}, {low_count} low", () => run_circuit(edit register, circuit, low_count))
+    }
+  }
+
+  bits = List.filled_by(qubits, bit => bit)
+  time("reversal", () => reorder(edit register, Mapping.of(bits.reversed())))
+  time("rotation", () => reorder(edit register, Mapping.of(bits.map(bit => (bit + 1) % qubits))))
+  for number in 1..=4 {
+    shuffle = Mapping.of(shuffled_bits(edit rng, qubits), bits.filter(_ => rng.below(2) == 1))
+    time("shuffle {number}", () => reorder(edit register, shuffle))
+  }
+}
+
+fn run_planner(edit rng: random.Rng, qubits: Qubits) {
+  operations = random_operations(edit rng, qubits, 2_000_000)
+  for low_count in [14, 20] {
+    time("planning alone, {low_count} low", () => {
+      stages = indexbits.plan(Mapping.identity(qubits), operations, low_count)
+      digest = stages.sum(stage => stage.end * stage.layout.bit_at(stage.start % qubits))
+      "{stages.size} stages, digest {digest}"
+    })
+  }
+}
+
+fn read_qubits() -> Qubits? {
+  match Env.args() {
+    [] => 28
+    [argument] => Qubits.of(try argument.to_int())
+    else => none
+  }
+}
+
+fn main() -> u8 {
+  qubits = read_qubits() else {
+    Log.line("usage: simulation [QUBITS], where QUBITS is from 21 to 56")
+    return 2
+  }
+
+  var rng = random.new(1)
+  run_register(edit rng, qubits)
+  run_planner(edit rng, qubits)
+  0
+}
