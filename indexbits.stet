@@ -3,7 +3,7 @@
 
 pub module
 
-part mapping, passes, jobs, tiles, register, planner
+part mapping, passes, parity, jobs, slices, tiles, register, planner
 
 import parallel
 

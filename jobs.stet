@@ -1,100 +1,174 @@
-// Shares a pass among the processor's cores.
+// Decides how a pass is shared among the processor's cores. Nothing here touches an array.
 //
-// If a pass leaves a bit alone, items that differ in that bit never meet, so they can go to
-// separate jobs. A job can only be lent a fixed number of slices, and each moving bit above the
-// ones that divide the jobs doubles the slices that it needs. So every job gets four, which lets it
-// reach past two moving bits. From the top, an index is read as:
+// A job has some tiles to move, and up to 32 equal slices of the array that hold them. Jobs can
+// only run together if their slices are apart. So a job looks at the highest bit that varies within
+// a slice, and cuts every slice in two there:
 //
-//     kept bits, any one bit, kept bits, any one bit, kept bits, the place in a slice
-//
-// Each run of kept bits may be empty. Together they number the job, and the two single bits choose
-// one of its quarters.
+// - If no item changes in that bit, the low halves are one job and the high halves are another.
+// - If every item changes in it, and also in a higher bit, then whether the two bits are equal
+//   never changes. So one job gets the halves where they're equal, and another gets the rest. The
+//   same goes for any bits whose parity never changes.
+// - If it's swapped with a lower bit, then some tiles change in it and the others don't. Those two
+//   kinds take turns, and each is one of the cases above.
+// - Otherwise the job holds on to both halves, which doubles its slices.
 
 part of indexbits
 
-// Up to 64 jobs. Each has to set up its own buffers, so it gets at least 16 tiles' worth of items.
-const max_job_bits = 6
+// A job can hold this many bits. That's enough to get past four bits of a tile, and one in which it
+// differs from the tile that it's swapped with.
+const max_held_bits = 5
+const slice_count = 1 << max_held_bits
+
+type SliceNumber = Int where 0 <= it < slice_count
+
+// Until a job holds that many, these stand in for the rest. A slice that starts there is empty.
+const unused_bits = (slice_count - 1) << max_bits
+
+// Each job has to set up its own buffers, so it gets at least 16 full tiles' worth of items.
 const min_tiles_per_job_bits = 4
 
-// How a pass is divided.
-type Jobs {
-  // The length of each run of kept bits.
-  runs: [Int; 3],
+type Job {
+  // The index bits that vary within a tile.
+  tile_mask: Int,
 
-  // The pass without those bits, which is what each job does to its own items.
-  mapping: Mapping,
+  // A job isn't divided unless it has more than 2^least_bits tiles.
+  least_bits: Int,
+
+  // The index of each tile's first item. The pass sends these tiles to each other.
+  tiles: IndexSet?,
+
+  // Slice 0 starts here, and each bit of a slice's number inverts the bits of one step.
+  first_start: Int,
+  start_steps: [Int; max_held_bits],
+
+  // Each slice that isn't empty has 2^slice_bits items.
+  slice_bits: Int,
+
+  // Five index bits that tell the slices apart.
+  held: Int,
 }
 
-fn Jobs.new(pass: Mapping, tile_bits: TileBits) -> Jobs {
-  var runs = [0; 3], dividing = List<Int>(), bit = pass.bit_count() - 1
-  for edit run in runs {
-    while bit >= tile_bits + min_tiles_per_job_bits
-        and dividing.size < max_job_bits
-        and pass.keeps(bit) {
-      dividing.push(bit)
-      run += 1
-      bit -= 1
-    }
+// How the halves of a job's slices are dealt to two smaller jobs.
+type Division {
+  // The parity of these index bits says which job a half goes to.
+  mask: Int,
 
-    bit -= 1
-  }
-
-  Jobs { runs, mapping: pass.without(dividing) }
+  // Each bit of a half's number inverts the bits of one step, as for a slice.
+  start_steps: [Int; max_held_bits + 1],
 }
 
-// Leaves out some bits that the mapping keeps, and renumbers the rest.
-fn Mapping.without(self, kept: [Int]) -> Mapping {
-  var positions = List<Int>(), flipped = List<Int>()
-  for bit, position in @positions {
-    if kept.has(bit) { continue }
-    if @flips[bit] { flipped.push(positions.size) }
-    positions.push(position - kept.count(other => other < position))
+fn Job.whole(pass: Mapping, tile_mask: Int, tile_bits: TileBits) -> Job {
+  var start_steps = [0; max_held_bits]
+  for rank, edit step in start_steps { step = 1 << (max_bits + rank) }
+  bits = List.filled_by(pass.bit_count(), bit => 1 << bit)
+  Job {
+    tile_mask,
+    least_bits: min_tiles_per_job_bits + tile_bits - tile_mask.count_ones(),
+    tiles: IndexSet { first: 0, steps: bits.filter(bit => bit & tile_mask == 0) },
+    first_start: 0,
+    start_steps,
+    slice_bits: pass.bit_count(),
+    held: unused_bits,
   }
-
-  Mapping.of(positions, flipped) catch _ { panic("the other bits only move among themselves") }
 }
 
-fn run_pass<T: Plain>(edit items: [T], pass: Mapping, tile_bits: TileBits) {
-  // This is the only array that has something to move and can't be cut into quarters.
-  if items.size == 2 {
-    if pass.is_flipped(0) { items.swap(0, 1) }
-    return
-  }
+// The highest bit that varies within a slice, as a mask.
+fn Job.next_bit(self) -> Int { 1 << (@slice_bits - 1) }
 
-  jobs = Jobs.new(pass, tile_bits)
-  tiling = Tiling.new(jobs.mapping, tile_bits)
-  items.parallel_chunks(items.size >> jobs.runs[0], (_, edit block) => {
-    half = block.size / 2
-    divide_halves(edit block[..half], edit block[half..], jobs, tiling)
+// The bits that a job could be divided by.
+fn Job.choices(self) -> Int { (@held | @next_bit()) & ~unused_bits & ~@tile_mask }
+
+// Returns jobs with the same slices, which do this one's work if they're run one after another.
+fn Job.turns(self, pass: Mapping) -> List<Job> {
+  tiles = @tiles else return []
+  if tiles.steps.size <= @least_bits or @kept_parity(pass, tiles) is not none { return [self] }
+  mask = find_subset(@choices(), mask => pass.can_take_turns(tiles, mask)) else return [self]
+  [false, true].map(odd => Job {
+    ..self,
+    tiles: tiles.with_parity(pass.parity_changers(mask), odd),
   })
 }
 
-fn divide_halves<T: Plain>(edit low: [T], edit high: [T], jobs: Jobs, tiling: Tiling) {
-  size = low.size >> jobs.runs[1]
-  parallel.each_index(1 << jobs.runs[1], job => {
-    edit a = low.chunk(job, size)
-    edit b = high.chunk(job, size)
-    half = size / 2
-    divide_quarters(edit a[..half], edit a[half..], edit b[..half], edit b[half..], jobs, tiling)
-  })
+// Returns none if the job should move its tiles itself.
+fn Job.division(self, pass: Mapping) -> Division? {
+  tiles = try @tiles
+  if tiles.steps.size <= @least_bits { return none }
+
+  // Dividing by an unused bit gives one job both halves of every slice, and the other nothing.
+  mask = try (@kept_parity(pass, tiles) else find_subset(@held & unused_bits, _ => true))
+  [a, b, c, d, e] = @start_steps
+  Division { mask, start_steps: [a, b, c, d, e, @next_bit()] }
 }
 
-fn divide_quarters<T: Plain>(
-  edit a: [T],
-  edit b: [T],
-  edit c: [T],
-  edit d: [T],
-  jobs: Jobs,
-  tiling: Tiling,
-) {
-  size = a.size >> jobs.runs[2]
-  parallel.each_index(1 << jobs.runs[2], job => {
-    move_tiles(
-      edit a.chunk(job, size),
-      edit b.chunk(job, size),
-      edit c.chunk(job, size),
-      edit d.chunk(job, size),
-      tiling,
-    )
-  })
+fn Job.kept_parity(self, pass: Mapping, tiles: IndexSet) -> Int? {
+  find_subset(@choices(), mask => pass.keeps_parity(tiles, mask))
+}
+
+// Whether the first 32 halves go to the same job.
+fn Division.is_sorted(self) -> Bool {
+  not @start_steps[..max_held_bits].any(step => is_odd(step & @mask))
+}
+
+// Renumbers the halves. This is a shift register with the longest period, so repeating it sorts
+// them for any mask.
+fn Division.shuffled(self) -> Division {
+  [a, b, c, d, e, f] = @start_steps
+  Division { ..self, start_steps: [b, c, d, e, f, a ^ b] }
+}
+
+// Returns the job that gets the first 32 halves if `number` is 0, or the last 32 if it's 1.
+fn Job.part(self, division: Division, number: Int) -> Job {
+  [a, b, c, d, e, between] = division.start_steps
+  first_start = @first_start ^ (number * between)
+  Job {
+    ..self,
+    tiles: @tiles?.with_parity(division.mask, is_odd(first_start & division.mask)),
+    first_start,
+    start_steps: [a, b, c, d, e],
+    slice_bits: @slice_bits - 1,
+    held: (@held | @next_bit()) & ~(1 << division.mask.trailing_zeros()),
+  }
+}
+
+// Returns the one or two parts that have tiles to move.
+fn Job.parts(self, division: Division) -> List<Job> {
+  var sorted = division
+  while not sorted.is_sorted() { sorted = sorted.shuffled() }
+  [@part(sorted, 0), @part(sorted, 1)].filter(job => job.tiles is not none)
+}
+
+// Returns how many times, up to a limit, a job is sure to be divided.
+fn Job.divisions(self, pass: Mapping, limit: Int) -> Int {
+  var fewest = limit
+  for turn in @turns(pass) {
+    if fewest == 0 { break }
+    parts = turn.parts(turn.division(pass) else return 0)
+    gained = parts.size - 1
+    fewest = gained + parts[0].divisions(pass, fewest - gained)
+  }
+
+  fewest
+}
+
+// Returns the slice that an index is in.
+fn Job.slice_of(self, index: Int) -> SliceNumber {
+  for number in 0..slice_count {
+    var start = @first_start
+    for rank, step in @start_steps { start ^= step * ((number >> rank) & 1) }
+    if start >> @slice_bits == index >> @slice_bits { return number }
+  }
+
+  panic("a job's tiles are in its slices")
+}
+
+// Returns the lowest choice of one or more of a mask's bits that passes a test.
+fn find_subset(mask: Int, passes: fn(Int) -> Bool) -> Int? {
+  var subset = 0
+  while subset != mask {
+    // This adds one, with a carry that skips the other bits.
+    subset = (subset - mask) & mask
+    if passes(subset) { return subset }
+  }
+
+  none
 }

@@ -1,13 +1,70 @@
-fn runs_of(pass: Mapping) -> [Int; 3] { Jobs.new(pass, default_tile_bits).runs }
+import random
+import ./tests/plain { random_request }
 
-test "jobs are divided at the highest bits that stay put, past up to two that don't" {
-  same = Mapping.identity(30)
-  expect runs_of(same.then_swap(0, 5)) == [6, 0, 0]
-  expect runs_of(same.then_swap(0, 29)) == [0, 6, 0]
-  expect runs_of(same.then_swap(0, 28).then_flip(25)) == [1, 2, 3]
-  expect runs_of(same.then_swap(0, 29).then_swap(28, 27)) == [0, 0, 0]
+fn divisions_of(pass: Mapping) -> Int {
+  pass.divisions(pass.working_tile(default_tile_bits), default_tile_bits)
 }
 
-test "a small array is one job" {
-  expect runs_of(Mapping.identity(18).then_flip(0)) == [0, 0, 0]
+test "jobs are divided at bits that stay put, and at ones that are swapped or flipped" {
+  same = Mapping.identity(30)
+  bits = List.filled_by(30, bit => bit)
+  pass = each(
+    same.then_swap(0, 5),
+    same.then_swap(0, 29),
+    same.then_swap(0, 28).then_flip(25),
+    same.then_swap(0, 29).then_swap(28, 27),
+    same.then_swap(29, 28).then_swap(28, 27),
+    Mapping.of(bits, flipped: bits),
+    Mapping.of(bits.reversed()),
+  )
+  expect divisions_of(pass) == wanted_divisions
+}
+
+test "any swaps of low bits with high ones are shared among the cores" (seed: u32) {
+  var rng = random.new(seed), pass = Mapping.identity(28)
+  var highs = List.filled_by(14, bit => 14 + bit)
+  rng.shuffle(edit highs)
+  for low, high in highs {
+    if rng.below(8) > 0 { pass = pass.then_swap(low, high) }
+  }
+
+  expect divisions_of(pass) == wanted_divisions
+}
+
+test "a small array is one job" { expect divisions_of(Mapping.identity(18).then_flip(0)) == 0 }
+
+test "shuffling sorts the halves for any mask" {
+  var division = Division { mask: each(1..64), start_steps: [1, 2, 4, 8, 16, 32] }, sorted = 0
+  for _ in 0..63 {
+    sorted += Int(division.is_sorted())
+    division = division.shuffled()
+  }
+
+  expect sorted == 1
+}
+
+// This follows one line of divisions, so it reaches arrays that are too large to make.
+test "a job's slices hold its tiles, and the ones that they're sent to" (
+  bit_count: BitCount,
+  tile_bits: TileBits,
+  seed: u32,
+) {
+  var rng = random.new(seed)
+  for pass in random_request(edit rng, bit_count).mapping().passes(tile_bits) {
+    var job = Job.whole(pass, pass.working_tile(tile_bits), tile_bits)
+    while job.tiles is some(tiles) {
+      var index = tiles.first | (rng.below(1 << bit_count) & job.tile_mask)
+      for step in tiles.steps { index ^= step * rng.below(2) }
+
+      // These panic if no slice has the index.
+      _ = job.slice_of(index)
+      _ = job.slice_of(pass.destination(index))
+
+      turns = job.turns(pass)
+      turn = turns[rng.below(turns.size)]
+      division = turn.division(pass) else break
+      parts = turn.parts(division)
+      job = parts[rng.below(parts.size)]
+    }
+  }
 }

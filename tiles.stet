@@ -1,4 +1,4 @@
-// Moves one job's items, a tile at a time. They're in four slices, which are its quarters.
+// Moves one job's items, a tile at a time.
 //
 // Each tile is swapped through a buffer: its rows are copied out, and then overwritten with the
 // rearranged items of the tile that was copied out before it. So the array is only read and written
@@ -7,30 +7,29 @@
 part of indexbits
 
 // Longer rows are cut up, which keeps the table of columns small.
-const max_row_bits = 7
+const max_row_bits = 6
 
 // Without a gap between a buffer's rows, each of its columns would compete for one set of the
 // cache.
 const row_gap = 4
 
-// The processor can't guess where the next row is, so it's told this many rows early.
-const rows_ahead = 2
+// The processor can't guess where the next row is, so it's told this many items early.
+const items_ahead = 256
 
 // This many complex doubles fill a cache line.
 const items_per_line = 4
 
+// A tile is kept smaller than it could be if that lets a pass be divided this many times.
+const wanted_divisions = 3
+
 // What all of a pass's tiles have in common. A tile is known by the index of its first item.
 type Tiling {
-  mapping: Mapping,
+  pass: Mapping,
 
-  // The index bits that say which tile an item is in.
-  outer_mask: Int,
+  // The index bits that vary within a tile.
+  tile_mask: Int,
 
-  // The two bits from here up say which quarter an item is in.
-  quarter_shift: Int,
-
-  // The rows that a tile has in each quarter, if it reaches that quarter.
-  rows: List<List<Row>>,
+  rows: List<Row>,
 
   // The item for a row and a column is at `row.source + column_sources[column]` in a buffer.
   column_sources: List<Int>,
@@ -41,50 +40,55 @@ type Tiling {
   rearranges_tiles: Bool,
 }
 
-// A row is at `offset` from where its tile starts in the quarter, and is copied to `place` in a
-// buffer.
+// A row is at `offset` from where its tile starts, and is copied to `place` in a buffer.
 type Row { offset: Int, place: Int, source: Int }
 
-fn Tiling.new(mapping: Mapping, tile_bits: TileBits) -> Tiling {
-  tile = mapping.tile_mask(tile_bits)
-  bits = List.filled_by(mapping.bit_count(), bit => bit).filter(bit => (tile >> bit) & 1 == 1)
-  outer_mask = ((1 << mapping.bit_count()) - 1) & ~tile
-  quarter_shift = mapping.bit_count() - 2
-  column_bits = bits[..min((~tile).trailing_zeros(), min(max_row_bits, quarter_shift))]
+fn Tiling.new(pass: Mapping, tile_bits: TileBits) -> Tiling {
+  tile_mask = pass.working_tile(tile_bits)
+  bits = List.filled_by(pass.bit_count(), bit => bit).filter(bit => (tile_mask >> bit) & 1 == 1)
+  column_bits = bits[..min((~tile_mask).trailing_zeros(), max_row_bits)]
 
   // Rows that are filled from the same cache lines of the buffer are visited one after another.
-  row_bits = bits[column_bits.size..].sorted_by(bit => mapping.bit_at(bit) >= 2)
+  row_bits = bits[column_bits.size..].sorted_by(bit => pass.bit_at(bit) >= 2)
 
   // How far a step in each bit of an index goes in a buffer.
   row_stride = (1 << column_bits.size) + row_gap
-  var strides = List.filled(mapping.bit_count(), 0)
+  var strides = List.filled(pass.bit_count(), 0)
   for bit in column_bits { strides[bit] = 1 << bit }
   for rank, bit in row_bits { strides[bit] = row_stride << rank }
 
   offsets = sums_by_bit(row_bits.map(bit => (0, 1 << bit)))
-  sources = source_table(mapping, row_bits, strides)
-  var rows = List.filled(4, List<Row>())
-  for number, offset in offsets {
-    row = Row {
-      offset: offset % (1 << quarter_shift),
-      place: number * row_stride,
-      source: sources[number],
-    }
-
-    for quarter in 0..4 {
-      if offset >> quarter_shift == quarter & (tile >> quarter_shift) { rows[quarter].push(row) }
-    }
-  }
-
+  sources = source_table(pass, row_bits, strides)
   Tiling {
-    mapping,
-    outer_mask,
-    quarter_shift,
-    rows,
-    column_sources: source_table(mapping, column_bits, strides),
+    pass,
+    tile_mask,
+    rows: List.filled_by(offsets.size, number => {
+      Row { offset: offsets[number], place: number * row_stride, source: sources[number] }
+    }),
+    column_sources: source_table(pass, column_bits, strides),
     buffer_size: offsets.size * row_stride,
-    rearranges_tiles: not bits.all(bit => mapping.keeps(bit)),
+    rearranges_tiles: not bits.all(bit => pass.keeps(bit)),
   }
+}
+
+// Chooses the bits of the tiles that a pass is carried out in. They're smaller than `tile_bits`
+// allows where the rows are long enough anyway, or where that gives more cores something to do.
+fn Mapping.working_tile(self, tile_bits: TileBits) -> Int {
+  var tile = 0
+  for bit in 0..min(@bit_count(), tile_bits) {
+    grown = tile | mask_of(@cycle_from(bit))
+    limit = if bit < max(tile_bits / 3, tile_bits / 2 - 1) { tile_bits } else { tile_bits - 2 }
+    if grown == tile or grown.count_ones() > limit { continue }
+    if bit < tile_bits / 3 or @divisions(grown, tile_bits) >= @divisions(tile, tile_bits) {
+      tile = grown
+    }
+  }
+
+  tile
+}
+
+fn Mapping.divisions(self, tile_mask: Int, tile_bits: TileBits) -> Int {
+  Job.whole(self, tile_mask, tile_bits).divisions(self, wanted_divisions)
 }
 
 // For each value of some bits of a destination, returns what they add to its item's place in a
@@ -108,21 +112,9 @@ fn sums_by_bit(terms: [(Int, Int)]) -> List<Int> {
 }
 
 // Returns the tile that a tile's items move to.
-fn Tiling.target(self, tile: Int) -> Int { @mapping.destination(tile) & @outer_mask }
+fn Tiling.target(self, tile: Int) -> Int { @pass.destination(tile) & ~@tile_mask }
 
-// Tiles move in cycles. Returns the first tile of the next cycle after the one that `leader`
-// begins.
-fn Tiling.next_leader(self, leader: Int) -> Int? {
-  var tile = leader
-  loop {
-    // This adds one, with a carry that skips the bits inside a tile.
-    tile = (tile - @outer_mask) & @outer_mask
-    if tile == 0 { return none }
-    if @is_leader(tile) { return tile }
-  }
-}
-
-// Whether a tile is the lowest of a cycle that has anything to move.
+// Tiles move in cycles. Whether a tile is the lowest of a cycle that has anything to move.
 fn Tiling.is_leader(self, tile: Int) -> Bool {
   var other = @target(tile)
   if other == tile { return @rearranges_tiles }
@@ -130,91 +122,86 @@ fn Tiling.is_leader(self, tile: Int) -> Bool {
   other == tile
 }
 
-// Returns where a tile starts within a quarter, or none if it has no items there.
-fn Tiling.start_in(self, quarter: Int, tile: Int?) -> Int? {
-  index = try tile
-  if index >> @quarter_shift != quarter & (@outer_mask >> @quarter_shift) { return none }
-  index % (1 << @quarter_shift)
-}
-
 // The tiles that one sweep over the rows works on.
 type Sweep {
   // The tile to copy out.
-  saved: Int?,
+  saved: Int,
 
   // The tile to overwrite. It's either the one being copied out, or one that has been already.
-  filled: Int?,
+  filled: Int,
 
   // The tile that the next sweep copies out.
-  upcoming: Int?,
-}
-
-fn move_tiles<T: Plain>(edit a: [T], edit b: [T], edit c: [T], edit d: [T], tiling: Tiling) {
-  var held = List.filled(tiling.buffer_size, a[0]), spare = copy held
-  tiling.each_sweep(sweep => {
-    sweep_quarter(edit a, 0, tiling, sweep, held, edit spare)
-    sweep_quarter(edit b, 1, tiling, sweep, held, edit spare)
-    sweep_quarter(edit c, 2, tiling, sweep, held, edit spare)
-    sweep_quarter(edit d, 3, tiling, sweep, held, edit spare)
-    swap(edit held, edit spare)
-  })
+  upcoming: Int,
 }
 
 // Follows each cycle of tiles. A sweep fills the target of the tile that the one before it saved.
-fn Tiling.each_sweep(self, run: fn(Sweep)) {
-  var leader = if @is_leader(0) { some(0) } else { @next_leader(0) }
-  var saved = leader, filled: Int? = none
-  while saved is some(tile) and leader is some(first) {
-    target = @target(tile)
-    if target == first { leader = @next_leader(first) }
-    upcoming = if target == first { leader } else { some(target) }
-    run(Sweep { saved, filled, upcoming })
-    (saved, filled) = (upcoming, target)
-  }
+fn Tiling.each_sweep(self, tiles: IndexSet, run: fn(Sweep)) {
+  var saved: Int? = none, filled: Int? = none, leader = tiles.first
+  for count in 0..1 << tiles.steps.size {
+    if count > 0 {
+      for step in tiles.steps[..=count.trailing_zeros()] { leader ^= step }
+    }
 
-  run(Sweep { saved: none, filled, upcoming: none })
-}
-
-// Copies one tile to `spare`, and fills one from `held`, as far as they lie in this quarter.
-simd fn sweep_quarter<T: Plain>(
-  edit items: [T],
-  quarter: Int,
-  tiling: Tiling,
-  sweep: Sweep,
-  held: [T],
-  edit spare: [T],
-) {
-  saved = tiling.start_in(quarter, sweep.saved)
-  filled = tiling.start_in(quarter, sweep.filled)
-  upcoming = tiling.start_in(quarter, sweep.upcoming)
-  either = saved else filled else return
-  rows = tiling.rows[quarter][..]
-  columns = tiling.column_sources[..]
-  width = columns.size
-  for number, row in rows {
-    edit copied = spare[row.place..][..width]
-    sources = held[row.source..]
-
-    // These are only hints, so it does no harm when they're wrong.
-    ahead = number + rows_ahead
-    offset_ahead = rows[ahead & (rows.size - 1)].offset
-    soon_saved = offset_ahead + if ahead < rows.size { either } else { upcoming else either }
-    soon_filled = offset_ahead + if ahead < rows.size { filled else either } else { either }
-
-    if saved is some(from) and filled is some(to) and width >= items_per_line {
-      // Doing all of this a line at a time keeps memory busy while the items are rearranged.
-      for at in 0..width by items_per_line {
-        items.prefetch(soon_saved + at)
-        items.prefetch(soon_filled + at)
-        for k in 0..items_per_line { copied[at + k] = items[from + row.offset + at + k] }
-        for k in 0..items_per_line { items[to + row.offset + at + k] = sources[columns[at + k]] }
+    if not @is_leader(leader) { continue }
+    var upcoming = leader
+    loop {
+      if saved is some(tile) {
+        run(Sweep { saved: tile, filled: filled else tile, upcoming })
+        filled = @target(tile)
       }
-    } else {
-      for at in 0..width by items_per_line { items.prefetch(soon_saved + at) }
-      if saved is some(from) { copied.copy_from(items[from + row.offset..][..width]) }
-      if filled is some(to) {
-        for at, column in columns { items[to + row.offset + at] = sources[column] }
-      }
+
+      saved = upcoming
+      upcoming = @target(upcoming)
+      if upcoming == leader { break }
     }
   }
+
+  if saved is some(tile) {
+    last = @target(tile)
+    run(Sweep { saved: tile, filled: filled else tile, upcoming: last })
+    run(Sweep { saved: last, filled: last, upcoming: last })
+  }
+}
+
+simd fn move_tiles<T: Plain>(job: Job, tiling: Tiling, with_slice: fn(SliceNumber, fn(edit [T]))) {
+  tiles = job.tiles else return
+  first = job.slice_of(tiles.first)
+  var held = List<T>()
+  with_slice(first, (edit items) => held.grow_to(tiling.buffer_size, items[0]))
+  var spare = copy held
+  rows = tiling.rows[..]
+  row_slices = rows.map(row => job.slice_of(tiles.first | row.offset) ^ first)
+  columns = tiling.column_sources[..]
+  width = columns.size
+  within = (1 << job.slice_bits) - 1
+  rows_ahead = min(items_ahead / width, rows.size)
+  tiling.each_sweep(tiles, sweep => {
+    (saved, filled, upcoming) =
+      (job.slice_of(sweep.saved), job.slice_of(sweep.filled), job.slice_of(sweep.upcoming))
+    for number, row in rows {
+      ahead = (number + rows_ahead) & (rows.size - 1)
+      (soon, soon_tile) = if ahead > number {
+        (saved, sweep.saved)
+      } else {
+        (upcoming, sweep.upcoming)
+      }
+
+      with_slice(soon ^ row_slices[ahead], (edit items) => {
+        start = (soon_tile | rows[ahead].offset) & within
+        for at in 0..width by items_per_line { items.prefetch(start + at) }
+      })
+
+      with_slice(saved ^ row_slices[number], (edit items) => {
+        spare[row.place..][..width].copy_from(items[(sweep.saved | row.offset) & within..][..width])
+      })
+
+      with_slice(filled ^ row_slices[number], (edit items) => {
+        edit out = items[(sweep.filled | row.offset) & within..][..width]
+        sources = held[row.source..]
+        for at, column in columns { out[at] = sources[column] }
+      })
+    }
+
+    swap(edit held, edit spare)
+  })
 }

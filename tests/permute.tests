@@ -58,6 +58,13 @@ test "every way of dividing a pass into jobs matches the plain version" {
   expect_as_plain(Request { positions, flipped }, 2)
 }
 
+test "jobs that need all of their slices match the plain version" {
+  // No job can be divided at just the top four bits, and the next ones are swapped.
+  positions: List<Int> = [12, 1, 8, 7, 6, 5, 4, 3, 2, 10, 11, 9, 0]
+  flipped: List<Int> = each([], [8], [0, 2, 8], [5, 7, 10])
+  expect_as_plain(Request { positions, flipped }, 3)
+}
+
 test "tiles of the default size match the plain version" {
   var rng = random.new(each(0..12))
   expect_as_plain(random_request(edit rng, 16), indexbits.default_tile_bits)
