@@ -3,8 +3,9 @@
 
 pub module
 
-part mapping, passes, parity, jobs, slices, tiles, register, planner
+part mapping, passes, parity, jobs, slices, tiles, sweeps, register, planner
 
+import hint
 import parallel
 
 // Why a request was refused.

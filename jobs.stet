@@ -24,15 +24,14 @@ type SliceNumber = Int where 0 <= it < slice_count
 // Until a job holds that many, these stand in for the rest. A slice that starts there is empty.
 const unused_bits = (slice_count - 1) << max_bits
 
-// Each job has to set up its own buffers, so it gets at least 16 full tiles' worth of items.
+// Each job has to set up its own buffer, so it gets at least 16 full tiles' worth of items.
 const min_tiles_per_job_bits = 4
 
 type Job {
   // The index bits that vary within a tile.
   tile_mask: Int,
 
-  // A job isn't divided unless it has more than 2^least_bits tiles.
-  least_bits: Int,
+  tile_bits: TileBits,
 
   // The index of each tile's first item. The pass sends these tiles to each other.
   tiles: IndexSet?,
@@ -60,11 +59,15 @@ type Division {
 fn Job.whole(pass: Mapping, tile_mask: Int, tile_bits: TileBits) -> Job {
   var start_steps = [0; max_held_bits]
   for rank, edit step in start_steps { step = 1 << (max_bits + rank) }
-  bits = List.filled_by(pass.bit_count(), bit => 1 << bit)
+
+  // In this order, tiles that are visited together are close in memory, and so are their targets.
+  var steps = List.filled_by(pass.bit_count(), bit => 1 << bit)
+  steps.retain(step => step & tile_mask == 0)
+  steps.sort_by(step => min(step, 1 << pass.position_of(step.trailing_zeros())))
   Job {
     tile_mask,
-    least_bits: min_tiles_per_job_bits + tile_bits - tile_mask.count_ones(),
-    tiles: IndexSet { first: 0, steps: bits.filter(bit => bit & tile_mask == 0) },
+    tile_bits,
+    tiles: IndexSet { first: 0, steps },
     first_start: 0,
     start_steps,
     slice_bits: pass.bit_count(),
@@ -78,21 +81,27 @@ fn Job.next_bit(self) -> Int { 1 << (@slice_bits - 1) }
 // The bits that a job could be divided by.
 fn Job.choices(self) -> Int { (@held | @next_bit()) & ~unused_bits & ~@tile_mask }
 
+fn Job.is_small(self, tiles: IndexSet) -> Bool {
+  tiles.steps.size + @tile_mask.count_ones() <= min_tiles_per_job_bits + @tile_bits
+}
+
 // Returns jobs with the same slices, which do this one's work if they're run one after another.
 fn Job.turns(self, pass: Mapping) -> List<Job> {
   tiles = @tiles else return []
-  if tiles.steps.size <= @least_bits or @kept_parity(pass, tiles) is not none { return [self] }
+  if @is_small(tiles) or @kept_parity(pass, tiles) is not none { return [self] }
   mask = find_subset(@choices(), mask => pass.can_take_turns(tiles, mask)) else return [self]
-  [false, true].map(odd => Job {
-    ..self,
-    tiles: tiles.with_parity(pass.parity_changers(mask), odd),
-  })
+  changers = pass.parity_changers(mask)
+  [false, true].map(odd => Job { ..self, tiles: tiles.with_parity(changers, odd) })
 }
 
-// Returns none if the job should move its tiles itself.
+// Returns none if the job should move its tiles itself, since holding more bits would lead nowhere.
+fn Job.useful_division(self, pass: Mapping) -> Division? {
+  if @divisions(pass, 1) == 0 { none } else { @division(pass) }
+}
+
 fn Job.division(self, pass: Mapping) -> Division? {
   tiles = try @tiles
-  if tiles.steps.size <= @least_bits { return none }
+  if @is_small(tiles) { return none }
 
   // Dividing by an unused bit gives one job both halves of every slice, and the other nothing.
   mask = try (@kept_parity(pass, tiles) else find_subset(@held & unused_bits, _ => true))

@@ -6,6 +6,19 @@ part of indexbits
 // The indexes that come from inverting, in `first`, the bits of any choice of the steps.
 type IndexSet { first: Int, steps: List<Int> }
 
+// Visits the indexes as if counting in binary, with the first step as the lowest bit.
+type Indexes { steps: [Int], index: Int, count: Int = 0 }
+
+fn IndexSet.indexes(self) -> Indexes { Indexes { steps: @steps, index: @first } }
+
+fn Indexes.next(edit self) -> Int? {
+  if @count == 1 << @steps.size { return none }
+  index = @index
+  @count += 1
+  for step in @steps.first_items(@count.trailing_zeros() + 1) { @index ^= step }
+  index
+}
+
 // Returns the indexes that have an odd number of a mask's bits, or else an even number.
 fn IndexSet.with_parity(self, mask: Int, odd: Bool) -> IndexSet? {
   has_first = is_odd(@first & mask) == odd

@@ -81,7 +81,7 @@ fn run_job<T: Plain>(
   edit s31: [T],
 ) {
   for turn in job.turns(tiling.pass) {
-    if turn.division(tiling.pass) is some(division) {
+    if turn.useful_division(tiling.pass) is some(division) {
       divide_job(
         tiling,
         turn,
@@ -152,40 +152,44 @@ fn run_job<T: Plain>(
         edit s31[s31.size / 2..],
       )
     } else {
-      move_tiles<T>(turn, tiling, (number, work) => work(edit match number {
-        0 => s0
-        1 => s1
-        2 => s2
-        3 => s3
-        4 => s4
-        5 => s5
-        6 => s6
-        7 => s7
-        8 => s8
-        9 => s9
-        10 => s10
-        11 => s11
-        12 => s12
-        13 => s13
-        14 => s14
-        15 => s15
-        16 => s16
-        17 => s17
-        18 => s18
-        19 => s19
-        20 => s20
-        21 => s21
-        22 => s22
-        23 => s23
-        24 => s24
-        25 => s25
-        26 => s26
-        27 => s27
-        28 => s28
-        29 => s29
-        30 => s30
-        31 => s31
-      }))
+      move_tiles<T>(turn, tiling, (number, work) => {
+        edit slice = match number {
+          0 => s0
+          1 => s1
+          2 => s2
+          3 => s3
+          4 => s4
+          5 => s5
+          6 => s6
+          7 => s7
+          8 => s8
+          9 => s9
+          10 => s10
+          11 => s11
+          12 => s12
+          13 => s13
+          14 => s14
+          15 => s15
+          16 => s16
+          17 => s17
+          18 => s18
+          19 => s19
+          20 => s20
+          21 => s21
+          22 => s22
+          23 => s23
+          24 => s24
+          25 => s25
+          26 => s26
+          27 => s27
+          28 => s28
+          29 => s29
+          30 => s30
+          31 => s31
+        }
+
+        work(edit slice)
+      })
     }
   }
 }

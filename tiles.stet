@@ -1,26 +1,23 @@
-// Moves one job's items, a tile at a time.
-//
-// Each tile is swapped through a buffer: its rows are copied out, and then overwritten with the
-// rearranged items of the tile that was copied out before it. So the array is only read and written
-// in whole rows, and all of the scattered reads stay in the cache.
+// Chooses a pass's tiles, and works out the tables that moving them takes.
 
 part of indexbits
 
-// Longer rows are cut up, which keeps the table of columns small.
+// Longer rows are cut up, which keeps the tables small.
 const max_row_bits = 6
 
-// Without a gap between a buffer's rows, each of its columns would compete for one set of the
+// Without a gap between the buffer's rows, each of its columns would compete for one set of the
 // cache.
 const row_gap = 4
 
-// The processor can't guess where the next row is, so it's told this many items early.
-const items_ahead = 256
-
 // This many complex doubles fill a cache line.
-const items_per_line = 4
+const line_bits = 2
+const items_per_line = 1 << line_bits
 
 // A tile is kept smaller than it could be if that lets a pass be divided this many times.
-const wanted_divisions = 3
+const wanted_divisions = 2
+
+// A tile's target is looked up for this many bits of its index at a time.
+const digit_bits = 4
 
 // What all of a pass's tiles have in common. A tile is known by the index of its first item.
 type Tiling {
@@ -29,57 +26,85 @@ type Tiling {
   // The index bits that vary within a tile.
   tile_mask: Int,
 
-  rows: List<Row>,
+  // How far each row is from its tile's first item, in rising order.
+  row_offsets: List<Size>,
 
-  // The item for a row and a column is at `row.source + column_sources[column]` in a buffer.
-  column_sources: List<Int>,
+  // What each value of each digit of a tile's index adds to its target's.
+  target_terms: List<Size>,
 
   buffer_size: Size,
+
+  // Sweeps use these in turn, and then start again.
+  placements: List<Placement>,
 
   // Whether items move within a tile. If not, a tile that's sent to itself can be skipped.
   rearranges_tiles: Bool,
 }
 
-// A row is at `offset` from where its tile starts, and is copied to `place` in a buffer.
-type Row { offset: Int, place: Int, source: Int }
+// Where a tile's items are in the buffer. An item's place is the sum of an entry for its row, one
+// for its line of that row, and one for where it is in that line.
+type Placement {
+  rows: List<Size>,
+  lines: List<Size>,
+
+  // If a row is too short to fill a line, each of its items counts as one.
+  within_line: List<Size>,
+
+  keeps_rows_whole: Bool,
+}
 
 fn Tiling.new(pass: Mapping, tile_bits: TileBits) -> Tiling {
   tile_mask = pass.working_tile(tile_bits)
   bits = List.filled_by(pass.bit_count(), bit => bit).filter(bit => (tile_mask >> bit) & 1 == 1)
-  column_bits = bits[..min((~tile_mask).trailing_zeros(), max_row_bits)]
+  row_end = min((~tile_mask).trailing_zeros(), max_row_bits)
+  line_end = if row_end < line_bits { 0 } else { line_bits }
+  row_bits = bits[row_end..]
 
-  // Rows that are filled from the same cache lines of the buffer are visited one after another.
-  row_bits = bits[column_bits.size..].sorted_by(bit => pass.bit_at(bit) >= 2)
-
-  // How far a step in each bit of an index goes in a buffer.
-  row_stride = (1 << column_bits.size) + row_gap
-  var strides = List.filled(pass.bit_count(), 0)
-  for bit in column_bits { strides[bit] = 1 << bit }
+  // How far a step in each bit of an index goes in the buffer, in the first sweep.
+  row_stride = (1 << row_end) + row_gap
+  var strides = List.filled_by(pass.bit_count(), bit => 1 << bit)
   for rank, bit in row_bits { strides[bit] = row_stride << rank }
 
-  offsets = sums_by_bit(row_bits.map(bit => (0, 1 << bit)))
-  sources = source_table(pass, row_bits, strides)
+  // An item that enters the buffer takes the place of the one that leaves for the same spot in a
+  // tile. So each sweep's placement is one pass further from the first, and swaps only need two.
+  var placements = List<Placement>(), moved = Mapping.identity(pass.bit_count())
+  most_sweeps = 2 << (pass.bit_count() - bits.size)
+  loop {
+    placements.push(Placement {
+      rows: source_table(moved, row_bits, strides),
+      lines: source_table(moved, bits[line_end..row_end], strides),
+      within_line: source_table(moved, bits[..line_end], strides),
+      keeps_rows_whole: row_end.all_below(bit => moved.keeps(bit)),
+    })
+
+    moved = moved.then(pass)
+    if placements.size == most_sweeps or bits.all(bit => moved.keeps(bit)) { break }
+  }
+
   Tiling {
     pass,
     tile_mask,
-    rows: List.filled_by(offsets.size, number => {
-      Row { offset: offsets[number], place: number * row_stride, source: sources[number] }
-    }),
-    column_sources: source_table(pass, column_bits, strides),
-    buffer_size: offsets.size * row_stride,
+    row_offsets: sums_by_bit(row_bits.size, rank => (0, 1 << row_bits[rank])),
+    target_terms: pass.target_terms(tile_mask),
+    buffer_size: row_stride << row_bits.size,
+    placements,
     rearranges_tiles: not bits.all(bit => pass.keeps(bit)),
   }
 }
 
-// Chooses the bits of the tiles that a pass is carried out in. They're smaller than `tile_bits`
-// allows where the rows are long enough anyway, or where that gives more cores something to do.
+// Chooses the bits of the tiles that a pass is carried out in. It takes the cycles of the lowest
+// bits, which make the rows. But a small tile stays in a nearer cache, so it only takes others
+// while the tile is well under its limit.
 fn Mapping.working_tile(self, tile_bits: TileBits) -> Int {
+  needed_row_bits = tile_bits / 3
+  wanted_row_bits = max(needed_row_bits, tile_bits / 2 - 1)
   var tile = 0
   for bit in 0..min(@bit_count(), tile_bits) {
+    if (tile >> bit) & 1 == 1 { continue }
     grown = tile | mask_of(@cycle_from(bit))
-    limit = if bit < max(tile_bits / 3, tile_bits / 2 - 1) { tile_bits } else { tile_bits - 2 }
-    if grown == tile or grown.count_ones() > limit { continue }
-    if bit < tile_bits / 3 or @divisions(grown, tile_bits) >= @divisions(tile, tile_bits) {
+    limit = if bit < wanted_row_bits { tile_bits } else { tile_bits - 3 }
+    if grown.count_ones() > limit { continue }
+    if bit < needed_row_bits or @divisions(grown, tile_bits) >= @divisions(tile, tile_bits) {
       tile = grown
     }
   }
@@ -91,28 +116,52 @@ fn Mapping.divisions(self, tile_mask: Int, tile_bits: TileBits) -> Int {
   Job.whole(self, tile_mask, tile_bits).divisions(self, wanted_divisions)
 }
 
-// For each value of some bits of a destination, returns what they add to its item's place in a
+// For each value of some bits of a destination, returns what they add to its item's place in the
 // buffer.
-fn source_table(mapping: Mapping, positions: [Int], strides: [Int]) -> List<Int> {
-  sums_by_bit(positions.map(position => {
-    bit = mapping.bit_at(position)
+fn source_table(mapping: Mapping, positions: [Int], strides: [Int]) -> List<Size> {
+  sums_by_bit(positions.size, rank => {
+    bit = mapping.bit_at(positions[rank])
     if mapping.is_flipped(bit) { (strides[bit], 0) } else { (0, strides[bit]) }
-  }))
+  })
 }
 
-// Returns a sum for each number of `terms.size` bits. Each bit adds one term if it's clear, and the
-// other if it's set.
-fn sums_by_bit(terms: [(Int, Int)]) -> List<Int> {
-  var sums: List<Int> = [0]
-  for (if_clear, if_set) in terms {
-    sums = sums.map(sum => sum + if_clear) + sums.map(sum => sum + if_set)
+fn Mapping.target_terms(self, tile_mask: Int) -> List<Size> {
+  var terms = List<Size>()
+  for low in 0..@bit_count() by digit_bits {
+    terms.append(sums_by_bit(min(digit_bits, @bit_count() - low), rank => {
+      term = (1 << @position_of(low + rank)) & ~tile_mask
+      if @is_flipped(low + rank) { (term, 0) } else { (0, term) }
+    }))
+  }
+
+  terms
+}
+
+// Returns a sum for each number of `bit_count` bits. Each bit adds the first of its terms if it's
+// clear, and the second if it's set.
+fn sums_by_bit(bit_count: Int, terms: fn(Int) -> (Int, Int)) -> List<Size> {
+  var sums = List<Size>.filled(1 << bit_count, 0)
+  for bit in 0..bit_count {
+    (if_clear, if_set) = terms(bit)
+    for number in 0..1 << bit {
+      sums[number + (1 << bit)] = sums[number] + if_set
+      sums[number] += if_clear
+    }
   }
 
   sums
 }
 
 // Returns the tile that a tile's items move to.
-fn Tiling.target(self, tile: Int) -> Int { @pass.destination(tile) & ~@tile_mask }
+fn Tiling.target(self, tile: Int) -> Int {
+  var target = 0, rest = tile
+  for start in 0..@target_terms.size by 1 << digit_bits {
+    target |= @target_terms[start + (rest & ((1 << digit_bits) - 1))]
+    rest >>= digit_bits
+  }
+
+  target
+}
 
 // Tiles move in cycles. Whether a tile is the lowest of a cycle that has anything to move.
 fn Tiling.is_leader(self, tile: Int) -> Bool {
@@ -120,88 +169,4 @@ fn Tiling.is_leader(self, tile: Int) -> Bool {
   if other == tile { return @rearranges_tiles }
   while other > tile { other = @target(other) }
   other == tile
-}
-
-// The tiles that one sweep over the rows works on.
-type Sweep {
-  // The tile to copy out.
-  saved: Int,
-
-  // The tile to overwrite. It's either the one being copied out, or one that has been already.
-  filled: Int,
-
-  // The tile that the next sweep copies out.
-  upcoming: Int,
-}
-
-// Follows each cycle of tiles. A sweep fills the target of the tile that the one before it saved.
-fn Tiling.each_sweep(self, tiles: IndexSet, run: fn(Sweep)) {
-  var saved: Int? = none, filled: Int? = none, leader = tiles.first
-  for count in 0..1 << tiles.steps.size {
-    if count > 0 {
-      for step in tiles.steps[..=count.trailing_zeros()] { leader ^= step }
-    }
-
-    if not @is_leader(leader) { continue }
-    var upcoming = leader
-    loop {
-      if saved is some(tile) {
-        run(Sweep { saved: tile, filled: filled else tile, upcoming })
-        filled = @target(tile)
-      }
-
-      saved = upcoming
-      upcoming = @target(upcoming)
-      if upcoming == leader { break }
-    }
-  }
-
-  if saved is some(tile) {
-    last = @target(tile)
-    run(Sweep { saved: tile, filled: filled else tile, upcoming: last })
-    run(Sweep { saved: last, filled: last, upcoming: last })
-  }
-}
-
-simd fn move_tiles<T: Plain>(job: Job, tiling: Tiling, with_slice: fn(SliceNumber, fn(edit [T]))) {
-  tiles = job.tiles else return
-  first = job.slice_of(tiles.first)
-  var held = List<T>()
-  with_slice(first, (edit items) => held.grow_to(tiling.buffer_size, items[0]))
-  var spare = copy held
-  rows = tiling.rows[..]
-  row_slices = rows.map(row => job.slice_of(tiles.first | row.offset) ^ first)
-  columns = tiling.column_sources[..]
-  width = columns.size
-  within = (1 << job.slice_bits) - 1
-  rows_ahead = min(items_ahead / width, rows.size)
-  tiling.each_sweep(tiles, sweep => {
-    (saved, filled, upcoming) =
-      (job.slice_of(sweep.saved), job.slice_of(sweep.filled), job.slice_of(sweep.upcoming))
-    for number, row in rows {
-      ahead = (number + rows_ahead) & (rows.size - 1)
-      (soon, soon_tile) = if ahead > number {
-        (saved, sweep.saved)
-      } else {
-        (upcoming, sweep.upcoming)
-      }
-
-      with_slice(soon ^ row_slices[ahead], (edit items) => {
-        start = (soon_tile | rows[ahead].offset) & within
-        for at in 0..width by items_per_line { items.prefetch(start + at) }
-      })
-
-      with_slice(saved ^ row_slices[number], (edit items) => {
-        spare[row.place..][..width].copy_from(items[(sweep.saved | row.offset) & within..][..width])
-      })
-
-      with_slice(filled ^ row_slices[number], (edit items) => {
-        edit out = items[(sweep.filled | row.offset) & within..][..width]
-        sources = held[row.source..]
-        for at, column in columns { out[at] = sources[column] }
-      })
-    }
-
-    swap(edit held, edit spare)
-  })
 }

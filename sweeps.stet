@@ -1,0 +1,157 @@
+// Moves one job's items, a tile at a time.
+//
+// A buffer holds one tile's items. A sweep takes each of them to its destination, and puts an item
+// of the next tile in its place. So the array is only read and written in whole rows, and all of
+// the scattered reads and writes stay in the cache.
+
+part of indexbits
+
+// The processor can't guess where the next row is, so it's told this many of a slice's rows early.
+const rows_ahead = 8
+
+// The tiles that one sweep over the rows works on.
+type Sweep {
+  // The tile to save in the buffer.
+  saved: Size,
+
+  // The tile to overwrite. It's either the one being saved, or one that has been already.
+  filled: Size,
+
+  // A guess at the next tile to be saved from the same slices. It does no harm if it's wrong.
+  upcoming: Size,
+}
+
+// Returns where the row starts that should be prefetched while a slice's row `number` is traded.
+inline fn Sweep.row_after(self, rows: [Size], number: Int) -> Int {
+  ahead = number + min(rows_ahead, rows.size)
+  if ahead < rows.size { @saved + rows[ahead] } else { @upcoming + rows[ahead - rows.size] }
+}
+
+fn move_tiles<T: Plain>(job: Job, tiling: Tiling, with_slice: fn(SliceNumber, fn(edit [T]))) {
+  tiles = job.tiles else return
+  first_slice = job.slice_of(tiles.first)
+  within = (1 << job.slice_bits) - 1
+
+  // A tile has the same rows in each of its slices, whose numbers differ from the first's by these.
+  rows = tiling.row_offsets[..tiling.row_offsets.partition_point(offset => offset <= within)]
+  slice_steps = tiling.row_offsets.chunks(rows.size)
+    .map(offsets => { job.slice_of(tiles.first | offsets[0]) ^ first_slice })
+
+  var buffer = List<T>(), sweep_count = 0
+  with_slice(first_slice, (edit items) => buffer.grow_to(tiling.buffer_size, items[0]))
+  job.each_sweep(tiles, tiling, (slice, sweep) => {
+    placement = tiling.placements[sweep_count % tiling.placements.size]
+    sweep_count += 1
+    in_slice = Sweep {
+      saved: sweep.saved & within,
+      filled: sweep.filled & within,
+      upcoming: sweep.upcoming & within,
+    }
+
+    for number, step in slice_steps {
+      places = placement.rows.chunk(number, rows.size)
+      with_slice(slice ^ step, (edit items) => {
+        if placement.within_line.size < items_per_line {
+          trade_lines<T, 1>(edit items, rows, in_slice, edit buffer, places, placement)
+        } else if placement.keeps_rows_whole and sweep.filled != sweep.saved {
+          trade_rows(edit items, rows, in_slice, edit buffer, places, placement.lines.size)
+        } else {
+          trade_lines<T, items_per_line>(edit items, rows, in_slice, edit buffer, places, placement)
+        }
+      })
+    }
+  })
+}
+
+// Follows each cycle of tiles, and gives `run` each sweep with the slice that its tiles start in. A
+// sweep fills the target of the tile that the one before it saved.
+fn Job.each_sweep(self, tiles: IndexSet, tiling: Tiling, run: fn(Int, Sweep)) {
+  var rest = tiles.indexes(), unfilled: Int? = none
+  var next = tiling.next_leader(edit rest)
+  while next is some(leader) {
+    next = tiling.next_leader(edit rest)
+
+    // The twin is as far along the next cycle as the tile is along this one.
+    var tile = leader, twin = next else leader
+    loop {
+      target = tiling.target(tile)
+      following = if target == leader { next else leader } else { target }
+      upcoming = if @share_slices(tile, following) { following } else { twin }
+
+      // If no tile is waiting to be filled, a leader gets stale items until its cycle ends.
+      run(@slice_of(tile), Sweep { saved: tile, filled: unfilled.take() else tile, upcoming })
+      if target == leader { break }
+      (tile, twin) = (target, tiling.target(twin))
+    }
+
+    // The sweep that saves the next leader fills this one, if it can reach both.
+    if next is some(other) and @share_slices(leader, other) {
+      unfilled = leader
+    } else {
+      run(@slice_of(leader), Sweep { saved: leader, filled: leader, upcoming: leader })
+    }
+  }
+}
+
+fn Job.share_slices(self, tile: Int, other: Int) -> Bool { (tile ^ other) >> @slice_bits == 0 }
+
+fn Tiling.next_leader(self, edit tiles: Indexes) -> Int? {
+  loop {
+    tile = try tiles.next()
+    if @is_leader(tile) { return tile }
+  }
+}
+
+// Does the part of a sweep that's in one slice, in lines of `n` items.
+simd fn trade_lines<T: Plain, n>(
+  edit items: [T],
+  rows: [Size],
+  sweep: Sweep,
+  edit buffer: [T],
+  places: [Size],
+  placement: Placement,
+) {
+  hint.no_inline()
+  lines = placement.lines[..]
+  var within = [Size(0); n]
+  within.copy_from(placement.within_line)
+  var span = 0
+  for place in within { span = max(span, place + 1) }
+  var entering = [buffer[0]; n]
+  for number, row in rows {
+    soon = sweep.row_after(rows, number)
+    edit held = buffer[places[number]..]
+    (saved, filled) = (sweep.saved + row, sweep.filled + row)
+    for line, place in lines {
+      items.prefetch(soon + line * n)
+      entering.copy_from(items[saved + line * n..][..n])
+      edit out = items[filled + line * n..][..n]
+      edit scattered = held[place..place + span]
+      for k in 0..n { out[k] = scattered[within[k]] }
+      for k in 0..n { scattered[within[k]] = entering[k] }
+    }
+  }
+}
+
+// Does the same for two different tiles, if the placement keeps their rows whole.
+simd fn trade_rows<T: Plain>(
+  edit items: [T],
+  rows: [Size],
+  sweep: Sweep,
+  edit buffer: [T],
+  places: [Size],
+  line_count: Size,
+) {
+  hint.no_inline()
+  for number, row in rows {
+    soon = sweep.row_after(rows, number)
+    edit held = buffer[places[number]..][..line_count * items_per_line]
+    for line in 0..line_count {
+      at = row + line * items_per_line
+      edit traded = held.chunk(line, items_per_line)
+      items.prefetch(soon + line * items_per_line)
+      items[sweep.filled + at..][..items_per_line].copy_from(traded)
+      traded.copy_from(items[sweep.saved + at..][..items_per_line])
+    }
+  }
+}
