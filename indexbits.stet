@@ -5,6 +5,7 @@ pub module
 
 part mapping, passes, parity, jobs, slices, tiles, sweeps, register, planner
 
+import arrays
 import hint
 import parallel
 

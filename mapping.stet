@@ -7,19 +7,25 @@ pub const max_bits = 56
 
 pub type BitCount = Int where 0 <= it <= max_bits
 
+// A bit's number for each bit. It has a fixed size, so that a plan's many layouts need no memory of
+// their own.
+type BitTable = [u8; max_bits]
+
+const unmoved: BitTable = arrays.filled_by<max_bits, u8>(bit => u8(bit))
+
 // A rearrangement of an index's bits, some of which may also be flipped. Bit 0 is the lowest.
-pub type Mapping { positions: List<Int>, sources: List<Int>, flips: List<Bool> }
-  claim @positions.size <= max_bits
-  claim @sources.size == @positions.size and @flips.size == @positions.size
-
+pub type Mapping { count: BitCount, positions: BitTable, sources: BitTable, flips: u64 }
   // Each bit moves to one position, and each position gets one bit.
-  claim every bit, position in @positions {
-    0 <= position < @positions.size and @sources[position] == bit
+  claim every bit in 0..@count {
+    @positions[bit] < @count and @sources[@positions[bit]] == bit
+  }
+  claim every position in 0..@count {
+    @sources[position] < @count and @positions[@sources[position]] == position
   }
 
-  claim every position, bit in @sources {
-    0 <= bit < @positions.size and @positions[bit] == position
-  }
+  // What's past the index's bits is always the same, so equal mappings compare as equal.
+  claim every bit in @count..max_bits { @positions[bit] == bit and @sources[bit] == bit }
+  claim every bit in @count..64 { not has_bit(@flips, bit) }
 
 Mapping is Equal
 
@@ -45,18 +51,36 @@ pub fn Mapping.of(positions: [Int], flipped: [Int] = []) -> Mapping fails Error 
     if positions.find(position) != bit { fail :repeated_position(position) }
   }
 
-  sources = List.filled_by(count, position => {
-    positions.find(position) else panic("with no repeats, every position is used")
-  })
-
-  var flips = List.filled(count, false)
-  for bit in flipped {
-    // That could mean one flip, or two that cancel out.
-    if flips[bit] { fail :repeated_flip(bit) }
-    flips[bit] = true
+  var targets = unmoved, sources = unmoved
+  for bit, position in positions {
+    targets[bit] = u8(position)
+    sources[bit] = u8(positions.find(bit) else panic("with no repeats, every position is used"))
   }
 
-  Mapping { positions, sources, flips }
+  var flips: u64 = 0
+  for bit in flipped {
+    // That could mean one flip, or two that cancel out.
+    if is_set(flips, bit) { fail :repeated_flip(bit) }
+    flips = inverted_if(true, flips, bit)
+  }
+
+  Mapping { count, positions: targets, sources, flips }
+}
+
+fn is_set(bits: u64, bit: Int) -> Bool {
+  require 0 <= bit < 64
+  claim result == has_bit(bits, bit)
+
+  (bits >> bit) & 1 == 1
+}
+
+fn inverted_if(condition: Bool, bits: u64, bit: Int) -> u64 {
+  require 0 <= bit < 64
+  claim every k in 0..64 {
+    has_bit(result, k) == (has_bit(bits, k) != (condition and k == bit))
+  }
+
+  bits ^ if condition { u64(1) << bit } else { 0 }
 }
 
 spec fn are_different_bits(bits: [Int], bit_count: Int) -> Bool {
@@ -69,12 +93,11 @@ spec fn are_different_bits(bits: [Int], bit_count: Int) -> Bool {
 pub fn Mapping.identity(bit_count: BitCount) -> Mapping {
   claim result.bit_count() == bit_count and result.is_identity()
 
-  bits = List.filled_by(bit_count, bit => bit)
-  Mapping { positions: bits, sources: bits, flips: List.filled(bit_count, false) }
+  Mapping { count: bit_count, positions: unmoved, sources: unmoved, flips: 0 }
 }
 
 // The mapping is for arrays of 2^bit_count items.
-pub fn Mapping.bit_count(self) -> BitCount { @positions.size }
+pub fn Mapping.bit_count(self) -> BitCount { @count }
 
 // Returns the position that a bit moves to.
 pub fn Mapping.position_of(self, bit: Int) -> Int {
@@ -95,14 +118,14 @@ pub fn Mapping.bit_at(self, position: Int) -> Int {
 pub fn Mapping.is_flipped(self, bit: Int) -> Bool {
   require 0 <= bit < @bit_count()
 
-  @flips[bit]
+  is_set(@flips, bit)
 }
 
 // Whether the mapping neither moves nor flips a bit.
 fn Mapping.keeps(self, bit: Int) -> Bool {
   require 0 <= bit < @bit_count()
 
-  @positions[bit] == bit and not @flips[bit]
+  @positions[bit] == bit and not is_set(@flips, bit)
 }
 
 pub fn Mapping.is_identity(self) -> Bool {
@@ -124,15 +147,14 @@ pub fn Mapping.destination(self, index: Int) -> Int {
   }
 
   var moved: u64 = 0
-  for position, bit in @sources {
+  for position, bit in @sources[..@count] {
     invariant moved < 1 << position
     invariant every k in 0..64 {
       has_bit(moved, k)
-        == (k < position and has_bit(u64(index), @sources[k]) != @flips[@sources[k]])
+        == (k < position and has_bit(u64(index), @sources[k]) != has_bit(@flips, @sources[k]))
     }
 
-    is_set = (((u64(index) >> bit) & 1) == 1) != @flips[bit]
-    moved |= if is_set { u64(1) << position } else { 0 }
+    moved |= if is_set(u64(index), bit) != is_set(@flips, bit) { u64(1) << position } else { 0 }
   }
 
   Int(moved)
@@ -147,11 +169,14 @@ pub fn Mapping.then(self, next: Mapping) -> Mapping {
       and result.is_flipped(bit) == (@is_flipped(bit) != next.is_flipped(@position_of(bit)))
   }
 
-  Mapping {
-    positions: @positions.map(position => next.positions[position]),
-    sources: next.sources.map(position => @sources[position]),
-    flips: List.filled_by(@bit_count(), bit => @flips[bit] != next.flips[@positions[bit]]),
+  var positions = unmoved, sources = unmoved, flips = @flips
+  for bit in 0..@count {
+    positions[bit] = next.positions[@positions[bit]]
+    sources[bit] = @sources[next.sources[bit]]
+    flips = inverted_if(next.is_flipped(@positions[bit]), flips, bit)
   }
+
+  Mapping { count: @count, positions, sources, flips }
 }
 
 // Returns the mapping that undoes this one.
@@ -161,7 +186,12 @@ pub fn Mapping.inverse(self) -> Mapping {
     result.position_of(bit) == @bit_at(bit) and result.is_flipped(bit) == @is_flipped(@bit_at(bit))
   }
 
-  Mapping { positions: @sources, sources: @positions, flips: @sources.map(bit => @flips[bit]) }
+  var flips: u64 = 0
+  for position in 0..@count {
+    flips = inverted_if(@is_flipped(@sources[position]), flips, position)
+  }
+
+  Mapping { count: @count, positions: @sources, sources: @positions, flips }
 }
 
 // Returns the mapping that does this one, and then exchanges the bits at two positions.
@@ -177,7 +207,7 @@ pub fn Mapping.then_swap(self, a: Int, b: Int) -> Mapping {
   var positions = copy @positions, sources = copy @sources
   positions.swap(sources[a], sources[b])
   sources.swap(a, b)
-  Mapping { positions, sources, flips: copy @flips }
+  Mapping { ..self, positions, sources }
 }
 
 // Returns the mapping that does this one, and then inverts the bit at a position.
@@ -189,7 +219,5 @@ pub fn Mapping.then_flip(self, position: Int) -> Mapping {
       and result.is_flipped(bit) == (@is_flipped(bit) != (@position_of(bit) == position))
   }
 
-  var flips = copy @flips
-  flips[@sources[position]] = not flips[@sources[position]]
-  Mapping { ..copy self, flips }
+  Mapping { ..self, flips: inverted_if(true, @flips, @sources[position]) }
 }
