@@ -3,7 +3,7 @@
 
 pub module
 
-part mapping, passes, parity, jobs, slices, tiles, sweeps, register, planner
+part mapping, passes, parity, jobs, slices, tiles, sweeps, register, uses, planner
 
 import arrays
 import hint

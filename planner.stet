@@ -25,10 +25,9 @@ pub fn plan(layout: Mapping, operations: [List<Int>], low_count: Size) -> List<S
     }
   }
 
-  check_operations(layout, operations, low_count)
-
+  all_uses = Uses.of(operations, layout.bit_count(), low_count)
   var stages = List<Stage>(), current = copy layout, start = 0
-  var next_uses = List.filled_by(layout.bit_count(), qubit => find_use(operations, qubit, 0))
+  var next_uses = List.filled_by(layout.bit_count(), qubit => Int(all_uses.next(qubit, 0)))
   while start < operations.size {
     invariant 0 <= start <= operations.size and cover(stages, start)
     invariant current == if stages.is_empty() { layout } else { stages[stages.size - 1].layout }
@@ -42,18 +41,18 @@ pub fn plan(layout: Mapping, operations: [List<Int>], low_count: Size) -> List<S
 
     decreases operations.size - start
 
-    if current.first_miss(operations, start, low_count) == start {
-      current = current.bring_low(next_uses, low_count, operations.size)
+    if current.first_miss(next_uses, low_count, operations.size) == start {
+      current = current.bring_low(next_uses, low_count)
     }
 
-    end = current.first_miss(operations, start, low_count)
+    end = current.first_miss(next_uses, low_count, operations.size)
     if end == start { panic("an operation that fits wasn't brought low") }
     stages.push(Stage { start, end, layout: current })
 
-    // Only the qubits that this stage used are looked for again, so the search never goes back.
-    next_uses = List.filled_by(next_uses.size, qubit => {
-      if next_uses[qubit] < end { find_use(operations, qubit, end) } else { next_uses[qubit] }
-    })
+    // Only the low qubits can have been used, and the search for each never goes back.
+    for qubit in current.sources[..min(low_count, current.bit_count())] {
+      next_uses[qubit] = all_uses.next(qubit, max(next_uses[qubit], end))
+    }
 
     start = end
   }
@@ -61,49 +60,28 @@ pub fn plan(layout: Mapping, operations: [List<Int>], low_count: Size) -> List<S
   stages
 }
 
-fn check_operations(layout: Mapping, operations: [List<Int>], low_count: Size) fails Error {
-  for number, qubits in operations {
-    for qubit in qubits { layout.check_bit(qubit) }
-    if Set.of(qubits).size > low_count { fail :too_many_qubits(number) }
-  }
-}
-
-// Returns the first operation from `start` on that uses a qubit, or the number of operations.
-fn find_use(operations: [List<Int>], qubit: Int, start: Int) -> Int {
-  require 0 <= start <= operations.size
-  claim result == next_use(operations, qubit, start)
-
-  for at in start..operations.size {
-    if operations[at].has(qubit) { return at }
-  }
-
-  operations.size
-}
-
-// Returns the first operation from `start` on that uses a high qubit, or the number of operations.
-fn Mapping.first_miss(self, operations: [List<Int>], start: Int, low_count: Size) -> Int {
-  for at in start..operations.size {
-    if operations[at].any(qubit => @position_of(qubit) >= low_count) { return at }
-  }
-
-  operations.size
+// Returns the next operation that uses a high qubit, or the number of operations.
+fn Mapping.first_miss(self, next_uses: [Int], low_count: Size, operation_count: Size) -> Int {
+  var first = Int(operation_count)
+  for high in low_count..@bit_count() { first = min(first, next_uses[@bit_at(high)]) }
+  first
 }
 
 // Swaps in the qubits of the longest run of operations that the low positions can hold.
-fn Mapping.bring_low(self, next_uses: [Int], low_count: Size, operation_count: Size) -> Mapping {
+simd fn Mapping.bring_low(self, next_uses: [Int], low_count: Size) -> Mapping {
   require next_uses.size == @bit_count()
   claim result.bit_count() == @bit_count()
   claim are_furthest_out(self, result, next_uses, low_count)
 
-  // The run ends at the operation that needs one qubit too many.
-  end = next_uses.sorted().get(low_count) else operation_count
   var layout = copy self
   for high in low_count..@bit_count() {
     invariant layout.bit_count() == @bit_count()
     invariant every position in high..@bit_count() { layout.bit_at(position) == @bit_at(position) }
     invariant are_furthest_out(self, layout, next_uses, low_count)
 
-    if next_uses[layout.bit_at(high)] < end {
+    // A qubit is in that run if it fits, along with all that are needed as soon.
+    needed = next_uses[layout.bit_at(high)]
+    if next_uses.count(at => at <= needed) <= low_count {
       layout = layout.then_swap(layout.furthest_low(next_uses, low_count), high)
     }
   }
@@ -118,12 +96,10 @@ fn Mapping.furthest_low(self, next_uses: [Int], low_count: Size) -> Int {
   claim 0 <= result < low_count
   claim every low in 0..low_count { next_uses[@bit_at(low)] <= next_uses[@bit_at(result)] }
 
-  var furthest = 0
-  for low in 1..low_count {
-    if next_uses[@bit_at(low)] >= next_uses[@bit_at(furthest)] { furthest = low }
-  }
-
-  furthest
+  // Each is ranked by one number, so that choosing takes no branch.
+  var best = 0
+  for low in 0..low_count { best = max(best, next_uses[@sources[low]] * 64 + low) }
+  best % 64
 }
 
 // The claims above are written in these terms, which are never compiled.

@@ -1,5 +1,5 @@
 // Slow, obvious versions that the tests compare the package with, and random inputs for them.
-import indexbits { Mapping }
+import indexbits { Error, Mapping, Stage }
 import random
 
 // A mapping as a user would write it down.
@@ -43,3 +43,41 @@ pub fn Request.permuted<T: Plain>(self, items: [T]) -> List<T> {
 
 // Returns a list in which each item is its own index.
 pub fn numbered(bit_count: Size) -> List<Int> { List.filled_by(1 << bit_count, index => index) }
+
+// Plans by searching the operations again for each stage.
+pub fn plan(first: Mapping, operations: [List<Int>], low_count: Size) -> List<Stage> {
+  for number, qubits in operations {
+    for qubit in qubits {
+      if not (0 <= qubit < first.bit_count()) { fail Error.no_such_bit(qubit) }
+    }
+
+    if Set.of(qubits).size > low_count { fail Error.too_many_qubits(number) }
+  }
+
+  var stages = List<Stage>(), layout = first
+  for at, qubits in operations {
+    is_missed = qubits.any(qubit => layout.position_of(qubit) >= low_count)
+    if is_missed { layout = bring_low(layout, operations[at..], low_count) }
+    if is_missed or at == 0 { stages.push(Stage { start: at, end: at, layout }) }
+    stages[stages.size - 1].end = at + 1
+  }
+
+  stages
+}
+
+fn bring_low(before: Mapping, operations: [List<Int>], low_count: Size) -> Mapping {
+  next_uses = List.filled_by(before.bit_count(), qubit => {
+    operations.find_where(qubits => qubits.has(qubit)) else operations.size
+  })
+
+  end = next_uses.sorted()[low_count]
+  lows = List.filled_by(low_count, low => low)
+  var layout = before
+  for high in low_count..layout.bit_count() {
+    if next_uses[layout.bit_at(high)] >= end { continue }
+    furthest = lows.max_by(low => (next_uses[layout.bit_at(low)], low)) else panic("none is low")
+    layout = layout.then_swap(furthest, high)
+  }
+
+  layout
+}

@@ -42,6 +42,46 @@ test "an operation that can't be run is refused" {
   expect outline(3, [[0]], 0) fails :too_many_qubits(0)
 }
 
+test "the first operation that can't be run is the one that's reported" {
+  var operations = List<List<Int>>.filled(200, [0, 1, 1, 0])
+  operations[199] = [7]
+  operations[70] = [0, 1, 2]
+  expect outline(3, operations, 2) fails :too_many_qubits(70)
+  operations[70].push(64)
+  expect outline(3, operations, 2) fails :no_such_bit(64)
+}
+
+test "a Fourier transform is planned as the plain version does" {
+  var operations = List<List<Int>>()
+  for qubit in 0..28 {
+    for later in qubit..28 { operations.push([qubit, later]) }
+  }
+
+  (first, low_count) = (Mapping.identity(28), each(2, 14, 20, 28))
+  expect plan(first, operations, low_count) == plain.plan(first, operations, low_count)
+}
+
+test "lists that end at the edge of a word are planned as the plain version does" {
+  // Qubit 3 is only used last, and qubit 4 is never used.
+  var operations: List<List<Int>> = List.filled_by(each(62, 63, 64, 127, 128), at => [at % 3])
+  operations.push([3])
+  expect plan(Mapping.identity(5), operations, 2) == plain.plan(Mapping.identity(5), operations, 2)
+}
+
+test "random lists are planned as the plain version does" (seed: u32) {
+  var rng = random.new(seed)
+  qubit_count = 1 + rng.below(indexbits.max_bits)
+  low_count = rng.below(qubit_count + 2)
+  first = random_request(edit rng, qubit_count).mapping()
+
+  // The higher qubits are rare, so that some have long gaps between their uses.
+  operations = List.filled_by(rng.below(300), _ => {
+    List.filled_by(rng.below(min(low_count, 5) + 1), _ => rng.below(1 + rng.below(qubit_count)))
+  })
+
+  expect plan(first, operations, low_count) == plain.plan(first, operations, low_count)
+}
+
 // Tries every choice of low qubits for every operation, and counts the times that it has to change.
 fn fewest_changes(layout: Mapping, operations: [List<Int>], low_count: Int) -> Int {
   choices =
