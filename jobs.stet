@@ -31,6 +31,7 @@ type Job {
   // The index bits that vary within a tile.
   tile_mask: Int,
 
+  // The size of a full tile.
   tile_bits: TileBits,
 
   // The index of each tile's first item. The pass sends these tiles to each other.
@@ -81,14 +82,15 @@ fn Job.next_bit(self) -> Int { 1 << (@slice_bits - 1) }
 // The bits that a job could be divided by.
 fn Job.choices(self) -> Int { (@held | @next_bit()) & ~unused_bits & ~@tile_mask }
 
-fn Job.is_small(self, tiles: IndexSet) -> Bool {
-  tiles.steps.size + @tile_mask.count_ones() <= min_tiles_per_job_bits + @tile_bits
+// How many times a job's tiles could be halved, and still be enough for a job.
+fn Job.spare_halvings(self, tiles: IndexSet) -> Int {
+  tiles.steps.size + @tile_mask.count_ones() - @tile_bits - min_tiles_per_job_bits
 }
 
 // Returns jobs with the same slices, which do this one's work if they're run one after another.
 fn Job.turns(self, pass: Mapping) -> List<Job> {
   tiles = @tiles else return []
-  if @is_small(tiles) or @kept_parity(pass, tiles) is not none { return [self] }
+  if @spare_halvings(tiles) < 2 or @kept_parity(pass, tiles) is not none { return [self] }
   mask = find_subset(@choices(), mask => pass.can_take_turns(tiles, mask)) else return [self]
   changers = pass.parity_changers(mask)
   [false, true].map(odd => Job { ..self, tiles: tiles.with_parity(changers, odd) })
@@ -99,9 +101,10 @@ fn Job.useful_division(self, pass: Mapping) -> Division? {
   if @divisions(pass, 1) == 0 { none } else { @division(pass) }
 }
 
+// Returns none if the job is too small to divide, or would need more slices.
 fn Job.division(self, pass: Mapping) -> Division? {
   tiles = try @tiles
-  if @is_small(tiles) { return none }
+  if @spare_halvings(tiles) < 1 { return none }
 
   // Dividing by an unused bit gives one job both halves of every slice, and the other nothing.
   mask = try (@kept_parity(pass, tiles) else find_subset(@held & unused_bits, _ => true))
@@ -109,6 +112,7 @@ fn Job.division(self, pass: Mapping) -> Division? {
   Division { mask, start_steps: [a, b, c, d, e, @next_bit()] }
 }
 
+// Returns a mask whose parity none of the tiles changes.
 fn Job.kept_parity(self, pass: Mapping, tiles: IndexSet) -> Int? {
   find_subset(@choices(), mask => pass.keeps_parity(tiles, mask))
 }

@@ -99,10 +99,12 @@ fn Mapping.working_tile(self, tile_bits: TileBits) -> Int {
   needed_row_bits = tile_bits / 3
   wanted_row_bits = max(needed_row_bits, tile_bits / 2 - 1)
   var tile = 0
-  for bit in 0..min(@bit_count(), tile_bits) {
+  for bit in 0..@bit_count() {
+    is_too_small = bit < wanted_row_bits or tile.count_ones() < 2 * tile_bits / 3
+    limit = if is_too_small { tile_bits } else { tile_bits - 3 }
+    if tile.count_ones() >= limit { break }
     if (tile >> bit) & 1 == 1 { continue }
     grown = tile | mask_of(@cycle_from(bit))
-    limit = if bit < wanted_row_bits { tile_bits } else { tile_bits - 3 }
     if grown.count_ones() > limit { continue }
     if bit < needed_row_bits or @divisions(grown, tile_bits) >= @divisions(tile, tile_bits) {
       tile = grown
