@@ -157,6 +157,8 @@ fn Job.divisions(self, pass: Mapping, limit: Int) -> Int {
     if fewest == 0 { break }
     parts = turn.parts(turn.division(pass) else return 0)
     gained = parts.size - 1
+
+    // allow(may-not-terminate): each call halves the slices.
     fewest = gained + parts[0].divisions(pass, fewest - gained)
   }
 

@@ -53,12 +53,20 @@ pub fn Mapping.of(positions: [Int], flipped: [Int] = []) -> Mapping fails Error 
 
   var targets = unmoved, sources = unmoved
   for bit, position in positions {
+    invariant every k in 0..bit {
+      targets[k] == positions[k] and sources[k] < count and positions[sources[k]] == k
+    }
+
+    invariant every k in bit..max_bits { targets[k] == k and sources[k] == k }
+
     targets[bit] = u8(position)
     sources[bit] = u8(positions.find(bit) else panic("with no repeats, every position is used"))
   }
 
   var flips: u64 = 0
-  for bit in flipped {
+  for at, bit in flipped {
+    invariant every k in 0..64 { has_bit(flips, k) == flipped[..at].has(k) }
+
     // That could mean one flip, or two that cancel out.
     if is_set(flips, bit) { fail :repeated_flip(bit) }
     flips = inverted_if(true, flips, bit)
@@ -171,6 +179,15 @@ pub fn Mapping.then(self, next: Mapping) -> Mapping {
 
   var positions = unmoved, sources = unmoved, flips = @flips
   for bit in 0..@count {
+    invariant every k in 0..max_bits {
+      positions[k] == (if k < bit { next.positions[@positions[k]] } else { k })
+        and sources[k] == (if k < bit { @sources[next.sources[k]] } else { k })
+    }
+
+    invariant every k in 0..64 {
+      has_bit(flips, k) == (has_bit(@flips, k) != (k < bit and has_bit(next.flips, @positions[k])))
+    }
+
     positions[bit] = next.positions[@positions[bit]]
     sources[bit] = @sources[next.sources[bit]]
     flips = inverted_if(next.is_flipped(@positions[bit]), flips, bit)
@@ -220,4 +237,18 @@ pub fn Mapping.then_flip(self, position: Int) -> Mapping {
   }
 
   Mapping { ..self, flips: inverted_if(true, @flips, @sources[position]) }
+}
+
+// Mappings that treat every bit alike are equal.
+proof fn equal_by_bits(a: Mapping, b: Mapping) {
+  require a.count == b.count
+  claim if every bit in 0..a.count {
+    a.position_of(bit) == b.position_of(bit) and a.is_flipped(bit) == b.is_flipped(bit)
+  } {
+    a == b
+  } by {
+    prove every k in 0..max_bits { a.positions[k] == b.positions[k] }
+    prove every k in 0..max_bits { a.sources[k] == b.sources[k] }
+    prove every k in 0..64 { has_bit(a.flips, k) == has_bit(b.flips, k) }
+  }
 }

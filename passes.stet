@@ -26,6 +26,7 @@ pub fn Mapping.passes(self, tile_bits: TileBits = default_tile_bits) -> List<Map
   // Turning a cycle by one step is the same as reflecting it twice, about two neighboring axes. A
   // reflection only swaps bits in pairs, so it always fits.
   reflection = @reflect_cycles()
+  proof equal_by_bits(reflection.then(reflection.inverse().then(self)), self)
   [reflection, reflection.inverse().then(self)]
 }
 

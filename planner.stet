@@ -13,7 +13,8 @@ pub data Stage { start: Int, end: Int, layout: Mapping }
 // operations as fit, since they all come for the price of one pass.
 pub fn plan(layout: Mapping, operations: [List<Int>], low_count: Size) -> List<Stage> fails Error {
   claim succeeds == every qubits in operations {
-    Set.of(qubits).size <= low_count and every qubit in qubits { 0 <= qubit < layout.bit_count() }
+    (qubits.size <= low_count or Set.of(qubits).size <= low_count)
+      and every qubit in qubits { 0 <= qubit < layout.bit_count() }
   }
 
   claim if succeeds { cover(result, operations.size) }
@@ -27,12 +28,15 @@ pub fn plan(layout: Mapping, operations: [List<Int>], low_count: Size) -> List<S
 
   all_uses = Uses.of(operations, layout.bit_count(), low_count)
   var stages = List<Stage>(), current = copy layout, start = 0
-  var next_uses = List.filled_by(layout.bit_count(), qubit => Int(all_uses.next(qubit, 0)))
+  var next_uses: List<Size> = List.filled_by(layout.bit_count(), qubit => all_uses.next(qubit, 0))
   while start < operations.size {
     invariant 0 <= start <= operations.size and cover(stages, start)
     invariant current == if stages.is_empty() { layout } else { stages[stages.size - 1].layout }
     invariant current.bit_count() == layout.bit_count() and next_uses.size == layout.bit_count()
-    invariant every qubit, at in next_uses { at == next_use(operations, qubit, start) }
+    invariant every qubit, at in next_uses {
+      all_uses.is_first(qubit, start, at) and at == next_use(operations, qubit, start)
+    }
+
     invariant every number, stage in stages {
       before = if number == 0 { layout } else { stages[number - 1].layout }
       is_ready(stage, operations, low_count)
@@ -48,10 +52,9 @@ pub fn plan(layout: Mapping, operations: [List<Int>], low_count: Size) -> List<S
     end = current.first_miss(next_uses, low_count, operations.size)
     if end == start { panic("an operation that fits wasn't brought low") }
     stages.push(Stage { start, end, layout: current })
-
-    // Only the low qubits can have been used, and the search for each never goes back.
-    for qubit in current.sources[..min(low_count, current.bit_count())] {
-      next_uses[qubit] = all_uses.next(qubit, max(next_uses[qubit], end))
+    all_uses.advance(edit next_uses, end, current, low_count, proof_only(start))
+    prove every qubit, at in next_uses { at == next_use(operations, qubit, end) } by {
+      first_use_is_next(all_uses, operations, qubit, end, at)
     }
 
     start = end
@@ -60,15 +63,53 @@ pub fn plan(layout: Mapping, operations: [List<Int>], low_count: Size) -> List<S
   stages
 }
 
+// Brings each qubit's next use up to date, at the end of a stage that had this layout.
+fn Uses.advance(
+  self,
+  edit next_uses: [Size],
+  end: Size,
+  layout: Mapping,
+  low_count: Size,
+  start: ProofOnly<Int>,
+) {
+  require next_uses.size == @qubit_count,
+    layout.bit_count() == @qubit_count,
+    end <= @operation_count
+  proved require start <= end and every qubit, at in next_uses {
+    @is_first(qubit, start, at) and (is_low(layout, qubit, low_count) or end <= at)
+  }
+
+  claim every qubit, at in next_uses { @is_first(qubit, end, at) }
+
+  // Only the low qubits can have been used, and the search for each never goes back.
+  for low in 0..min(low_count, layout.bit_count()) {
+    invariant every other, at in next_uses {
+      if layout.position_of(other) < low {
+        @is_first(other, end, at)
+      } else {
+        at == (old next_uses)[other]
+      }
+    }
+
+    qubit = layout.bit_at(low)
+    next_uses[qubit] = @next(qubit, max(next_uses[qubit], end))
+  }
+}
+
 // Returns the next operation that uses a high qubit, or the number of operations.
-fn Mapping.first_miss(self, next_uses: [Int], low_count: Size, operation_count: Size) -> Int {
+fn Mapping.first_miss(self, next_uses: [Size], low_count: Size, operation_count: Size) -> Int {
+  require next_uses.size == @bit_count()
+  claim 0 <= result <= operation_count
+    and (result == operation_count or next_uses.any(at => at == result))
+  claim every qubit, at in next_uses { is_low(self, qubit, low_count) or result <= at }
+
   var first = Int(operation_count)
   for high in low_count..@bit_count() { first = min(first, next_uses[@bit_at(high)]) }
   first
 }
 
 // Swaps in the qubits of the longest run of operations that the low positions can hold.
-simd fn Mapping.bring_low(self, next_uses: [Int], low_count: Size) -> Mapping {
+simd fn Mapping.bring_low(self, next_uses: [Size], low_count: Size) -> Mapping {
   require next_uses.size == @bit_count()
   claim result.bit_count() == @bit_count()
   claim are_furthest_out(self, result, next_uses, low_count)
@@ -91,14 +132,25 @@ simd fn Mapping.bring_low(self, next_uses: [Int], low_count: Size) -> Mapping {
 
 // Returns the low position whose qubit's next use is furthest away. A tie goes to the highest
 // position, since a pass has longer rows if the lowest bits stay put.
-fn Mapping.furthest_low(self, next_uses: [Int], low_count: Size) -> Int {
+fn Mapping.furthest_low(self, next_uses: [Size], low_count: Size) -> Int {
   require next_uses.size == @bit_count(), 0 < low_count <= @bit_count()
   claim 0 <= result < low_count
   claim every low in 0..low_count { next_uses[@bit_at(low)] <= next_uses[@bit_at(result)] }
 
   // Each is ranked by one number, so that choosing takes no branch.
   var best = 0
-  for low in 0..low_count { best = max(best, next_uses[@sources[low]] * 64 + low) }
+  for low in 0..low_count {
+    invariant if low == 0 {
+      best == 0
+    } else {
+      0 <= best % 64 < low and best / 64 == next_uses[@bit_at(best % 64)]
+    }
+
+    invariant every earlier in 0..low { next_uses[@bit_at(earlier)] <= best / 64 }
+
+    best = max(best, next_uses[@bit_at(low)] * 64 + low)
+  }
+
   best % 64
 }
 
@@ -111,6 +163,24 @@ pub spec fn next_use(operations: [List<Int>], qubit: Int, start: Int) -> Int {
 
   if not (0 <= start < operations.size) { return operations.size }
   if operations[start].has(qubit) { start } else { next_use(operations, qubit, start + 1) }
+}
+
+// The table gives the same answer as searching the operations.
+proof fn first_use_is_next(
+  all_uses: Uses,
+  operations: [List<Int>],
+  qubit: Int,
+  start: Int,
+  at: Int,
+) {
+  require all_uses.describes(operations), 0 <= qubit < all_uses.qubit_count
+  require 0 <= start, all_uses.is_first(qubit, start, at)
+  claim at == next_use(operations, qubit, start)
+  decreases at - start
+
+  if start < at {
+    first_use_is_next(all_uses, operations, qubit, start + 1, at)
+  }
 }
 
 // The stages take the first `count` operations once each, in order.
@@ -156,7 +226,7 @@ pub spec fn displaces_furthest(
 spec fn are_furthest_out(
   before: Mapping,
   after: Mapping,
-  next_uses: [Int],
+  next_uses: [Size],
   low_count: Int,
 ) -> Bool {
   every displaced, displaced_use in next_uses {

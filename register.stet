@@ -87,6 +87,8 @@ pub fn Register.pending(self) -> Mapping {
   claim result.bit_count() == @layout.bit_count() and @stored.then(result) == @layout
   claim result.is_identity() == (@layout == @stored)
 
+  proof equal_by_bits(@stored.then(@stored.inverse().then(@layout)), @layout)
+  proof equal_by_bits(@layout, @stored)
   @stored.inverse().then(@layout)
 }
 

@@ -44,6 +44,7 @@ fn run_pass<T: Plain>(edit items: [T], pass: Mapping, tile_bits: TileBits) {
   )
 }
 
+// Does a job, given its slices in order.
 fn run_job<T: Plain>(
   tiling: Tiling,
   job: Job,
@@ -82,6 +83,7 @@ fn run_job<T: Plain>(
 ) {
   for turn in job.turns(tiling.pass) {
     if turn.useful_division(tiling.pass) is some(division) {
+      // allow(may-not-terminate): each division halves the slices, after at most 62 shuffles.
       divide_job(
         tiling,
         turn,
@@ -194,6 +196,8 @@ fn run_job<T: Plain>(
   }
 }
 
+// Shuffles the halves of a job's slices until each part's are together, and then runs both parts.
+// The order of the last call's arguments has to match `Division.shuffled`.
 fn divide_job<T: Plain>(
   tiling: Tiling,
   job: Job,
