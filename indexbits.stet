@@ -5,8 +5,6 @@ pub module
 
 part mapping, passes, parity, jobs, slices, tiles, sweeps, register, uses, planner
 
-import arrays
-import hint
 import parallel
 
 // Why a request was refused.

@@ -11,7 +11,13 @@ pub type BitCount = Int where 0 <= it <= max_bits
 // their own.
 type BitTable = [u8; max_bits]
 
-const unmoved: BitTable = arrays.filled_by<max_bits, u8>(bit => u8(bit))
+const unmoved: BitTable = bits_in_order()
+
+fn bits_in_order() -> BitTable {
+  var bits = [u8(0); max_bits]
+  for bit in 0..max_bits { bits[bit] = u8(bit) }
+  bits
+}
 
 // A rearrangement of an index's bits, some of which may also be flipped. Bit 0 is the lowest.
 pub type Mapping { count: BitCount, positions: BitTable, sources: BitTable, flips: u64 }

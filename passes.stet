@@ -9,7 +9,7 @@ part of indexbits
 // A tile has at most 2^tile_bits items. It takes two bits to hold a swap.
 pub type TileBits = Int where 2 <= it <= max_bits
 
-// That's 256 KB of complex doubles, so a pass's two buffers fit in a level 2 cache.
+// That's 256 KB of complex doubles, so a tile and its buffer fit in a level 2 cache.
 pub const default_tile_bits = 14
 
 // Returns the mappings that `permute` would make a pass over the array for, in order.
@@ -37,7 +37,8 @@ fn Mapping.fits_one_pass(self, tile_bits: TileBits) -> Bool {
     and tile.count_ones() >= min(2 * tile_bits / 3, @bit_count())
 }
 
-// Chooses a tile's bits. It takes each cycle that still fits, starting from the lowest bit.
+// Returns the largest tile's bits. It takes each cycle that still fits, starting from the lowest
+// bit.
 fn Mapping.tile_mask(self, tile_bits: TileBits) -> Int {
   var tile = 0
   for bit in 0..@bit_count() {

@@ -111,7 +111,6 @@ simd fn trade_lines<T: Plain, n>(
   places: [Size],
   placement: Placement,
 ) {
-  hint.no_inline()
   lines = placement.lines[..]
   var within = [Size(0); n]
   within.copy_from(placement.within_line)
@@ -142,7 +141,6 @@ simd fn trade_rows<T: Plain>(
   places: [Size],
   line_count: Size,
 ) {
-  hint.no_inline()
   for number, row in rows {
     soon = sweep.row_after(rows, number)
     edit held = buffer[places[number]..][..line_count * items_per_line]
