@@ -106,6 +106,9 @@ fn Job.division(self, pass: Mapping) -> Division? {
   tiles = try @tiles
   if @spare_halvings(tiles) < 1 { return none }
 
+  // A row has to stay in one slice.
+  if @slice_bits <= (~@tile_mask).trailing_zeros() { return none }
+
   // Dividing by an unused bit gives one job both halves of every slice, and the other nothing.
   mask = try (@kept_parity(pass, tiles) else find_subset(@held & unused_bits, _ => true))
   [a, b, c, d, e] = @start_steps

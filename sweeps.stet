@@ -35,7 +35,7 @@ fn move_tiles<T: Plain>(job: Job, tiling: Tiling, with_slice: fn(SliceNumber, fn
   // A tile has the same rows in each of its slices, whose numbers differ from the first's by these.
   rows = tiling.row_offsets[..tiling.row_offsets.partition_point(offset => offset <= within)]
   slice_steps = tiling.row_offsets.chunks(rows.size)
-    .map(offsets => { job.slice_of(tiles.first | offsets[0]) ^ first_slice })
+    .map(offsets => job.slice_of(tiles.first | offsets[0]) ^ first_slice)
 
   var buffer = List<T>(), sweep_count = 0
   with_slice(first_slice, (edit items) => buffer.grow_to(tiling.buffer_size, items[0]))

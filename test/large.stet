@@ -36,4 +36,12 @@ fn main() {
     for _ in 0..swaps { positions.swap(rng.below(qubits), rng.below(qubits)) }
     reorder_and_check(positions, flipped: [rng.below(qubits)])
   }
+
+  // A plan's stages swap low bits with high ones, which leaves no bit to divide the jobs at.
+  for flip_count in [0, 0, 1, 6] {
+    var positions = copy bits, highs = copy bits[qubits / 2..]
+    rng.shuffle(edit highs)
+    for low, high in highs { positions.swap(low, high) }
+    reorder_and_check(positions, flipped: highs[..flip_count])
+  }
 }
