@@ -162,12 +162,6 @@ pub fn Mapping.destination(self, index: Int) -> Int {
 
   var moved: u64 = 0
   for position, bit in @sources[..@count] {
-    invariant moved < 1 << position
-    invariant every k in 0..64 {
-      has_bit(moved, k)
-        == (k < position and has_bit(u64(index), @sources[k]) != has_bit(@flips, @sources[k]))
-    }
-
     moved |= if is_set(u64(index), bit) != is_set(@flips, bit) { u64(1) << position } else { 0 }
   }
 

@@ -30,7 +30,6 @@ pub fn plan(layout: Mapping, operations: [List<Int>], low_count: Size) -> List<S
   var stages = List<Stage>(), current = copy layout, start = 0
   var next_uses: List<Size> = List.filled_by(layout.bit_count(), qubit => all_uses.next(qubit, 0))
   while start < operations.size {
-    invariant 0 <= start <= operations.size and cover(stages, start)
     invariant current == if stages.is_empty() { layout } else { stages[stages.size - 1].layout }
     invariant current.bit_count() == layout.bit_count() and next_uses.size == layout.bit_count()
     invariant every qubit, at in next_uses {
@@ -116,8 +115,9 @@ simd fn Mapping.bring_low(self, next_uses: [Size], low_count: Size) -> Mapping {
 
   var layout = copy self
   for high in low_count..@bit_count() {
-    invariant layout.bit_count() == @bit_count()
     invariant every position in high..@bit_count() { layout.bit_at(position) == @bit_at(position) }
+
+    // Each swap keeps the rule, since it displaces the furthest of those that are still low.
     invariant are_furthest_out(self, layout, next_uses, low_count)
 
     // A qubit is in that run if it fits, along with all that are needed as soon.
@@ -145,8 +145,6 @@ fn Mapping.furthest_low(self, next_uses: [Size], low_count: Size) -> Int {
     } else {
       0 <= best % 64 < low and best / 64 == next_uses[@bit_at(best % 64)]
     }
-
-    invariant every earlier in 0..low { next_uses[@bit_at(earlier)] <= best / 64 }
 
     best = max(best, next_uses[@bit_at(low)] * 64 + low)
   }

@@ -17,6 +17,7 @@ pub proof fn no_two_indexes_collide(mapping: Mapping, a: Int, b: Int) {
   require 0 <= a < 1 << mapping.bit_count(), 0 <= b < 1 << mapping.bit_count()
   claim if mapping.destination(a) == mapping.destination(b) { a == b }
 
+  // The inverse takes their one destination back to each of them.
   an_inverse_undoes(mapping, a)
   an_inverse_undoes(mapping, b)
 }

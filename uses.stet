@@ -49,13 +49,6 @@ fn Uses.of(operations: [List<Int>], qubit_count: BitCount, low_count: Size) -> U
       has_bit(words[at / block_size * qubit_count + qubit], at % block_size)
         == (at < operations.size and operations[at].has(qubit))
     }
-  } by {
-    prove marks(
-      words[at / block_size * qubit_count + qubit],
-      operations,
-      qubit,
-      at / block_size * block_size,
-    )
   }
 
   Uses { qubit_count, operation_count: operations.size, words }
@@ -72,7 +65,6 @@ fn mark_uses(edit words: [u64], operations: [List<Int>], start: Size, low_count:
 
   words.fill(0)
   for at in 0..min(block_size, operations.size - start) {
-    invariant every done in start..start + at { can_run(operations[done], words.size, low_count) }
     invariant every other, word in words {
       every k in 0..64 {
         has_bit(word, k) == (k < at and operations[start + k].has(other))
@@ -81,7 +73,6 @@ fn mark_uses(edit words: [u64], operations: [List<Int>], start: Size, low_count:
 
     qubits = operations[start + at]
     for number, qubit in qubits {
-      invariant every earlier in qubits[..number] { 0 <= earlier < words.size }
       invariant every other, word in words {
         every k in 0..64 {
           has_bit(word, k)
