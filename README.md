@@ -50,20 +50,22 @@ The items can be of any plain type, such as your own record of two F64s. demo/ma
 A stage's layout is the whole layout, so moving to it undoes any swap or flip that you requested after planning. Plan again if you make one.
 
 ## Speed
-Any reordering takes one or two passes. Separate swaps and flips, however many, take one, and so does each stage of a plan. A pass works on tiles of up to 2^14 items, with two buffers of about that size for each core. For another cache or item size, pass `tile_bits` to `permute` or `Register.new`.
+Any reordering takes one or two passes. Separate swaps and flips, however many, take one, and so does each stage of a plan. A pass works on tiles of up to 2^14 items, and usually 2^11 or 2^12, with one buffer of about that size for each core. For another cache or item size, pass `tile_bits` to `permute` or `Register.new`.
 
-These are for 2^30 complex doubles (16 GB) on four cores of an AMD EPYC, where the package used about 5 MB beyond the array. To time your own machine, run `stet build bench/main.stet -o tmp/bench && tmp/bench 30`.
+These are for 2^30 complex doubles (16 GB) on four cores of a shared AMD EPYC, where the program used about 4 MB beyond the array. To time your own machine, run `stet build bench/main.stet -o tmp/bench && tmp/bench 30`.
 
 | Reordering | Passes | Seconds |
 |-|-:|-:|
-| A plain loop over the array on one core, for comparison | 1 | 0.73 |
-| Swap the lowest bit and the highest | 1 | 0.36 |
-| Bring six bits low | 1 | 0.38 |
-| Bring eight bits low, including three of the top four | 1 | 0.70 |
-| Reverse the bits | 1 | 2.1 |
-| Rotate the bits by one | 2 | 3.2 |
+| A plain loop over the array on one core, for comparison | 1 | 0.79 |
+| Swap the lowest bit and the highest | 1 | 0.29 |
+| Bring six bits low | 1 | 0.37 |
+| Bring eight bits low, including three of the top four | 1 | 0.39 |
+| Reverse the bits | 1 | 0.51 |
+| Rotate the bits by one | 2 | 1.1 |
 
-Cores divide a pass at high bits that it leaves alone. So a pass that moves or flips all of the top three bits, as a reversal does, runs on one core.
+bench/simulation.stet times a simulator's whole run on 2^28 items. Its 251 passes take about 28 s there. Planning two million operations takes under 0.1 s, and a plan takes 144 bytes for each stage.
+
+With the default tiles, separate swaps on a large array are shared among the cores, though a reversal only makes four jobs at a time. A pass that sends most of the top bits around longer cycles, or swaps them and flips one of each pair, may get fewer cores, or just one.
 
 ## What's proved
 These cover the calls that return. It isn't proved that no call panics.
@@ -76,6 +78,6 @@ These cover the calls that return. It isn't proved that no call panics.
 - No qubit that stays low is next used later than one that's displaced.
 
 ## What's only tested
-- That the passes put every value, bit for bit, at its destination. They're compared with a plain version on every mapping of up to four bits, on random larger ones, and through random sequences of requests. test/large.stet checks every value of a 256 MB array, on real threads.
-- That each pass's tiles stay within `tile_bits`, and that separate swaps take one pass.
-- That a plan moves only the qubits that it needs, and has the fewest reorderings, which is compared with trying every choice.
+- That the passes put every value, bit for bit, at its destination. They're compared with a plain version on every mapping of up to four bits, on random larger ones, and through random sequences of requests. On real threads, test/large.stet checks every value of a 256 MB array, and test/many.stet those of 10,000 small ones.
+- That each pass's tiles stay within `tile_bits`, and that separate swaps take one pass and are shared among the cores.
+- That a plan moves only the qubits that it needs, and has the fewest reorderings, which is compared with trying every choice. Whole plans, including how ties are broken, are compared with a plain version.
