@@ -37,11 +37,9 @@ fn move_tiles<T: Plain>(job: Job, tiling: Tiling, with_slice: fn(SliceNumber, fn
   slice_steps = tiling.row_offsets.chunks(rows.size)
     .map(offsets => job.slice_of(tiles.first | offsets[0]) ^ first_slice)
 
-  var buffer = List<T>(), sweep_count = 0
-  with_slice(first_slice, (edit items) => buffer.grow_to(tiling.buffer_size, items[0]))
-  job.each_sweep(tiles, tiling, (slice, sweep) => {
-    placement = tiling.placements[sweep_count % tiling.placements.size]
-    sweep_count += 1
+  var buffer = List<T>(), placer = Placer { moved: Mapping.identity(tiling.pass.bit_count()) }
+  with_slice(first_slice, (edit items) => buffer.grow_to(tiling.buffer.size, items[0]))
+  job.each_sweep(tiles, tiling, (slice, sweep) => placer.with_next(tiling, placement => {
     in_slice = Sweep {
       saved: sweep.saved & within,
       filled: sweep.filled & within,
@@ -60,7 +58,7 @@ fn move_tiles<T: Plain>(job: Job, tiling: Tiling, with_slice: fn(SliceNumber, fn
         }
       })
     }
-  })
+  }))
 }
 
 // Follows each cycle of tiles, and gives `run` each sweep with the slice that its tiles start in. A

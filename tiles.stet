@@ -19,6 +19,12 @@ const wanted_divisions = 2
 // A tile's target is looked up for this many bits of its index at a time.
 const digit_bits = 4
 
+// Swaps and flips never need more placements than this.
+const placements_of_swaps = 4
+
+// The size of an entry in a table, in bytes.
+const entry_size = 8
+
 // What all of a pass's tiles have in common. A tile is known by the index of its first item.
 type Tiling {
   pass: Mapping,
@@ -32,13 +38,27 @@ type Tiling {
   // What each value of each digit of a tile's index adds to its target's.
   target_terms: List<Size>,
 
-  buffer_size: Size,
+  buffer: BufferShape,
 
-  // Sweeps use these in turn, and then start again.
+  // Sweeps use these in turn, and then start again. It's empty if there would be too many to keep.
   placements: List<Placement>,
 
   // Whether items move within a tile. If not, a tile that's sent to itself can be skipped.
   rearranges_tiles: Bool,
+}
+
+// How the buffer holds a tile.
+type BufferShape {
+  // The tile's bits, in rising order. Those before `line_end` vary within a line, and those before
+  // `row_end` within a row.
+  bits: List<Int>,
+  line_end: Int,
+  row_end: Int,
+
+  // How far a step in each bit of an index goes in the buffer, in the first sweep.
+  strides: List<Int>,
+
+  size: Size,
 }
 
 // Where a tile's items are in the buffer. An item's place is the sum of an entry for its row, one
@@ -55,41 +75,75 @@ type Placement {
 
 fn Tiling.new(pass: Mapping, tile_bits: TileBits) -> Tiling {
   tile_mask = pass.working_tile(tile_bits)
-  bits = List.filled_by(pass.bit_count(), bit => bit).filter(bit => (tile_mask >> bit) & 1 == 1)
-  row_end = min((~tile_mask).trailing_zeros(), max_row_bits)
-  line_end = if row_end < line_bits { 0 } else { line_bits }
-  row_bits = bits[row_end..]
-
-  // How far a step in each bit of an index goes in the buffer, in the first sweep.
-  row_stride = (1 << row_end) + row_gap
-  var strides = List.filled_by(pass.bit_count(), bit => 1 << bit)
-  for rank, bit in row_bits { strides[bit] = row_stride << rank }
-
-  // An item that enters the buffer takes the place of the one that leaves for the same spot in a
-  // tile. So each sweep's placement is one pass further from the first, and swaps only need two.
-  var placements = List<Placement>(), moved = Mapping.identity(pass.bit_count())
-  most_sweeps = 2 << (pass.bit_count() - bits.size)
-  loop {
-    placements.push(Placement {
-      rows: source_table(moved, row_bits, strides),
-      lines: source_table(moved, bits[line_end..row_end], strides),
-      within_line: source_table(moved, bits[..line_end], strides),
-      keeps_rows_whole: row_end.all_below(bit => moved.keeps(bit)),
-    })
-
-    moved = moved.then(pass)
-    if placements.size == most_sweeps or bits.all(bit => moved.keeps(bit)) { break }
-  }
-
+  buffer = BufferShape.new(pass.bit_count(), tile_mask)
+  row_bits = buffer.bits[buffer.row_end..]
   Tiling {
     pass,
     tile_mask,
     row_offsets: sums_by_bit(row_bits.size, rank => (0, 1 << row_bits[rank])),
     target_terms: pass.target_terms(tile_mask),
-    buffer_size: row_stride << row_bits.size,
-    placements,
-    rearranges_tiles: not bits.all(bit => pass.keeps(bit)),
+    placements: buffer.placements(pass, tile_bits),
+    rearranges_tiles: not buffer.bits.all(bit => pass.keeps(bit)),
+    buffer,
   }
+}
+
+fn BufferShape.new(bit_count: BitCount, tile_mask: Int) -> BufferShape {
+  bits = List.filled_by(bit_count, bit => bit).filter(bit => (tile_mask >> bit) & 1 == 1)
+  row_end = min((~tile_mask).trailing_zeros(), max_row_bits)
+  line_end = if row_end < line_bits { 0 } else { line_bits }
+  row_stride = (1 << row_end) + row_gap
+  var strides = List.filled_by(bit_count, bit => 1 << bit)
+  for rank, bit in bits[row_end..] { strides[bit] = row_stride << rank }
+  BufferShape { size: row_stride << (bits.size - row_end), bits, line_end, row_end, strides }
+}
+
+// An item that enters the buffer takes the place of the one that leaves for the same spot in a
+// tile. So each sweep's placement is one pass further from the first, and swaps only need two. But
+// cycles of uneven lengths can need thousands, so it keeps none if they'd outgrow a tile of single
+// bytes.
+fn BufferShape.placements(self, pass: Mapping, tile_bits: TileBits) -> List<Placement> {
+  most_sweeps = 2 << (pass.bit_count() - @bits.size)
+  entries = (1 << (@bits.size - @row_end)) + (1 << (@row_end - @line_end)) + (1 << @line_end)
+  room = max((1 << tile_bits) / (entries * entry_size), placements_of_swaps)
+  var placements = List<Placement>(), moved = Mapping.identity(pass.bit_count())
+  while placements.size < room {
+    placements.push(@placement(moved))
+    moved = moved.then(pass)
+    if placements.size == most_sweeps or @bits.all(bit => moved.keeps(bit)) { return placements }
+  }
+
+  []
+}
+
+// Returns the placement that's `moved` away from the first sweep's.
+fn BufferShape.placement(self, moved: Mapping) -> Placement {
+  Placement {
+    rows: source_table(moved, @bits[@row_end..], @strides),
+    lines: source_table(moved, @bits[@line_end..@row_end], @strides),
+    within_line: source_table(moved, @bits[..@line_end], @strides),
+    keeps_rows_whole: @row_end.all_below(bit => moved.keeps(bit)),
+  }
+}
+
+// How far a job has got through the placements.
+type Placer {
+  sweep_count: Int = 0,
+
+  // If the tiling keeps no placements, the next is this far from the first.
+  moved: Mapping,
+}
+
+// Lends the placement of a job's next sweep.
+fn Placer.with_next(edit self, tiling: Tiling, use: fn(Placement)) {
+  if tiling.placements.is_empty() {
+    use(tiling.buffer.placement(@moved))
+    @moved = @moved.then(tiling.pass)
+  } else {
+    use(tiling.placements[@sweep_count % tiling.placements.size])
+  }
+
+  @sweep_count += 1
 }
 
 // Chooses the bits of the tiles that a pass is carried out in. It takes the cycles of the lowest

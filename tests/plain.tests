@@ -34,6 +34,16 @@ pub fn random_request(edit rng: random.Rng, bit_count: Size) -> Request {
   Request { positions, flipped }
 }
 
+// Sends each bit of a cycle to the position of the next one.
+pub fn around_cycles(bit_count: Size, cycles: [List<Int>], flipped: [Int]) -> Request {
+  var positions = List.filled_by(bit_count, bit => bit)
+  for cycle in cycles {
+    for at, bit in cycle { positions[bit] = cycle[(at + 1) % cycle.size] }
+  }
+
+  Request { positions, flipped }
+}
+
 // Moves the items one at a time, into a second list.
 pub fn Request.permuted<T: Plain>(self, items: [T]) -> List<T> {
   var moved = copy items
