@@ -4,6 +4,7 @@
 pub module
 
 part mapping, passes, parity, jobs, slices, tiles, sweeps, register, uses, planner
+part proofs/planning
 
 import parallel
 

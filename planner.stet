@@ -13,7 +13,7 @@ pub data Stage { start: Int, end: Int, layout: Mapping }
 // operations as fit, since they all come for the price of one pass.
 pub fn plan(layout: Mapping, operations: [List<Int>], low_count: Size) -> List<Stage> fails Error {
   claim succeeds == every qubits in operations {
-    (qubits.size <= low_count or Set.of(qubits).size <= low_count)
+    SpecSet.of(qubits).size() <= low_count
       and every qubit in qubits { 0 <= qubit < layout.bit_count() }
   }
 
@@ -21,10 +21,12 @@ pub fn plan(layout: Mapping, operations: [List<Int>], low_count: Size) -> List<S
   claim if succeeds {
     every number, stage in result {
       before = if number == 0 { layout } else { result[number - 1].layout }
-      is_ready(stage, operations, low_count)
-        and displaces_furthest(before, stage, operations, low_count)
+      may_follow(before, stage, operations, low_count)
     }
   }
+
+  claim never panics
+  claim terminates
 
   all_uses = Uses.of(operations, layout.bit_count(), low_count)
   var stages = List<Stage>(), current = copy layout, start = 0
@@ -38,18 +40,13 @@ pub fn plan(layout: Mapping, operations: [List<Int>], low_count: Size) -> List<S
 
     invariant every number, stage in stages {
       before = if number == 0 { layout } else { stages[number - 1].layout }
-      is_ready(stage, operations, low_count)
-        and displaces_furthest(before, stage, operations, low_count)
+      may_follow(before, stage, operations, low_count)
     }
 
+    invariant stages.size <= start
     decreases operations.size - start
 
-    if current.first_miss(next_uses, low_count, operations.size) == start {
-      current = current.bring_low(next_uses, low_count)
-    }
-
-    end = current.first_miss(next_uses, low_count, operations.size)
-    if end == start { panic("an operation that fits wasn't brought low") }
+    end = current.start_stage(operations, next_uses, start, low_count)
     stages.push(Stage { start, end, layout: current })
     all_uses.advance(edit next_uses, end, current, low_count, proof_only(start))
     prove every qubit, at in next_uses { at == next_use(operations, qubit, end) } by {
@@ -60,6 +57,41 @@ pub fn plan(layout: Mapping, operations: [List<Int>], low_count: Size) -> List<S
   }
 
   stages
+}
+
+// Changes the layout to that of the stage that begins with operation `start`, and returns its end.
+inline fn Mapping.start_stage(
+  edit self,
+  operations: [List<Int>],
+  next_uses: [Size],
+  start: Int,
+  low_count: Size,
+) -> Int {
+  require next_uses.size == @bit_count()
+  proved require 0 <= start < operations.size
+    and can_run(operations[start], next_uses.size, low_count)
+  proved require every qubits in operations {
+    every qubit in qubits { 0 <= qubit < next_uses.size }
+  }
+
+  proved require every qubit, at in next_uses { at == next_use(operations, qubit, start) }
+  claim start < result <= operations.size and @bit_count() == next_uses.size
+  claim every qubit, at in next_uses { is_low(self, qubit, low_count) or result <= at }
+  claim may_follow(old self, Stage { start, end: result, layout: self }, operations, low_count)
+
+  if @first_miss(next_uses, low_count, operations.size) == start {
+    proof an_operation_fits(operations[start], next_uses, start, low_count)
+    prove fits(next_uses, start, low_count)
+    self = @bring_low(next_uses, low_count)
+  }
+
+  end = @first_miss(next_uses, low_count, operations.size)
+  spec stage = Stage { start, end, layout: self }
+  prove is_ready(stage, operations, low_count)
+  prove displaces_furthest(old self, stage, operations, low_count)
+  prove low_count >= @bit_count() or end <= next_uses[@bit_at(low_count)] <= operations.size
+  prove moves_only_for_need(old self, stage, operations, low_count)
+  end
 }
 
 // Brings each qubit's next use up to date, at the end of a stage that had this layout.
@@ -75,10 +107,13 @@ fn Uses.advance(
     layout.bit_count() == @qubit_count,
     end <= @operation_count
   proved require start <= end and every qubit, at in next_uses {
-    @is_first(qubit, start, at) and (is_low(layout, qubit, low_count) or end <= at)
+    @is_first(qubit, start, at)
+      and at <= @operation_count
+      and (is_low(layout, qubit, low_count) or end <= at)
   }
 
   claim every qubit, at in next_uses { @is_first(qubit, end, at) }
+  claim never panics
 
   // Only the low qubits can have been used, and the search for each never goes back.
   for low in 0..min(low_count, layout.bit_count()) {
@@ -99,7 +134,8 @@ fn Uses.advance(
 fn Mapping.first_miss(self, next_uses: [Size], low_count: Size, operation_count: Size) -> Int {
   require next_uses.size == @bit_count()
   claim 0 <= result <= operation_count
-    and (result == operation_count or next_uses.any(at => at == result))
+  claim result == operation_count
+    or any qubit, at in next_uses { at == result and not is_low(self, qubit, low_count) }
   claim every qubit, at in next_uses { is_low(self, qubit, low_count) or result <= at }
 
   var first = Int(operation_count)
@@ -112,6 +148,16 @@ simd fn Mapping.bring_low(self, next_uses: [Size], low_count: Size) -> Mapping {
   require next_uses.size == @bit_count()
   claim result.bit_count() == @bit_count()
   claim are_furthest_out(self, result, next_uses, low_count)
+  claim only_trades_places(self, result, low_count)
+  claim every qubit, at in next_uses {
+    if fits(next_uses, at, low_count) { is_low(result, qubit, low_count) }
+  }
+
+  claim every qubit, at in next_uses {
+    if is_low(result, qubit, low_count) and not is_low(self, qubit, low_count) {
+      fits(next_uses, at, low_count)
+    }
+  }
 
   var layout = copy self
   for high in low_count..@bit_count() {
@@ -119,10 +165,20 @@ simd fn Mapping.bring_low(self, next_uses: [Size], low_count: Size) -> Mapping {
 
     // Each swap keeps the rule, since it displaces the furthest of those that are still low.
     invariant are_furthest_out(self, layout, next_uses, low_count)
+    invariant only_trades_places(self, layout, low_count)
+    invariant every position in low_count..high {
+      not fits(next_uses, next_uses[layout.bit_at(position)], low_count)
+    }
+
+    invariant every low in 0..min(low_count, @bit_count()) {
+      layout.bit_at(low) == @bit_at(low)
+        or fits(next_uses, next_uses[layout.bit_at(low)], low_count)
+    }
 
     // A qubit is in that run if it fits, along with all that are needed as soon.
     needed = next_uses[layout.bit_at(high)]
     if next_uses.count(at => at <= needed) <= low_count {
+      proof some_low_qubit_can_leave(layout, next_uses, high, low_count)
       layout = layout.then_swap(layout.furthest_low(next_uses, low_count), high)
     }
   }
@@ -157,28 +213,12 @@ fn Mapping.furthest_low(self, next_uses: [Size], low_count: Size) -> Int {
 // The number of the first operation from `start` on that uses a qubit. If none does, it's past them
 // all.
 pub spec fn next_use(operations: [List<Int>], qubit: Int, start: Int) -> Int {
+  claim min(start, operations.size) <= result <= operations.size
+  claim every at in max(start, 0)..result { start < 0 or not operations[at].has(qubit) }
   decreases operations.size - start
 
   if not (0 <= start < operations.size) { return operations.size }
   if operations[start].has(qubit) { start } else { next_use(operations, qubit, start + 1) }
-}
-
-// The table gives the same answer as searching the operations.
-proof fn first_use_is_next(
-  all_uses: Uses,
-  operations: [List<Int>],
-  qubit: Int,
-  start: Int,
-  at: Int,
-) {
-  require all_uses.describes(operations), 0 <= qubit < all_uses.qubit_count
-  require 0 <= start, all_uses.is_first(qubit, start, at)
-  claim at == next_use(operations, qubit, start)
-  decreases at - start
-
-  if start < at {
-    first_use_is_next(all_uses, operations, qubit, start + 1, at)
-  }
 }
 
 // The stages take the first `count` operations once each, in order.
@@ -190,6 +230,21 @@ pub spec fn cover(stages: [Stage], count: Int) -> Bool {
 
 pub spec fn is_low(layout: Mapping, qubit: Int, low_count: Int) -> Bool {
   0 <= qubit < layout.bit_count() and layout.position_of(qubit) < low_count
+}
+
+// The rules for a stage, given the layout before it.
+pub spec fn may_follow(
+  before: Mapping,
+  stage: Stage,
+  operations: [List<Int>],
+  low_count: Int,
+) -> Bool {
+  opaque
+
+  is_ready(stage, operations, low_count)
+    and displaces_furthest(before, stage, operations, low_count)
+    and only_trades_places(before, stage.layout, low_count)
+    and moves_only_for_need(before, stage, operations, low_count)
 }
 
 // All of a stage's qubits are low.
@@ -237,4 +292,38 @@ spec fn are_furthest_out(
       }
     }
   }
+}
+
+// Nothing is flipped, and the only moves are of a low qubit and a high one to each other's
+// position.
+pub spec fn only_trades_places(before: Mapping, after: Mapping, low_count: Int) -> Bool {
+  after.bit_count() == before.bit_count() and every qubit in 0..before.bit_count() {
+    (was, now) = (before.position_of(qubit), after.position_of(qubit))
+    after.is_flipped(qubit) == before.is_flipped(qubit)
+      and (now == was
+        or ((was < low_count) != (now < low_count) and after.bit_at(was) == before.bit_at(now)))
+  }
+}
+
+// Nothing moves unless the stage's first operation has a qubit that's high, and each qubit that's
+// brought low is used in the stage.
+pub spec fn moves_only_for_need(
+  before: Mapping,
+  stage: Stage,
+  operations: [List<Int>],
+  low_count: Int,
+) -> Bool {
+  (stage.layout == before or any qubit in 0..before.bit_count() {
+    not is_low(before, qubit, low_count) and next_use(operations, qubit, stage.start) == stage.start
+  })
+    and every qubit in 0..before.bit_count() {
+      if is_low(stage.layout, qubit, low_count) and not is_low(before, qubit, low_count) {
+        next_use(operations, qubit, stage.start) < stage.end
+      }
+    }
+}
+
+// The low positions can hold all of the qubits that are next used by operation `last`, or sooner.
+spec fn fits(next_uses: [Size], last: Int, low_count: Int) -> Bool {
+  next_uses.count(at => at <= last) <= low_count
 }

@@ -7,6 +7,7 @@ const block_size = 64
 
 // Which operations use each qubit. Each block of operations has a word for every qubit in turn.
 type Uses { qubit_count: BitCount, operation_count: Size, words: List<u64> }
+  claim @words.size == @operation_count.ceil_div(block_size) * @qubit_count
 
 // Fails for the first operation that can't be run.
 fn Uses.of(operations: [List<Int>], qubit_count: BitCount, low_count: Size) -> Uses fails Error {
@@ -89,12 +90,21 @@ fn mark_uses(edit words: [u64], operations: [List<Int>], start: Size, low_count:
     }
 
     // A qubit that's listed twice counts once.
-    if qubits.size > low_count and Set.of(qubits).size > low_count {
+    if qubits.size > low_count and count_different(qubits) > low_count {
       return :too_many_qubits(start + at)
     }
   }
 
   none
+}
+
+fn count_different(qubits: [Int]) -> Size {
+  claim result == SpecSet.of(qubits).size()
+
+  different = Set.of(qubits)
+  proof pigeonhole(different.keys(), qubit => qubit, SpecSet.of(qubits).keys())
+  proof pigeonhole(SpecSet.of(qubits).keys(), qubit => qubit, different.keys())
+  different.size
 }
 
 // Returns the first operation from `start` on that uses a qubit, or the number of operations.
@@ -118,8 +128,7 @@ fn Uses.next(self, qubit: Size, start: Size) -> Size {
 // The claims above are written in these terms, which are never compiled.
 
 spec fn can_run(qubits: [Int], qubit_count: Int, low_count: Int) -> Bool {
-  (qubits.size <= low_count or Set.of(qubits).size <= low_count)
-    and every qubit in qubits { 0 <= qubit < qubit_count }
+  SpecSet.of(qubits).size() <= low_count and every qubit in qubits { 0 <= qubit < qubit_count }
 }
 
 spec fn can_run_block(
