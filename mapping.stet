@@ -48,6 +48,8 @@ pub fn Mapping.of(positions: [Int], flipped: [Int] = []) -> Mapping fails Error 
     }
   }
 
+  claim never panics
+
   count = positions.size
   if count > max_bits { fail :too_many_bits(count) }
   if positions.first_where(bit => not (0 <= bit < count)) is some(bit) { fail :no_such_bit(bit) }
@@ -57,6 +59,7 @@ pub fn Mapping.of(positions: [Int], flipped: [Int] = []) -> Mapping fails Error 
     if positions.find(position) != bit { fail :repeated_position(position) }
   }
 
+  proof pigeonhole_in_range(positions, position => position, 0, count)
   var targets = unmoved, sources = unmoved
   for bit, position in positions {
     invariant every k in 0..bit {
@@ -160,6 +163,8 @@ pub fn Mapping.destination(self, index: Int) -> Int {
       })
   }
 
+  claim never panics
+
   var moved: u64 = 0
   for position, bit in @sources[..@count] {
     moved |= if is_set(u64(index), bit) != is_set(@flips, bit) { u64(1) << position } else { 0 }
@@ -176,6 +181,8 @@ pub fn Mapping.then(self, next: Mapping) -> Mapping {
     result.position_of(bit) == next.position_of(@position_of(bit))
       and result.is_flipped(bit) == (@is_flipped(bit) != next.is_flipped(@position_of(bit)))
   }
+
+  claim never panics
 
   var positions = unmoved, sources = unmoved, flips = @flips
   for bit in 0..@count {
@@ -203,6 +210,8 @@ pub fn Mapping.inverse(self) -> Mapping {
     result.position_of(bit) == @bit_at(bit) and result.is_flipped(bit) == @is_flipped(@bit_at(bit))
   }
 
+  claim never panics
+
   var flips: u64 = 0
   for position in 0..@count {
     flips = inverted_if(@is_flipped(@sources[position]), flips, position)
@@ -221,6 +230,8 @@ pub fn Mapping.then_swap(self, a: Int, b: Int) -> Mapping {
       and result.is_flipped(bit) == @is_flipped(bit)
   }
 
+  claim never panics
+
   var positions = copy @positions, sources = copy @sources
   positions.swap(sources[a], sources[b])
   sources.swap(a, b)
@@ -235,6 +246,8 @@ pub fn Mapping.then_flip(self, position: Int) -> Mapping {
     result.position_of(bit) == @position_of(bit)
       and result.is_flipped(bit) == (@is_flipped(bit) != (@position_of(bit) == position))
   }
+
+  claim never panics
 
   Mapping { ..self, flips: inverted_if(true, @flips, @sources[position]) }
 }

@@ -9,6 +9,9 @@ part of indexbits
 // A tile has at most 2^tile_bits items. It takes two bits to hold a swap.
 pub type TileBits = Int where 2 <= it <= max_bits
 
+// An index, or some of its bits. jobs.stet uses five more than any array has.
+type Bits = Int where 0 <= it < 1 << (max_bits + max_held_bits)
+
 // That's 256 KB of complex doubles, so a tile and its buffer fit in a level 2 cache.
 pub const default_tile_bits = 14
 
@@ -19,6 +22,8 @@ pub fn Mapping.passes(self, tile_bits: TileBits = default_tile_bits) -> List<Map
   claim every pass in result { pass.bit_count() == @bit_count() }
   claim if result.size == 1 { result[0] == self }
   claim if result.size == 2 { result[0].then(result[1]) == self }
+  claim never panics
+  claim terminates
 
   if @is_identity() { return [] }
   if @fits_one_pass(tile_bits) { return [self] }
@@ -42,7 +47,7 @@ fn Mapping.fits_one_pass(self, tile_bits: TileBits) -> Bool {
 fn Mapping.tile_mask(self, tile_bits: TileBits) -> Int {
   var tile = 0
   for bit in 0..@bit_count() {
-    grown = tile | mask_of(@cycle_from(bit))
+    grown = tile | @cycle_mask(bit)
     if grown.count_ones() <= tile_bits { tile = grown }
   }
 
@@ -68,18 +73,56 @@ fn Mapping.reflect_cycles(self) -> Mapping {
 // Returns a bit, the position that it moves to, the one that that moves to, and so on.
 fn Mapping.cycle_from(self, start: Int) -> List<Int> {
   require 0 <= start < @bit_count()
+  claim 0 < result.size <= @bit_count() and result[0] == start
+  claim every bit in result { 0 <= bit < @bit_count() }
+  claim every at, bit in result { @position_of(bit) == (result.get(at + 1) else start) }
 
   var cycle: List<Int> = [start], bit = @position_of(start)
   while bit != start {
+    invariant 0 < cycle.size <= @bit_count() and cycle[0] == start and 0 <= bit < @bit_count()
+    invariant every each in cycle { 0 <= each < @bit_count() }
+    invariant every at, each in cycle { @position_of(each) == (cycle.get(at + 1) else bit) }
+    invariant cycle.all_distinct(each => each)
+    decreases @bit_count() - cycle.size
+
+    // Only one bit moves to each position, so the walk can't join itself partway.
+    prove every at in 1..cycle.size {
+      @position_of(cycle[at - 1]) == cycle[at] and cycle[at] != bit
+    }
+
     cycle.push(bit)
+    proof pigeonhole_in_range(cycle, each => each, 0, @bit_count())
     bit = @position_of(bit)
   }
 
   cycle
 }
 
-fn mask_of(bits: [Int]) -> Int {
-  var mask = 0
-  for bit in bits { mask |= 1 << bit }
+// Returns the bits of a cycle.
+fn Mapping.cycle_mask(self, start: Int) -> Bits {
+  require 0 <= start < @bit_count()
+  claim @keeps_together(result)
+
+  cycle = @cycle_from(start)
+  var mask: Bits = 0
+  for at, bit in cycle {
+    invariant mask < 1 << @bit_count()
+    invariant every k in 0..64 { is_one(mask, k) == cycle[..at].has(k) }
+
+    mask |= 1 << bit
+  }
+
+  prove every at, bit in cycle {
+    @bit_at(bit) == cycle[if at == 0 { cycle.size - 1 } else { at - 1 }]
+  }
+
   mask
 }
+
+// The mapping only rearranges a mask's bits among themselves, so they can make a tile.
+spec fn Mapping.keeps_together(self, mask: Bits) -> Bool {
+  mask < 1 << @bit_count()
+    and every bit in 0..@bit_count() { is_one(mask, @position_of(bit)) == is_one(mask, bit) }
+}
+
+spec fn is_one(bits: Bits, bit: Int) -> Bool { has_bit(u64(bits), bit) }

@@ -28,6 +28,8 @@ pub fn Register.new(take items: List<T>, tile_bits: TileBits = default_tile_bits
     result.layout.is_identity() and result.pending().is_identity()
   }
 
+  claim never panics
+
   if not items.size.is_power_of_two() { fail :not_a_power_of_two(items.size) }
   layout = Mapping.identity(items.size.trailing_zeros())
   Register { values: items, tile_bits, stored: layout, layout, pass_count: 0 }
@@ -38,6 +40,7 @@ pub fn Register.request(edit self, mapping: Mapping) fails Error {
   claim fails == (mapping.bit_count() != (old @layout).bit_count())
   claim @layout == if succeeds { (old @layout).then(mapping) } else { old @layout }
   claim identical(self, Register { ..old self, layout: @layout })
+  claim never panics
 
   @check_fits(mapping)
   @layout = @layout.then(mapping)
@@ -48,6 +51,7 @@ pub fn Register.swap(edit self, a: Int, b: Int) fails Error {
   claim succeeds == (0 <= a < @layout.bit_count() and 0 <= b < @layout.bit_count())
   claim @layout == if succeeds { (old @layout).then_swap(a, b) } else { old @layout }
   claim identical(self, Register { ..old self, layout: @layout })
+  claim never panics
 
   @layout.check_bit(a)
   @layout.check_bit(b)
@@ -59,6 +63,7 @@ pub fn Register.flip(edit self, position: Int) fails Error {
   claim succeeds == (0 <= position < @layout.bit_count())
   claim @layout == if succeeds { (old @layout).then_flip(position) } else { old @layout }
   claim identical(self, Register { ..old self, layout: @layout })
+  claim never panics
 
   @layout.check_bit(position)
   @layout = @layout.then_flip(position)
@@ -69,6 +74,7 @@ pub fn Register.move_to(edit self, layout: Mapping) fails Error {
   claim fails == (layout.bit_count() != (old @layout).bit_count())
   claim @layout == if succeeds { layout } else { old @layout }
   claim identical(self, Register { ..old self, layout: @layout })
+  claim never panics
 
   @check_fits(layout)
   @layout = layout
@@ -78,6 +84,7 @@ pub fn Register.move_to(edit self, layout: Mapping) fails Error {
 pub fn Register.restore(edit self) {
   claim @layout.is_identity()
   claim identical(self, Register { ..old self, layout: @layout })
+  claim never panics
 
   @layout = Mapping.identity(@layout.bit_count())
 }
@@ -86,6 +93,7 @@ pub fn Register.restore(edit self) {
 pub fn Register.pending(self) -> Mapping {
   claim result.bit_count() == @layout.bit_count() and @stored.then(result) == @layout
   claim result.is_identity() == (@layout == @stored)
+  claim never panics
 
   proof equal_by_bits(@stored.then(@stored.inverse().then(@layout)), @layout)
   proof equal_by_bits(@layout, @stored)

@@ -158,7 +158,7 @@ fn Mapping.working_tile(self, tile_bits: TileBits) -> Int {
     limit = if is_too_small { tile_bits } else { tile_bits - 3 }
     if tile.count_ones() >= limit { break }
     if (tile >> bit) & 1 == 1 { continue }
-    grown = tile | mask_of(@cycle_from(bit))
+    grown = tile | @cycle_mask(bit)
     if grown.count_ones() > limit { continue }
     if bit < needed_row_bits or @divisions(grown, tile_bits) >= @divisions(tile, tile_bits) {
       tile = grown
