@@ -62,7 +62,7 @@ fn Job.whole(pass: Mapping, tile_mask: Int, tile_bits: TileBits) -> Job {
   for rank, edit step in start_steps { step = 1 << (max_bits + rank) }
 
   // In this order, tiles that are visited together are close in memory, and so are their targets.
-  var steps = List.filled_by(pass.bit_count(), bit => 1 << bit)
+  var steps: List<Bits> = List.filled_by(pass.bit_count(), bit => 1 << bit)
   steps.retain(step => step & tile_mask == 0)
   steps.sort_by(step => min(step, 1 << pass.position_of(step.trailing_zeros())))
   Job {
@@ -122,7 +122,7 @@ fn Job.kept_parity(self, pass: Mapping, tiles: IndexSet) -> Int? {
 
 // Whether the first 32 halves go to the same job.
 fn Division.is_sorted(self) -> Bool {
-  not @start_steps[..max_held_bits].any(step => is_odd(step & @mask))
+  not @start_steps[..max_held_bits].any(step => is_odd_in(step, @mask))
 }
 
 // Renumbers the halves. This is a shift register with the longest period, so repeating it sorts
@@ -138,7 +138,7 @@ fn Job.part(self, division: Division, number: Int) -> Job {
   first_start = @first_start ^ (number * between)
   Job {
     ..self,
-    tiles: @tiles?.with_parity(division.mask, is_odd(first_start & division.mask)),
+    tiles: @tiles?.with_parity(division.mask, is_odd_in(first_start, division.mask)),
     first_start,
     start_steps: [a, b, c, d, e],
     slice_bits: @slice_bits - 1,

@@ -120,9 +120,4 @@ fn Mapping.cycle_mask(self, start: Int) -> Bits {
 }
 
 // The mapping only rearranges a mask's bits among themselves, so they can make a tile.
-spec fn Mapping.keeps_together(self, mask: Bits) -> Bool {
-  mask < 1 << @bit_count()
-    and every bit in 0..@bit_count() { is_one(mask, @position_of(bit)) == is_one(mask, bit) }
-}
-
-spec fn is_one(bits: Bits, bit: Int) -> Bool { has_bit(u64(bits), bit) }
+spec fn Mapping.keeps_together(self, mask: Bits) -> Bool { @moves_bits(mask, mask) }
