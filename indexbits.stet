@@ -4,7 +4,7 @@
 pub module
 
 part mapping, passes, parity, jobs, slices, tiles, sweeps, register, uses, planner
-part proofs/bits, proofs/parities, proofs/planning
+part proofs/bits, proofs/parities, proofs/slicings, proofs/dividing, proofs/planning
 
 import parallel
 

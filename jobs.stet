@@ -24,12 +24,20 @@ type SliceNumber = Int where 0 <= it < slice_count
 // Until a job holds that many, these stand in for the rest. A slice that starts there is empty.
 const unused_bits = (slice_count - 1) << max_bits
 
+const unused_steps: [Bits; max_held_bits] = [
+  1 << max_bits,
+  2 << max_bits,
+  4 << max_bits,
+  8 << max_bits,
+  16 << max_bits,
+]
+
 // Each job has to set up its own buffer, so it gets at least 16 full tiles' worth of items.
 const min_tiles_per_job_bits = 4
 
 type Job {
   // The index bits that vary within a tile.
-  tile_mask: Int,
+  tile_mask: Bits,
 
   // The size of a full tile.
   tile_bits: TileBits,
@@ -38,49 +46,56 @@ type Job {
   tiles: IndexSet?,
 
   // Slice 0 starts here, and each bit of a slice's number inverts the bits of one step.
-  first_start: Int,
-  start_steps: [Int; max_held_bits],
+  first_start: Bits,
+  start_steps: [Bits; max_held_bits],
 
   // Each slice that isn't empty has 2^slice_bits items.
-  slice_bits: Int,
+  slice_bits: BitCount,
 
   // Five index bits that tell the slices apart.
-  held: Int,
+  held: Bits,
 }
 
 // How the halves of a job's slices are dealt to two smaller jobs.
 type Division {
   // The parity of these index bits says which job a half goes to.
-  mask: Int,
+  mask: Bits,
 
   // Each bit of a half's number inverts the bits of one step, as for a slice.
-  start_steps: [Int; max_held_bits + 1],
+  start_steps: [Bits; max_held_bits + 1],
 }
 
-fn Job.whole(pass: Mapping, tile_mask: Int, tile_bits: TileBits) -> Job {
-  var start_steps = [0; max_held_bits]
-  for rank, edit step in start_steps { step = 1 << (max_bits + rank) }
+fn Job.whole(pass: Mapping, tile_mask: Bits, tile_bits: TileBits) -> Job {
+  proved require pass.keeps_together(tile_mask)
+  claim result.is_sound(pass) and result.tile_mask == tile_mask
+  claim every tile: Bits { result.times(tile) == Int(pass.is_tile(tile_mask, tile)) }
+  claim result.slicing() == whole_slicing(pass.bit_count())
+  claim never panics
 
   // In this order, tiles that are visited together are close in memory, and so are their targets.
-  var steps: List<Bits> = List.filled_by(pass.bit_count(), bit => 1 << bit)
-  steps.retain(step => step & tile_mask == 0)
-  steps.sort_by(step => min(step, 1 << pass.position_of(step.trailing_zeros())))
-  Job {
+  var bits = bits_of(((1 << pass.bit_count()) - 1) & ~tile_mask)
+  bits.sort_by(bit => min(bit, pass.positions[bit]))
+  steps: List<Bits> = bits.map(bit => 1 << bit)
+  proof steps_of_one_bit(steps, bits, ((1 << pass.bit_count()) - 1) & ~tile_mask)
+  job = Job {
     tile_mask,
     tile_bits,
     tiles: IndexSet { first: 0, steps },
     first_start: 0,
-    start_steps,
+    start_steps: unused_steps,
     slice_bits: pass.bit_count(),
     held: unused_bits,
   }
+
+  proof the_whole_job_is_sound(job, pass)
+  job
 }
 
 // The highest bit that varies within a slice, as a mask.
-fn Job.next_bit(self) -> Int { 1 << (@slice_bits - 1) }
+fn Job.next_bit(self) -> Bits { (1 << @slice_bits) / 2 }
 
 // The bits that a job could be divided by.
-fn Job.choices(self) -> Int { (@held | @next_bit()) & ~unused_bits & ~@tile_mask }
+fn Job.choices(self) -> Bits { (@held | @next_bit()) & ~unused_bits & ~@tile_mask }
 
 // How many times a job's tiles could be halved, and still be enough for a job.
 fn Job.spare_halvings(self, tiles: IndexSet) -> Int {
@@ -89,20 +104,47 @@ fn Job.spare_halvings(self, tiles: IndexSet) -> Int {
 
 // Returns jobs with the same slices, which do this one's work if they're run one after another.
 fn Job.turns(self, pass: Mapping) -> List<Job> {
+  proved require @is_sound(pass)
+  claim @is_done_by(result, pass)
+  claim never panics
+
+  proof choices_are_outside_tiles(self, pass)
   tiles = @tiles else return []
   if @spare_halvings(tiles) < 2 or @kept_parity(pass, tiles) is not none { return [self] }
   mask = find_subset(@choices(), mask => pass.can_take_turns(tiles, mask)) else return [self]
   changers = pass.parity_changers(mask)
-  [false, true].map(odd => Job { ..self, tiles: tiles.with_parity(changers, odd) })
+  proof changers_are_outside_tiles(pass, @tile_mask, mask, changers)
+  [@turn(pass, changers, false), @turn(pass, changers, true)]
+}
+
+// Returns the job that has those of the tiles with one parity in a mask's bits.
+fn Job.turn(self, _pass: Mapping, mask: Bits, odd: Bool) -> Job {
+  proved require @is_sound(_pass) and @keeps_parity(_pass, mask)
+  claim result.is_sound(_pass) and result == Job { ..self, tiles: result.tiles }
+  claim result.has_parity_of(self, mask, odd)
+
+  job = Job { ..self, tiles: @tiles?.with_parity(mask, odd) }
+  proof a_kept_parity_keeps_tiles_together(self, job, _pass, mask, odd)
+  job
 }
 
 // Returns none if the job should move its tiles itself, since holding more bits would lead nowhere.
 fn Job.useful_division(self, pass: Mapping) -> Division? {
+  proved require @is_sound(pass)
+
   if @divisions(pass, 1) == 0 { none } else { @division(pass) }
 }
 
 // Returns none if the job is too small to divide, or would need more slices.
 fn Job.division(self, pass: Mapping) -> Division? {
+  proved require @is_sound(pass)
+  claim if result is some(division) {
+    @can_divide(pass, division) and @halves(division) == @slicing().halved()
+  }
+
+  claim never panics
+
+  proof choices_are_outside_tiles(self, pass)
   tiles = try @tiles
   if @spare_halvings(tiles) < 1 { return none }
 
@@ -112,11 +154,20 @@ fn Job.division(self, pass: Mapping) -> Division? {
   // Dividing by an unused bit gives one job both halves of every slice, and the other nothing.
   mask = try (@kept_parity(pass, tiles) else find_subset(@held & unused_bits, _ => true))
   [a, b, c, d, e] = @start_steps
-  Division { mask, start_steps: [a, b, c, d, e, @next_bit()] }
+  division = Division { mask, start_steps: [a, b, c, d, e, @next_bit()] }
+  proof a_job_can_be_halved(self, pass, division)
+  division
 }
 
 // Returns a mask whose parity none of the tiles changes.
-fn Job.kept_parity(self, pass: Mapping, tiles: IndexSet) -> Int? {
+fn Job.kept_parity(self, pass: Mapping, tiles: IndexSet) -> Bits? {
+  require @choices() < 1 << pass.bit_count(), tiles.first < 1 << pass.bit_count()
+  claim if result is some(mask) {
+    is_part_of(mask, @choices()) and pass.never_changes(tiles, mask)
+  }
+
+  claim never panics
+
   find_subset(@choices(), mask => pass.keeps_parity(tiles, mask))
 }
 
@@ -133,10 +184,20 @@ fn Division.shuffled(self) -> Division {
 }
 
 // Returns the job that gets the first 32 halves if `number` is 0, or the last 32 if it's 1.
-fn Job.part(self, division: Division, number: Int) -> Job {
+fn Job.part(self, _pass: Mapping, division: Division, number: Int) -> Job {
+  require 0 <= number <= 1
+  proved require @can_divide(_pass, division) and division.is_sorted()
+  claim result.is_sound(_pass) and result.slicing() == @halves(division).part(division.mask, number)
+  claim result.has_parity_of(
+    self,
+    division.mask,
+    parity(@first_start, division.mask) != (number == 1),
+  )
+  claim never panics
+
   [a, b, c, d, e, between] = division.start_steps
-  first_start = @first_start ^ (number * between)
-  Job {
+  first_start = if number == 0 { @first_start } else { @first_start ^ between }
+  job = Job {
     ..self,
     tiles: @tiles?.with_parity(division.mask, is_odd_in(first_start, division.mask)),
     first_start,
@@ -144,24 +205,54 @@ fn Job.part(self, division: Division, number: Int) -> Job {
     slice_bits: @slice_bits - 1,
     held: (@held | @next_bit()) & ~(1 << division.mask.trailing_zeros()),
   }
+
+  proof a_part_is_sound(self, job, _pass, division, number)
+  job
 }
 
 // Returns the one or two parts that have tiles to move.
-fn Job.parts(self, division: Division) -> List<Job> {
+fn Job.parts(self, pass: Mapping, division: Division) -> List<Job> {
+  proved require @can_divide(pass, division)
+  claim 1 <= result.size <= 2
+    and every job in result { job.is_sound(pass) and job.slice_bits < @slice_bits }
+  claim every tile: Bits { result.sum(job => job.times(tile)) == @times(tile) }
+  claim never panics
+
   var sorted = division
-  while not sorted.is_sorted() { sorted = sorted.shuffled() }
-  [@part(sorted, 0), @part(sorted, 1)].filter(job => job.tiles is not none)
+  while not sorted.is_sorted() {
+    invariant @can_divide(pass, sorted)
+    decreases sorted.shuffles_left()
+
+    proof a_division_can_be_shuffled(self, pass, sorted)
+    sorted = sorted.shuffled()
+  }
+
+  (first, second) = (@part(pass, sorted, 0), @part(pass, sorted, 1))
+  proof choices_are_outside_tiles(self, pass)
+  if first.tiles is none {
+    [second]
+  } else if second.tiles is none {
+    [first]
+  } else {
+    [first, second]
+  }
 }
 
 // Returns how many times, up to a limit, a job is sure to be divided.
-fn Job.divisions(self, pass: Mapping, limit: Int) -> Int {
+fn Job.divisions(self, pass: Mapping, limit: Size) -> Size {
+  proved require @is_sound(pass)
+  claim result <= limit
+  claim never panics except ["deep recursion"]
+  claim terminates
+  decreases @slice_bits
+
   var fewest = limit
   for turn in @turns(pass) {
     if fewest == 0 { break }
-    parts = turn.parts(turn.division(pass) else return 0)
+    parts = turn.parts(pass, turn.division(pass) else return 0)
     gained = parts.size - 1
 
-    // allow(may-not-terminate): each call halves the slices.
+    // allow(deep-input): each call halves the slices.
     fewest = gained + parts[0].divisions(pass, fewest - gained)
   }
 
@@ -169,24 +260,100 @@ fn Job.divisions(self, pass: Mapping, limit: Int) -> Int {
 }
 
 // Returns the slice that an index is in.
-fn Job.slice_of(self, index: Int) -> SliceNumber {
+fn Job.slice_of(self, index: Bits) -> SliceNumber {
+  claim @slicing().start(result) == index & ~@slicing().within()
+
+  wanted = index & ~((1 << @slice_bits) - 1)
   for number in 0..slice_count {
-    var start = @first_start
-    for rank, step in @start_steps { start ^= step * ((number >> rank) & 1) }
-    if start >> @slice_bits == index >> @slice_bits { return number }
+    invariant every earlier in 0..number { @slicing().start(earlier) != wanted }
+
+    var inverted: Bits = 0
+    for rank, step in @start_steps {
+      invariant inverted == chosen(@start_steps[..rank], number)
+
+      inverted ^= if is_set(u64(number), rank) { step } else { 0 }
+    }
+
+    if @first_start ^ inverted == wanted { return number }
   }
 
   panic("a job's tiles are in its slices")
 }
 
 // Returns the lowest choice of one or more of a mask's bits that passes a test.
-fn find_subset(mask: Int, passes: fn(Int) -> Bool) -> Int? {
-  var subset = 0
+inline fn find_subset(mask: Bits, passes: fn(Bits) -> Bool) -> Bits? {
+  var subset: Bits = 0
   while subset != mask {
+    invariant subset & mask == subset
+    decreases mask - subset
+
     // This adds one, with a carry that skips the other bits.
     subset = (subset - mask) & mask
     if passes(subset) { return subset }
   }
 
   none
+}
+
+// The claims above are written in these terms, which are never compiled.
+
+// The number of times that a job has a tile.
+spec fn Job.times(self, tile: Bits) -> Int { times_in(@tiles, tile) }
+
+// Whether an item is in one of a job's tiles.
+spec fn Job.has(self, index: Bits) -> Bool { @times(index & ~@tile_mask) > 0 }
+
+// A job can move its tiles without touching any other's.
+spec fn Job.is_sound(self, pass: Mapping) -> Bool {
+  opaque
+
+  pass.keeps_together(@tile_mask)
+    and (~@tile_mask).trailing_zeros() <= @slice_bits <= pass.bit_count()
+    and @held & ~unused_bits < 1 << pass.bit_count()
+    and @slicing().is_tidy()
+    and @keeps_its_tiles(pass)
+    and every index: Bits { not @has(index) or @slicing().holds(index) }
+}
+
+// A job has only tiles, has none twice, and the pass sends them to each other.
+spec fn Job.keeps_its_tiles(self, pass: Mapping) -> Bool {
+  opaque
+
+  every tile: Bits {
+    if pass.is_tile(@tile_mask, tile) {
+      @times(tile) <= 1 and @times(pass.next_tile(@tile_mask, tile)) == @times(tile)
+    } else {
+      @times(tile) == 0
+    }
+  }
+}
+
+// The turns have the job's slices, and each of its tiles is in exactly one of them.
+spec fn Job.is_done_by(self, turns: [Job], pass: Mapping) -> Bool {
+  (every turn in turns {
+    turn.is_sound(pass) and turn == Job { ..self, tiles: turn.tiles }
+  }) and every tile: Bits { turns.sum(turn => turn.times(tile)) == @times(tile) }
+}
+
+// None of a job's tiles changes its parity in a mask's bits.
+spec fn Job.keeps_parity(self, pass: Mapping, mask: Bits) -> Bool {
+  mask & @tile_mask == 0 and @tiles is some(tiles) and pass.never_changes(tiles, mask)
+}
+
+// A job has just those of another's tiles that have one parity in a mask's bits.
+spec fn Job.has_parity_of(self, whole: Job, mask: Bits, odd: Bool) -> Bool {
+  @tile_mask == whole.tile_mask and every tile: Bits {
+    @times(tile) == if parity(tile, mask) == odd { whole.times(tile) } else { 0 }
+  }
+}
+
+spec fn Job.can_divide(self, pass: Mapping, division: Division) -> Bool {
+  opaque
+
+  @is_sound(pass)
+    and (~@tile_mask).trailing_zeros() < @slice_bits
+    and is_part_of(division.mask, @held | @next_bit())
+    and @keeps_parity(pass, division.mask)
+    and @halves(division).is_tidy()
+    and every index: Bits { not @has(index) or @halves(division).holds(index) }
 }

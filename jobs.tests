@@ -66,7 +66,7 @@ test "a job's slices hold its tiles, and the ones that they're sent to" (
       turns = job.turns(pass)
       turn = turns[rng.below(turns.size)]
       division = turn.division(pass) else break
-      parts = turn.parts(division)
+      parts = turn.parts(pass, division)
       job = parts[rng.below(parts.size)]
     }
   }

@@ -9,6 +9,8 @@ part of indexbits
 // A tile has at most 2^tile_bits items. It takes two bits to hold a swap.
 pub type TileBits = Int where 2 <= it <= max_bits
 
+type Bit = Int where 0 <= it < max_bits
+
 // An index, or some of its bits. jobs.stet uses five more than any array has.
 type Bits = Int where 0 <= it < 1 << (max_bits + max_held_bits)
 
@@ -45,9 +47,9 @@ fn Mapping.fits_one_pass(self, tile_bits: TileBits) -> Bool {
 // Returns the largest tile's bits. It takes each cycle that still fits, starting from the lowest
 // bit.
 fn Mapping.tile_mask(self, tile_bits: TileBits) -> Int {
-  var tile = 0
+  var tile: Bits = 0
   for bit in 0..@bit_count() {
-    grown = tile | @cycle_mask(bit)
+    grown = @with_cycle(tile, bit)
     if grown.count_ones() <= tile_bits { tile = grown }
   }
 
@@ -98,6 +100,13 @@ fn Mapping.cycle_from(self, start: Int) -> List<Int> {
   cycle
 }
 
+fn Mapping.with_cycle(self, tile_mask: Bits, start: Int) -> Bits {
+  require 0 <= start < @bit_count()
+  claim if @keeps_together(tile_mask) { @keeps_together(result) }
+
+  tile_mask | @cycle_mask(start)
+}
+
 // Returns the bits of a cycle.
 fn Mapping.cycle_mask(self, start: Int) -> Bits {
   require 0 <= start < @bit_count()
@@ -116,8 +125,40 @@ fn Mapping.cycle_mask(self, start: Int) -> Bits {
     @bit_at(bit) == cycle[if at == 0 { cycle.size - 1 } else { at - 1 }]
   }
 
+  prove every bit in cycle { cycle.has(@position_of(bit)) and cycle.has(@bit_at(bit)) }
   mask
+}
+
+// Returns a mask's bits, in rising order.
+fn bits_of(mask: Bits) -> List<Bit> {
+  require mask < 1 << max_bits
+  claim are_bits_of(result, mask) and are_rising(result) and result.size <= max_bits
+
+  var bits = List<Bit>()
+  for bit in 0..max_bits {
+    invariant are_rising(bits) and bits.size <= bit
+    invariant every each in bits { each < bit and is_one(mask, each) }
+    invariant every each in 0..bit { not is_one(mask, each) or bits.has(each) }
+
+    if is_set(u64(mask), bit) { bits.push(bit) }
+  }
+
+  bits
 }
 
 // The mapping only rearranges a mask's bits among themselves, so they can make a tile.
 spec fn Mapping.keeps_together(self, mask: Bits) -> Bool { @moves_bits(mask, mask) }
+
+// A tile is known by the index of its first item.
+spec fn Mapping.is_tile(self, tile_mask: Bits, index: Bits) -> Bool {
+  index < 1 << @bit_count() and index & tile_mask == 0
+}
+
+// The tile that a tile's items move to.
+spec fn Mapping.next_tile(self, tile_mask: Bits, tile: Bits) -> Bits {
+  opaque
+
+  claim @is_tile(tile_mask, result)
+
+  @image(tile) & ~tile_mask
+}

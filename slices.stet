@@ -3,12 +3,16 @@
 
 part of indexbits
 
+// A job of a tiling. It's a type, and not a `proved require` on `run_job`, because the prover can't
+// follow one of those around a recursion that runs in parallel.
+type Task { tiling: read Tiling, job: Job }
+  claim @job.is_sound(@tiling.pass) and @job.tile_mask == @tiling.tile_mask
+
 fn run_pass<T: Plain>(edit items: [T], pass: Mapping, tile_bits: TileBits) {
   tiling = Tiling.new(pass, tile_bits)
   var empty = List.filled(slice_count, List<T>())
   run_job(
-    tiling,
-    Job.whole(pass, tiling.tile_mask, tile_bits),
+    Task { tiling, job: Job.whole(tiling.pass, tiling.tile_mask, tile_bits) },
     edit items,
     edit empty[1],
     edit empty[2],
@@ -46,8 +50,7 @@ fn run_pass<T: Plain>(edit items: [T], pass: Mapping, tile_bits: TileBits) {
 
 // Does a job, given its slices in order.
 fn run_job<T: Plain>(
-  tiling: Tiling,
-  job: Job,
+  task: Task,
   edit s0: [T],
   edit s1: [T],
   edit s2: [T],
@@ -81,7 +84,8 @@ fn run_job<T: Plain>(
   edit s30: [T],
   edit s31: [T],
 ) {
-  for turn in job.turns(tiling.pass) {
+  tiling = task.tiling
+  for turn in task.job.turns(tiling.pass) {
     if turn.useful_division(tiling.pass) is some(division) {
       // allow(may-not-terminate): each division halves the slices, after at most 62 shuffles.
       divide_job(
@@ -267,11 +271,14 @@ fn divide_job<T: Plain>(
   edit h62: [T],
   edit h63: [T],
 ) {
+  proved require job.can_divide(tiling.pass, division) and job.tile_mask == tiling.tile_mask
+
   if division.is_sorted() {
+    first = Task { tiling, job: job.part(tiling.pass, division, 0) }
+    second = Task { tiling, job: job.part(tiling.pass, division, 1) }
     _ = parallel.both_complete(
       () => run_job(
-        tiling,
-        job.part(division, 0),
+        first,
         edit h0,
         edit h1,
         edit h2,
@@ -306,8 +313,7 @@ fn divide_job<T: Plain>(
         edit h31,
       ),
       () => run_job(
-        tiling,
-        job.part(division, 1),
+        second,
         edit h32,
         edit h33,
         edit h34,
@@ -343,6 +349,7 @@ fn divide_job<T: Plain>(
       ),
     )
   } else {
+    proof a_division_can_be_shuffled(job, tiling.pass, division)
     divide_job(
       tiling,
       job,

@@ -30,7 +30,7 @@ type Tiling {
   pass: Mapping,
 
   // The index bits that vary within a tile.
-  tile_mask: Int,
+  tile_mask: Bits,
 
   // How far each row is from its tile's first item, in rising order.
   row_offsets: List<Size>,
@@ -46,12 +46,13 @@ type Tiling {
   // Whether items move within a tile. If not, a tile that's sent to itself can be skipped.
   rearranges_tiles: Bool,
 }
+  claim @pass.keeps_together(@tile_mask)
 
 // How the buffer holds a tile.
 type BufferShape {
   // The tile's bits, in rising order. Those before `line_end` vary within a line, and those before
   // `row_end` within a row.
-  bits: List<Int>,
+  bits: List<Bit>,
   line_end: Int,
   row_end: Int,
 
@@ -89,7 +90,7 @@ fn Tiling.new(pass: Mapping, tile_bits: TileBits) -> Tiling {
 }
 
 fn BufferShape.new(bit_count: BitCount, tile_mask: Int) -> BufferShape {
-  bits = List.filled_by(bit_count, bit => bit).filter(bit => (tile_mask >> bit) & 1 == 1)
+  bits = bits_of(tile_mask)
   row_end = min((~tile_mask).trailing_zeros(), max_row_bits)
   line_end = if row_end < line_bits { 0 } else { line_bits }
   row_stride = (1 << row_end) + row_gap
@@ -149,16 +150,21 @@ fn Placer.with_next(edit self, tiling: Tiling, use: fn(Placement)) {
 // Chooses the bits of the tiles that a pass is carried out in. It takes the cycles of the lowest
 // bits, which make the rows. But a small tile stays in a nearer cache, so it only takes others
 // while the tile is well under its limit.
-fn Mapping.working_tile(self, tile_bits: TileBits) -> Int {
+fn Mapping.working_tile(self, tile_bits: TileBits) -> Bits {
+  claim @keeps_together(result) and result.count_ones() <= tile_bits
+  claim never panics except ["deep recursion"]
+
   needed_row_bits = tile_bits / 3
   wanted_row_bits = max(needed_row_bits, tile_bits / 2 - 1)
-  var tile = 0
+  var tile: Bits = 0
   for bit in 0..@bit_count() {
+    invariant @keeps_together(tile) and tile.count_ones() <= tile_bits
+
     is_too_small = bit < wanted_row_bits or tile.count_ones() < 2 * tile_bits / 3
     limit = if is_too_small { tile_bits } else { tile_bits - 3 }
     if tile.count_ones() >= limit { break }
     if (tile >> bit) & 1 == 1 { continue }
-    grown = tile | @cycle_mask(bit)
+    grown = @with_cycle(tile, bit)
     if grown.count_ones() > limit { continue }
     if bit < needed_row_bits or @divisions(grown, tile_bits) >= @divisions(tile, tile_bits) {
       tile = grown
@@ -168,13 +174,15 @@ fn Mapping.working_tile(self, tile_bits: TileBits) -> Int {
   tile
 }
 
-fn Mapping.divisions(self, tile_mask: Int, tile_bits: TileBits) -> Int {
+fn Mapping.divisions(self, tile_mask: Bits, tile_bits: TileBits) -> Int {
+  proved require @keeps_together(tile_mask)
+
   Job.whole(self, tile_mask, tile_bits).divisions(self, wanted_divisions)
 }
 
 // For each value of some bits of a destination, returns what they add to its item's place in the
 // buffer.
-fn source_table(mapping: Mapping, positions: [Int], strides: [Int]) -> List<Size> {
+fn source_table(mapping: Mapping, positions: [Bit], strides: [Int]) -> List<Size> {
   sums_by_bit(positions.size, rank => {
     bit = mapping.bit_at(positions[rank])
     if mapping.is_flipped(bit) { (strides[bit], 0) } else { (0, strides[bit]) }

@@ -4,6 +4,23 @@ part of indexbits
 
 spec fn is_one(bits: Bits, bit: Int) -> Bool { has_bit(u64(bits), bit) }
 
+// It has one or more of a mask's bits, and no others.
+spec fn is_part_of(bits: Bits, mask: Bits) -> Bool { bits != 0 and bits & mask == bits }
+
+// A list has each of a mask's bits once.
+spec fn are_bits_of(bits: [Bit], mask: Bits) -> Bool {
+  mask < 1 << max_bits
+    and bits.all_distinct(bit => bit)
+    and (every bit in bits { is_one(mask, bit) })
+    and every bit in 0..max_bits { not is_one(mask, bit) or bits.has(bit) }
+}
+
+spec fn are_rising(bits: [Bit]) -> Bool {
+  every at, bit in bits {
+    every earlier in 0..at { bits[earlier] < bit }
+  }
+}
+
 // An index's destination. It ignores any bits that the mapping doesn't have.
 spec fn Mapping.image(self, index: Bits) -> Bits {
   opaque
@@ -11,11 +28,6 @@ spec fn Mapping.image(self, index: Bits) -> Bits {
   claim result < 1 << @bit_count()
 
   @destination(index & ((1 << @bit_count()) - 1))
-}
-
-proof fn image_is_destination(mapping: Mapping, index: Bits) {
-  require index < 1 << mapping.bit_count()
-  claim mapping.image(index) == mapping.destination(index)
 }
 
 proof fn bits_of_image(mapping: Mapping, index: Bits) {

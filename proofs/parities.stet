@@ -14,6 +14,13 @@ proof fn counts_of_ones(a: Bits, b: Bits) {
   claim ((a ^ b).count_ones() % 2 == 1) == ((a.count_ones() % 2 == 1) != (b.count_ones() % 2 == 1))
 }
 
+proof fn parity_ignores_other_bits(index: Bits, mask: Bits, others: Bits) {
+  require mask & others == 0
+  claim parity(index & ~others, mask) == parity(index, mask)
+
+  prove (index & ~others) & mask == index & mask
+}
+
 proof fn parity_of_one_bit(bits: Bits, bit: Int) {
   require 0 <= bit < max_bits + max_held_bits
   claim parity(bits, 1 << bit) == is_one(bits, bit) and parity(1 << bit, bits) == is_one(bits, bit)
@@ -27,7 +34,7 @@ spec fn chosen(steps: [Bits], choice: Bits) -> Bits {
 
 // The number of choices of the steps that invert just these bits.
 spec fn ways(steps: [Bits], bits: Bits) -> Int {
-  claim result >= 0
+  claim result >= Int(bits == 0)
 
   last = steps.last() else return Int(bits == 0)
   ways(steps[..steps.size - 1], bits) + ways(steps[..steps.size - 1], bits ^ last)
@@ -88,6 +95,25 @@ proof fn each_choice_is_one_way(steps: [Bits], choice: Bits) {
       each_choice_is_one_way(others, choice - (1 << others.size))
       choosing_alike(others, choice, choice - (1 << others.size))
     }
+  }
+}
+
+// With a step for each of a mask's bits, there's one way to each choice of them.
+proof fn steps_of_one_bit(steps: [Bits], bits: [Bit], mask: Bits) {
+  require are_bits_of(bits, mask), steps.size == bits.size
+  require every at, bit in bits { steps[at] == 1 << bit }
+  claim every index: Bits { ways(steps, index) == Int(index & mask == index) }
+  decreases bits.size
+
+  if bits.last() is some(last) {
+    rest = mask ^ (1 << last)
+    steps_of_one_bit(steps[..bits.size - 1], bits[..bits.size - 1], rest)
+    prove every index: Bits { ways(steps, index) == Int(index & mask == index) } by {
+      other = index ^ (1 << last)
+      prove Int(index & mask == index) == Int(index & rest == index) + Int(other & rest == other)
+    }
+  } else {
+    same_bits(mask, 0)
   }
 }
 

@@ -1,0 +1,202 @@
+// Lemmas for jobs.stet, which show that turns and parts are sound if their job is.
+
+part of indexbits
+
+proof fn the_whole_job_is_sound(job: Job, pass: Mapping) {
+  require pass.keeps_together(job.tile_mask), job.slicing() == whole_slicing(pass.bit_count())
+  require every tile: Bits { job.times(tile) == Int(pass.is_tile(job.tile_mask, tile)) }
+  claim job.is_sound(pass)
+
+  the_whole_slicing_is_tidy(pass.bit_count())
+  prove every index: Bits { not job.has(index) or job.slicing().holds(index) } by {
+    prove job.slicing().start(0) == index & ~job.slicing().within()
+  }
+
+  prove job.keeps_its_tiles(pass)
+}
+
+proof fn the_whole_slicing_is_tidy(bit_count: BitCount) {
+  spec slicing = whole_slicing(bit_count)
+
+  claim slicing.is_tidy()
+  claim every number in 0..slice_count { slicing.start(number) == number << max_bits }
+
+  prove every number in 0..slice_count { slicing.start(number) == number << max_bits } by {
+    unfold chosen(slicing.steps, number) 6
+  }
+
+  prove every mask: Bits { not is_part_of(mask, unused_bits) or slicing.varies_in(mask) } by {
+    bit = mask.trailing_zeros()
+    prove max_bits <= bit < max_bits + max_held_bits and is_one(mask, bit)
+    prove slicing.steps[bit - max_bits] == 1 << bit
+    parity_of_one_bit(mask, bit)
+  }
+}
+
+proof fn choices_are_outside_tiles(job: Job, pass: Mapping) {
+  require job.is_sound(pass)
+  claim pass.is_tile(job.tile_mask, job.choices()) and pass.keeps_together(job.tile_mask)
+  claim if job.tiles is some(tiles) {
+    job.times(tiles.first) > 0 and pass.is_tile(job.tile_mask, tiles.first)
+  }
+}
+
+proof fn changers_are_outside_tiles(pass: Mapping, tile_mask: Bits, mask: Bits, changers: Bits) {
+  require pass.keeps_together(tile_mask),
+    pass.moves_bits(changers ^ mask, mask),
+    mask & tile_mask == 0
+  claim changers & tile_mask == 0
+
+  prove every bit in 0..64 { not (is_one(mask, bit) and is_one(tile_mask, bit)) }
+
+  bits_below(tile_mask, pass.bit_count())
+  same_bits(changers & tile_mask, 0)
+}
+
+proof fn a_kept_parity_keeps_tiles_together(
+  job: Job,
+  smaller: Job,
+  pass: Mapping,
+  mask: Bits,
+  odd: Bool,
+) {
+  require job.is_sound(pass), job.keeps_parity(pass, mask), smaller.has_parity_of(job, mask, odd)
+  claim smaller.keeps_its_tiles(pass)
+
+  prove every tile: Bits {
+    job.times(tile) == 0 or parity(pass.next_tile(job.tile_mask, tile), mask) == parity(tile, mask)
+  } by {
+    parity_ignores_other_bits(pass.image(tile), mask, job.tile_mask)
+  }
+
+  prove job.keeps_its_tiles(pass)
+}
+
+proof fn a_job_can_be_halved(job: Job, pass: Mapping, division: Division) {
+  require job.is_sound(pass), (~job.tile_mask).trailing_zeros() < job.slice_bits
+  require job.halves(division) == job.slicing().halved()
+  require job.tiles is some(tiles)
+    and (is_part_of(division.mask, job.held & unused_bits)
+      or is_part_of(division.mask, job.choices()) and pass.never_changes(tiles, division.mask))
+  claim job.can_divide(pass, division)
+
+  halving_keeps_slices_tidy(job.slicing())
+  prove every index: Bits { not job.has(index) or job.halves(division).holds(index) } by {
+    halving_loses_no_index(job.slicing(), index)
+  }
+
+  // No index has an unused bit.
+  if is_part_of(division.mask, job.held & unused_bits) {
+    prove every index: Bits {
+      index >= 1 << pass.bit_count() or not parity(index, division.mask)
+    } by {
+      prove index & division.mask == 0
+    }
+
+    prove job.keeps_its_tiles(pass) and division.mask & job.tile_mask == 0
+  }
+
+  prove job.keeps_parity(pass, division.mask)
+}
+
+proof fn a_division_can_be_shuffled(job: Job, pass: Mapping, division: Division) {
+  require job.can_divide(pass, division)
+  claim job.can_divide(pass, division.shuffled())
+  claim division.is_sorted() or division.shuffled().shuffles_left() < division.shuffles_left()
+
+  shuffling_keeps_slices_tidy(job, division)
+  prove job.halves(division).varies_in(division.mask)
+  prove any step in division.start_steps { parity(step, division.mask) }
+  a_shuffle_gets_nearer(division)
+}
+
+proof fn a_shuffle_gets_nearer(division: Division) {
+  require any step in division.start_steps { parity(step, division.mask) }
+  claim division.is_sorted() or division.shuffled().shuffles_left() < division.shuffles_left()
+
+  odd = division.odd_steps()
+  parity_is_linear(division.start_steps[0], division.start_steps[1], division.mask)
+  prove division.shuffled().odd_steps() == shifted(odd)
+  prove odd != 0 and (odd != slice_count or division.is_sorted())
+  prove every state in 1..64 {
+    state == slice_count or shuffle_counts[shifted(state)] < shuffle_counts[state]
+  }
+}
+
+spec fn Division.shuffles_left(self) -> Int {
+  opaque
+
+  claim 0 <= result < 256
+
+  shuffle_counts[@odd_steps()]
+}
+
+// This has a bit for each step, which is set if it leads to a half of the other part.
+spec fn Division.odd_steps(self) -> Int {
+  [a, b, c, d, e, f] = @start_steps
+  Int(parity(a, @mask))
+    + 2 * Int(parity(b, @mask))
+    + 4 * Int(parity(c, @mask))
+    + 8 * Int(parity(d, @mask))
+    + 16 * Int(parity(e, @mask))
+    + 32 * Int(parity(f, @mask))
+}
+
+// What a shuffle does to those bits.
+fn shifted(odd_steps: Size) -> Size {
+  odd_steps / 2 + (odd_steps + odd_steps / 2) % 2 * slice_count
+}
+
+// For each value of those bits, the number of shuffles until only the last is set.
+const shuffle_counts: [u8; 64] = count_shuffles()
+
+fn count_shuffles() -> [u8; 64] {
+  var counts = [u8(0); 64], odd_steps: Size = slice_count
+  for count in reverse 0..63 {
+    odd_steps = shifted(odd_steps)
+    counts[odd_steps] = u8(count)
+  }
+
+  counts
+}
+
+proof fn a_part_is_sound(job: Job, part: Job, pass: Mapping, division: Division, number: Int) {
+  spec halves = job.halves(division)
+
+  require job.can_divide(pass, division), division.is_sorted(), 0 <= number <= 1
+  require part.slicing() == halves.part(division.mask, number)
+  require part.has_parity_of(job, division.mask, parity(part.first_start, division.mask))
+
+  claim part.is_sound(pass)
+  claim parity(part.first_start, division.mask)
+    == (parity(job.first_start, division.mask) != (number == 1))
+
+  starts_of_a_part(halves, division.mask, number, 0)
+  a_part_has_tidy_slices(halves, division.mask, number)
+  a_kept_parity_keeps_tiles_together(
+    job,
+    part,
+    pass,
+    division.mask,
+    parity(part.first_start, division.mask),
+  )
+  prove every index: Bits { not part.has(index) or part.slicing().holds(index) } by {
+    parity_ignores_other_bits(index, division.mask, job.tile_mask)
+    prove job.has(index)
+    a_part_holds_its_parity(halves, division.mask, number, index)
+  }
+
+  prove job.is_sound(pass)
+  held_bits_are_in_the_array(job.held, job.slice_bits, pass.bit_count(), division.mask)
+}
+
+proof fn held_bits_are_in_the_array(
+  held: Bits,
+  slice_bits: BitCount,
+  bit_count: BitCount,
+  mask: Bits,
+) {
+  require held & ~unused_bits < 1 << bit_count, slice_bits <= bit_count
+  claim (held | ((1 << slice_bits) / 2)) & ~(1 << min(mask.trailing_zeros(), 62)) & ~unused_bits
+    < 1 << bit_count
+}
