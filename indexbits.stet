@@ -3,8 +3,8 @@
 
 pub module
 
-part mapping, passes, parity, jobs, slices, tiles, sweeps, register, uses, planner
-part proofs/bits, proofs/parities, proofs/slicings, proofs/dividing, proofs/planning
+part mapping, passes, parity, jobs, slices, tiles, cycles, sweeps, register, uses, planner
+part proofs/bits, proofs/parities, proofs/slicings, proofs/dividing, proofs/walks, proofs/planning
 
 import parallel
 

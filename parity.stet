@@ -29,6 +29,8 @@ fn Indexes.next(edit self) -> Bits? {
 
   claim never panics
 
+  claim result is none or @count > old @count
+
   if @count == 1 << @set.steps.size { return none }
   current = @index
   count = @count + 1

@@ -6,7 +6,7 @@ part of indexbits
 // A job of a tiling. It's a type, and not a `proved require` on `run_job`, because the prover can't
 // follow one of those around a recursion that runs in parallel.
 type Task { tiling: read Tiling, job: Job }
-  claim @job.is_sound(@tiling.pass) and @job.tile_mask == @tiling.tile_mask
+  claim @tiling.has_job(@job)
 
 fn run_pass<T: Plain>(edit items: [T], pass: Mapping, tile_bits: TileBits) {
   tiling = Tiling.new(pass, tile_bits)

@@ -28,6 +28,8 @@ inline fn Sweep.row_after(self, rows: [Size], number: Int) -> Int {
 }
 
 fn move_tiles<T: Plain>(job: Job, tiling: Tiling, with_slice: fn(SliceNumber, fn(edit [T]))) {
+  proved require tiling.has_job(job)
+
   tiles = job.tiles else return
   first_slice = job.slice_of(tiles.first)
   within = (1 << job.slice_bits) - 1
@@ -37,9 +39,14 @@ fn move_tiles<T: Plain>(job: Job, tiling: Tiling, with_slice: fn(SliceNumber, fn
   slice_steps = tiling.row_offsets.chunks(rows.size)
     .map(offsets => job.slice_of(tiles.first | offsets[0]) ^ first_slice)
 
-  var buffer = List<T>(), placer = Placer { moved: Mapping.identity(tiling.pass.bit_count()) }
+  var buffer = List<T>(), placer = Placer.new(tiling)
   with_slice(first_slice, (edit items) => buffer.grow_to(tiling.buffer.size, items[0]))
-  job.each_sweep(tiles, tiling, (slice, sweep) => placer.with_next(tiling, placement => {
+  var sweeps = Sweeps.new(tiling, job, tiles)
+  while sweeps.next(tiling, job) is some(sweep) {
+    invariant sweeps.is_sound(tiling, job)
+
+    slice = job.slice_of(sweep.saved)
+    placement = placer.current(tiling)
     in_slice = Sweep {
       saved: sweep.saved & within,
       filled: sweep.filled & within,
@@ -58,45 +65,8 @@ fn move_tiles<T: Plain>(job: Job, tiling: Tiling, with_slice: fn(SliceNumber, fn
         }
       })
     }
-  }))
-}
 
-// Follows each cycle of tiles, and gives `run` each sweep with the slice that its tiles start in. A
-// sweep fills the target of the tile that the one before it saved.
-fn Job.each_sweep(self, tiles: IndexSet, tiling: Tiling, run: fn(Int, Sweep)) {
-  var rest = tiles.indexes(), unfilled: Int? = none
-  var next = tiling.next_leader(edit rest)
-  while next is some(leader) {
-    next = tiling.next_leader(edit rest)
-
-    // The twin is as far along the next cycle as the tile is along this one.
-    var tile = leader, twin = next else leader
-    loop {
-      target = tiling.target(tile)
-      following = if target == leader { next else leader } else { target }
-      upcoming = if @share_slices(tile, following) { following } else { twin }
-
-      // If no tile is waiting to be filled, a leader gets stale items until its cycle ends.
-      run(@slice_of(tile), Sweep { saved: tile, filled: unfilled.take() else tile, upcoming })
-      if target == leader { break }
-      (tile, twin) = (target, tiling.target(twin))
-    }
-
-    // The sweep that saves the next leader fills this one, if it can reach both.
-    if next is some(other) and @share_slices(leader, other) {
-      unfilled = leader
-    } else {
-      run(@slice_of(leader), Sweep { saved: leader, filled: leader, upcoming: leader })
-    }
-  }
-}
-
-fn Job.share_slices(self, tile: Int, other: Int) -> Bool { (tile ^ other) >> @slice_bits == 0 }
-
-fn Tiling.next_leader(self, edit tiles: Indexes) -> Int? {
-  loop {
-    tile = try tiles.next()
-    if @is_leader(tile) { return tile }
+    placer.advance(tiling)
   }
 }
 

@@ -18,6 +18,7 @@ const wanted_divisions = 2
 
 // A tile's target is looked up for this many bits of its index at a time.
 const digit_bits = 4
+const digit_values = 1 << digit_bits
 
 // Swaps and flips never need more placements than this.
 const placements_of_swaps = 4
@@ -35,8 +36,10 @@ type Tiling {
   // How far each row is from its tile's first item, in rising order.
   row_offsets: List<Size>,
 
-  // What each value of each digit of a tile's index adds to its target's.
-  target_terms: List<Size>,
+  // The target of tile 0, and the bits of it that each value of each digit of a tile's index
+  // inverts.
+  first_target: Bits,
+  target_terms: List<Bits>,
 
   buffer: BufferShape,
 
@@ -47,6 +50,8 @@ type Tiling {
   rearranges_tiles: Bool,
 }
   claim @pass.keeps_together(@tile_mask)
+  claim @first_target == @pass.next_tile(@tile_mask, 0)
+  claim @pass.has_target_terms(@tile_mask, @target_terms)
 
 // How the buffer holds a tile.
 type BufferShape {
@@ -65,6 +70,9 @@ type BufferShape {
 // Where a tile's items are in the buffer. An item's place is the sum of an entry for its row, one
 // for its line of that row, and one for where it is in that line.
 type Placement {
+  // How far it is from the first sweep's.
+  moved: Mapping,
+
   rows: List<Size>,
   lines: List<Size>,
 
@@ -82,6 +90,7 @@ fn Tiling.new(pass: Mapping, tile_bits: TileBits) -> Tiling {
     pass,
     tile_mask,
     row_offsets: sums_by_bit(row_bits.size, rank => (0, 1 << row_bits[rank])),
+    first_target: pass.target(tile_mask, 0),
     target_terms: pass.target_terms(tile_mask),
     placements: buffer.placements(pass, tile_bits),
     rearranges_tiles: not buffer.bits.all(bit => pass.keeps(bit)),
@@ -120,6 +129,7 @@ fn BufferShape.placements(self, pass: Mapping, tile_bits: TileBits) -> List<Plac
 // Returns the placement that's `moved` away from the first sweep's.
 fn BufferShape.placement(self, moved: Mapping) -> Placement {
   Placement {
+    moved,
     rows: source_table(moved, @bits[@row_end..], @strides),
     lines: source_table(moved, @bits[@line_end..@row_end], @strides),
     within_line: source_table(moved, @bits[..@line_end], @strides),
@@ -127,24 +137,26 @@ fn BufferShape.placement(self, moved: Mapping) -> Placement {
   }
 }
 
-// How far a job has got through the placements.
-type Placer {
-  sweep_count: Int = 0,
+// The placement of a job's next sweep. It's one of the tiling's, unless that keeps none.
+type Placer = kept(Size) | own(Placement)
 
-  // If the tiling keeps no placements, the next is this far from the first.
-  moved: Mapping,
+fn Placer.new(tiling: Tiling) -> Placer {
+  if not tiling.placements.is_empty() { return :kept(0) }
+  :own(tiling.buffer.placement(Mapping.identity(tiling.pass.bit_count())))
 }
 
-// Lends the placement of a job's next sweep.
-fn Placer.with_next(edit self, tiling: Tiling, use: fn(Placement)) {
-  if tiling.placements.is_empty() {
-    use(tiling.buffer.placement(@moved))
-    @moved = @moved.then(tiling.pass)
-  } else {
-    use(tiling.placements[@sweep_count % tiling.placements.size])
+fn Placer.current(self, tiling: Tiling) -> read Placement {
+  match self {
+    :kept(number) => tiling.placements[number]
+    :own(placement) => placement
   }
+}
 
-  @sweep_count += 1
+fn Placer.advance(edit self, tiling: Tiling) {
+  self = match self {
+    :kept(number) => :kept(if number + 1 < tiling.placements.size { number + 1 } else { 0 })
+    :own(placement) => :own(tiling.buffer.placement(placement.moved.then(tiling.pass)))
+  }
 }
 
 // Chooses the bits of the tiles that a pass is carried out in. It takes the cycles of the lowest
@@ -189,16 +201,20 @@ fn source_table(mapping: Mapping, positions: [Bit], strides: [Int]) -> List<Size
   })
 }
 
-fn Mapping.target_terms(self, tile_mask: Int) -> List<Size> {
-  var terms = List<Size>()
-  for low in 0..@bit_count() by digit_bits {
-    terms.append(sums_by_bit(min(digit_bits, @bit_count() - low), rank => {
-      term = (1 << @position_of(low + rank)) & ~tile_mask
-      if @is_flipped(low + rank) { (term, 0) } else { (0, term) }
-    }))
-  }
+// Returns the tile that a tile's items move to.
+fn Mapping.target(self, tile_mask: Bits, tile: Bits) -> Bits {
+  claim result == @next_tile(tile_mask, tile)
 
-  terms
+  @destination(tile & ((1 << @bit_count()) - 1)) & ~tile_mask
+}
+
+fn Mapping.target_terms(self, tile_mask: Bits) -> List<Bits> {
+  claim @has_target_terms(tile_mask, result)
+
+  first = @target(tile_mask, 0)
+  List.filled_by(@bit_count().ceil_div(digit_bits) * digit_values, at => {
+    @target(tile_mask, (at % digit_values) << (at / digit_values * digit_bits)) ^ first
+  })
 }
 
 // Returns a sum for each number of `bit_count` bits. Each bit adds the first of its terms if it's
@@ -216,21 +232,59 @@ fn sums_by_bit(bit_count: Int, terms: fn(Int) -> (Int, Int)) -> List<Size> {
   sums
 }
 
-// Returns the tile that a tile's items move to.
-fn Tiling.target(self, tile: Int) -> Int {
-  var target = 0, rest = tile
-  for start in 0..@target_terms.size by 1 << digit_bits {
-    target |= @target_terms[start + (rest & ((1 << digit_bits) - 1))]
-    rest >>= digit_bits
+// Does the same as `Mapping.target`, from the table.
+fn Tiling.target(self, tile: Bits) -> Bits {
+  proved require tile < 1 << @pass.bit_count()
+  claim result == @next(tile)
+  claim never panics
+
+  var target = @first_target
+  for digit in 0..@target_terms.size / digit_values {
+    invariant target == @next(tile & ((1 << (digit * digit_bits)) - 1))
+
+    value = (tile >> (digit * digit_bits)) & (digit_values - 1)
+    proof one_more_digit(self, tile, digit, value)
+    target ^= @target_terms[digit * digit_values + value]
   }
 
   target
 }
 
 // Tiles move in cycles. Whether a tile is the lowest of a cycle that has anything to move.
-fn Tiling.is_leader(self, tile: Int) -> Bool {
+fn Tiling.is_leader(self, tile: Bits) -> Bool {
+  proved require @is_tile(tile)
+  claim result == @leads(tile)
+  claim never panics
+  claim terminates
+
   var other = @target(tile)
-  if other == tile { return @rearranges_tiles }
-  while other > tile { other = @target(other) }
+  spec var unseen = @tiles().without(tile)
+  proof walking_on(self, @tiles(), tile, tile)
+  if other == tile {
+    proof a_rising_cycle_starts_lowest(self, unseen, tile)
+    return @rearranges_tiles
+  }
+
+  while other > tile {
+    invariant @is_walk(unseen, tile, other) and not unseen.has(tile)
+    invariant every lower in 0..tile { not @is_tile(lower) or unseen.has(lower) }
+    decreases unseen.size()
+
+    proof walking_on(self, unseen, tile, other)
+    spec unseen = unseen.without(other)
+    other = @target(other)
+  }
+
+  proof if other == tile { a_rising_cycle_starts_lowest(self, unseen, tile) }
   other == tile
+}
+
+// The claims above are written in these terms, which are never compiled.
+
+spec fn Mapping.has_target_terms(self, tile_mask: Bits, terms: [Bits]) -> Bool {
+  terms.size == @bit_count().ceil_div(digit_bits) * digit_values and every at, term in terms {
+    term
+      == @next_tile(tile_mask, (at % digit_values) << (at / digit_values * digit_bits))
+        ^ @next_tile(tile_mask, 0)
+  }
 }

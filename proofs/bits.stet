@@ -30,6 +30,30 @@ spec fn Mapping.image(self, index: Bits) -> Bits {
   @destination(index & ((1 << @bit_count()) - 1))
 }
 
+// The index whose destination this is.
+spec fn Mapping.preimage(self, index: Bits) -> Bits {
+  opaque
+
+  claim result < 1 << @bit_count()
+
+  @inverse().image(index)
+}
+
+proof fn image_is_destination(mapping: Mapping, index: Bits) {
+  require index < 1 << mapping.bit_count()
+  claim mapping.image(index) == mapping.destination(index)
+}
+
+proof fn bits_of_preimage(mapping: Mapping, index: Bits) {
+  claim every bit in 0..64 {
+    is_one(mapping.preimage(index), bit)
+      == (bit < mapping.bit_count()
+        and is_one(index, mapping.position_of(bit)) != mapping.is_flipped(bit))
+  }
+
+  bits_of_image(mapping.inverse(), index)
+}
+
 proof fn bits_of_image(mapping: Mapping, index: Bits) {
   claim every position in 0..64 {
     is_one(mapping.image(index), position)
@@ -49,4 +73,46 @@ proof fn bits_below(bits: Bits, count: BitCount) {
 
 proof fn inverting_in_any_order(a: Bits, b: Bits, c: Bits) {
   claim (a ^ c) ^ b == (a ^ b) ^ c and a ^ (b ^ c) == (a ^ b) ^ c and (a ^ c) ^ (b ^ c) == a ^ b
+}
+
+proof fn preimage_undoes_image(mapping: Mapping, index: Bits) {
+  require index < 1 << mapping.bit_count()
+  claim mapping.preimage(mapping.image(index)) == index by {
+    bits_of_image(mapping, index)
+    bits_of_preimage(mapping, mapping.image(index))
+    same_bits(mapping.preimage(mapping.image(index)), index)
+  }
+
+  claim mapping.image(mapping.preimage(index)) == index by {
+    bits_of_preimage(mapping, index)
+    bits_of_image(mapping, mapping.preimage(index))
+    same_bits(mapping.image(mapping.preimage(index)), index)
+  }
+
+  bits_below(index, mapping.bit_count())
+}
+
+proof fn images_are_linear(mapping: Mapping, a: Bits, b: Bits) {
+  claim mapping.image(a ^ b) == mapping.image(a) ^ mapping.image(b) ^ mapping.image(0)
+
+  bits_of_image(mapping, a ^ b)
+  bits_of_image(mapping, a)
+  bits_of_image(mapping, b)
+  bits_of_image(mapping, 0)
+  same_bits(mapping.image(a ^ b), mapping.image(a) ^ mapping.image(b) ^ mapping.image(0))
+}
+
+proof fn tiles_move_whole(pass: Mapping, tile_mask: Bits, index: Bits) {
+  require pass.keeps_together(tile_mask)
+  claim pass.image(index) & ~tile_mask == pass.next_tile(tile_mask, index & ~tile_mask) by {
+    bits_of_image(pass, index)
+    bits_of_image(pass, index & ~tile_mask)
+    same_bits(pass.image(index) & ~tile_mask, pass.image(index & ~tile_mask) & ~tile_mask)
+  }
+
+  claim pass.preimage(index) & ~tile_mask == pass.preimage(index & ~tile_mask) & ~tile_mask by {
+    bits_of_preimage(pass, index)
+    bits_of_preimage(pass, index & ~tile_mask)
+    same_bits(pass.preimage(index) & ~tile_mask, pass.preimage(index & ~tile_mask) & ~tile_mask)
+  }
 }
