@@ -3,8 +3,9 @@
 
 pub module
 
-part mapping, passes, parity, jobs, slices, tiles, cycles, sweeps, register, uses, planner
-part proofs/bits, proofs/parities, proofs/slicings, proofs/dividing, proofs/walks, proofs/planning
+part mapping, passes, parity, jobs, slices, tiles, cycles, buffer, sweeps, register, uses, planner
+part proofs/bits, proofs/parities, proofs/slicings, proofs/dividing, proofs/walks
+part proofs/places, proofs/planning
 
 import parallel
 

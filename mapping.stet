@@ -139,11 +139,9 @@ pub fn Mapping.is_flipped(self, bit: Int) -> Bool {
 }
 
 // Whether the mapping neither moves nor flips a bit.
-fn Mapping.keeps(self, bit: Int) -> Bool {
-  require 0 <= bit < @bit_count()
+fn Mapping.keeps(self, bit: Bit) -> Bool { @positions[bit] == bit and not is_set(@flips, bit) }
 
-  @positions[bit] == bit and not is_set(@flips, bit)
-}
+fn Mapping.keeps_all(self, bits: [Bit]) -> Bool { bits.all(bit => @keeps(bit)) }
 
 pub fn Mapping.is_identity(self) -> Bool {
   claim result == every bit in 0..@bit_count() { @position_of(bit) == bit and not @is_flipped(bit) }

@@ -133,10 +133,15 @@ fn Mapping.cycle_mask(self, start: Int) -> Bits {
 fn bits_of(mask: Bits) -> List<Bit> {
   require mask < 1 << max_bits
   claim are_bits_of(result, mask) and are_rising(result) and result.size <= max_bits
+  claim every at, bit in result { at <= bit }
+  claim every at in 0..(~mask).trailing_zeros() { result.get(at) == at }
 
   var bits = List<Bit>()
   for bit in 0..max_bits {
     invariant are_rising(bits) and bits.size <= bit
+    invariant every at, each in bits { at <= each }
+    invariant every at in 0..min(bit, (~mask).trailing_zeros()) { bits.get(at) == at }
+    invariant bit > (~mask).trailing_zeros() or bits.size == bit
     invariant every each in bits { each < bit and is_one(mask, each) }
     invariant every each in 0..bit { not is_one(mask, each) or bits.has(each) }
 

@@ -9,6 +9,8 @@ type Task { tiling: read Tiling, job: Job }
   claim @tiling.has_job(@job)
 
 fn run_pass<T: Plain>(edit items: [T], pass: Mapping, tile_bits: TileBits) {
+  require items.size == 1 << pass.bit_count()
+
   tiling = Tiling.new(pass, tile_bits)
   var empty = List.filled(slice_count, List<T>())
   run_job(

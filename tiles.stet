@@ -2,29 +2,12 @@
 
 part of indexbits
 
-// Longer rows are cut up, which keeps the tables small.
-const max_row_bits = 6
-
-// Without a gap between the buffer's rows, each of its columns would compete for one set of the
-// cache.
-const row_gap = 4
-
-// This many complex doubles fill a cache line.
-const line_bits = 2
-const items_per_line = 1 << line_bits
-
 // A tile is kept smaller than it could be if that lets a pass be divided this many times.
 const wanted_divisions = 2
 
 // A tile's target is looked up for this many bits of its index at a time.
 const digit_bits = 4
 const digit_values = 1 << digit_bits
-
-// Swaps and flips never need more placements than this.
-const placements_of_swaps = 4
-
-// The size of an entry in a table, in bytes.
-const entry_size = 8
 
 // What all of a pass's tiles have in common. A tile is known by the index of its first item.
 type Tiling {
@@ -49,42 +32,18 @@ type Tiling {
   // Whether items move within a tile. If not, a tile that's sent to itself can be skipped.
   rearranges_tiles: Bool,
 }
-  claim @pass.keeps_together(@tile_mask)
+  claim @pass.keeps_together(@tile_mask) and @buffer.tile_mask == @tile_mask
+  claim @buffer.go_around(@placements, @pass)
+  claim @rearranges_tiles or @pass.keeps_all(@buffer.bits)
   claim @first_target == @pass.next_tile(@tile_mask, 0)
   claim @pass.has_target_terms(@tile_mask, @target_terms)
 
-// How the buffer holds a tile.
-type BufferShape {
-  // The tile's bits, in rising order. Those before `line_end` vary within a line, and those before
-  // `row_end` within a row.
-  bits: List<Bit>,
-  line_end: Int,
-  row_end: Int,
-
-  // How far a step in each bit of an index goes in the buffer, in the first sweep.
-  strides: List<Int>,
-
-  size: Size,
-}
-
-// Where a tile's items are in the buffer. An item's place is the sum of an entry for its row, one
-// for its line of that row, and one for where it is in that line.
-type Placement {
-  // How far it is from the first sweep's.
-  moved: Mapping,
-
-  rows: List<Size>,
-  lines: List<Size>,
-
-  // If a row is too short to fill a line, each of its items counts as one.
-  within_line: List<Size>,
-
-  keeps_rows_whole: Bool,
-}
-
 fn Tiling.new(pass: Mapping, tile_bits: TileBits) -> Tiling {
+  proved require pass.bit_count() <= max_list_bits
+  claim result.pass == pass and result.tile_mask.count_ones() <= tile_bits
+
   tile_mask = pass.working_tile(tile_bits)
-  buffer = BufferShape.new(pass.bit_count(), tile_mask)
+  buffer = BufferShape.new(tile_mask)
   row_bits = buffer.bits[buffer.row_end..]
   Tiling {
     pass,
@@ -93,69 +52,8 @@ fn Tiling.new(pass: Mapping, tile_bits: TileBits) -> Tiling {
     first_target: pass.target(tile_mask, 0),
     target_terms: pass.target_terms(tile_mask),
     placements: buffer.placements(pass, tile_bits),
-    rearranges_tiles: not buffer.bits.all(bit => pass.keeps(bit)),
+    rearranges_tiles: not pass.keeps_all(buffer.bits),
     buffer,
-  }
-}
-
-fn BufferShape.new(bit_count: BitCount, tile_mask: Int) -> BufferShape {
-  bits = bits_of(tile_mask)
-  row_end = min((~tile_mask).trailing_zeros(), max_row_bits)
-  line_end = if row_end < line_bits { 0 } else { line_bits }
-  row_stride = (1 << row_end) + row_gap
-  var strides = List.filled_by(bit_count, bit => 1 << bit)
-  for rank, bit in bits[row_end..] { strides[bit] = row_stride << rank }
-  BufferShape { size: row_stride << (bits.size - row_end), bits, line_end, row_end, strides }
-}
-
-// An item that enters the buffer takes the place of the one that leaves for the same spot in a
-// tile. So each sweep's placement is one pass further from the first, and swaps only need two. But
-// cycles of uneven lengths can need thousands, so it keeps none if they'd outgrow a tile of single
-// bytes.
-fn BufferShape.placements(self, pass: Mapping, tile_bits: TileBits) -> List<Placement> {
-  most_sweeps = 2 << (pass.bit_count() - @bits.size)
-  entries = (1 << (@bits.size - @row_end)) + (1 << (@row_end - @line_end)) + (1 << @line_end)
-  room = max((1 << tile_bits) / (entries * entry_size), placements_of_swaps)
-  var placements = List<Placement>(), moved = Mapping.identity(pass.bit_count())
-  while placements.size < room {
-    placements.push(@placement(moved))
-    moved = moved.then(pass)
-    if placements.size == most_sweeps or @bits.all(bit => moved.keeps(bit)) { return placements }
-  }
-
-  []
-}
-
-// Returns the placement that's `moved` away from the first sweep's.
-fn BufferShape.placement(self, moved: Mapping) -> Placement {
-  Placement {
-    moved,
-    rows: source_table(moved, @bits[@row_end..], @strides),
-    lines: source_table(moved, @bits[@line_end..@row_end], @strides),
-    within_line: source_table(moved, @bits[..@line_end], @strides),
-    keeps_rows_whole: @row_end.all_below(bit => moved.keeps(bit)),
-  }
-}
-
-// The placement of a job's next sweep. It's one of the tiling's, unless that keeps none.
-type Placer = kept(Size) | own(Placement)
-
-fn Placer.new(tiling: Tiling) -> Placer {
-  if not tiling.placements.is_empty() { return :kept(0) }
-  :own(tiling.buffer.placement(Mapping.identity(tiling.pass.bit_count())))
-}
-
-fn Placer.current(self, tiling: Tiling) -> read Placement {
-  match self {
-    :kept(number) => tiling.placements[number]
-    :own(placement) => placement
-  }
-}
-
-fn Placer.advance(edit self, tiling: Tiling) {
-  self = match self {
-    :kept(number) => :kept(if number + 1 < tiling.placements.size { number + 1 } else { 0 })
-    :own(placement) => :own(tiling.buffer.placement(placement.moved.then(tiling.pass)))
   }
 }
 
@@ -190,15 +88,6 @@ fn Mapping.divisions(self, tile_mask: Bits, tile_bits: TileBits) -> Int {
   proved require @keeps_together(tile_mask)
 
   Job.whole(self, tile_mask, tile_bits).divisions(self, wanted_divisions)
-}
-
-// For each value of some bits of a destination, returns what they add to its item's place in the
-// buffer.
-fn source_table(mapping: Mapping, positions: [Bit], strides: [Int]) -> List<Size> {
-  sums_by_bit(positions.size, rank => {
-    bit = mapping.bit_at(positions[rank])
-    if mapping.is_flipped(bit) { (strides[bit], 0) } else { (0, strides[bit]) }
-  })
 }
 
 // Returns the tile that a tile's items move to.
