@@ -3,9 +3,21 @@
 
 pub module
 
-part mapping, passes, parity, jobs, slices, tiles, cycles, buffer, sweeps, register, uses, planner
+part mapping
+part passes
+part parity
+part jobs
+part slices
+part tiles
+part cycles
+part buffer
+part pieces
+part sweeps
+part register
+part uses
+part planner
 part proofs/bits, proofs/parities, proofs/slicings, proofs/dividing, proofs/walks
-part proofs/places, proofs/planning
+part proofs/places, proofs/cutting, proofs/trading, proofs/planning
 
 import parallel
 

@@ -261,7 +261,9 @@ fn Job.divisions(self, pass: Mapping, limit: Size) -> Size {
 
 // Returns the slice that an index is in.
 fn Job.slice_of(self, index: Bits) -> SliceNumber {
+  proved require @slicing().holds(index)
   claim @slicing().start(result) == index & ~@slicing().within()
+  claim never panics
 
   wanted = index & ~((1 << @slice_bits) - 1)
   for number in 0..slice_count {

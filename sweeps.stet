@@ -21,6 +21,12 @@ type Sweep {
   upcoming: Size,
 }
 
+// Counts from the start of a slice, and not of the array.
+fn Sweep.in_slice(self, job: Job) -> Sweep {
+  within = (1 << job.slice_bits) - 1
+  Sweep { saved: @saved & within, filled: @filled & within, upcoming: @upcoming & within }
+}
+
 // Returns where the row starts that should be prefetched while a slice's row `number` is traded.
 inline fn Sweep.row_after(self, rows: [Size], number: Int) -> Int {
   ahead = number + min(rows_ahead, rows.size)
@@ -31,38 +37,23 @@ fn move_tiles<T: Plain>(job: Job, tiling: Tiling, with_slice: fn(SliceNumber, fn
   proved require tiling.has_job(job)
 
   tiles = job.tiles else return
-  first_slice = job.slice_of(tiles.first)
-  within = (1 << job.slice_bits) - 1
-
-  // A tile has the same rows in each of its slices, whose numbers differ from the first's by these.
-  rows = tiling.row_offsets[..tiling.row_offsets.partition_point(offset => offset <= within)]
-  slice_steps = tiling.row_offsets.chunks(rows.size)
-    .map(offsets => job.slice_of(tiles.first | offsets[0]) ^ first_slice)
-
-  var buffer = List<T>(), placer = Placer.new(tiling)
-  with_slice(first_slice, (edit items) => buffer.grow_to(tiling.buffer.size, items[0]))
-  var sweeps = Sweeps.new(tiling, job, tiles)
+  cut = Cut.new(tiling, job, tiles.first)
+  var buffer = List<T>(), placer = Placer.new(tiling), sweeps = Sweeps.new(tiling, job, tiles)
+  with_slice(
+    job.slice_of(tiles.first),
+    (edit items) => buffer.grow_to(tiling.buffer.size, items[0]),
+  )
   while sweeps.next(tiling, job) is some(sweep) {
-    invariant sweeps.is_sound(tiling, job)
+    invariant sweeps.is_sound(tiling, job) and placer.is_sound(tiling)
 
     slice = job.slice_of(sweep.saved)
     placement = placer.current(tiling)
-    in_slice = Sweep {
-      saved: sweep.saved & within,
-      filled: sweep.filled & within,
-      upcoming: sweep.upcoming & within,
-    }
-
-    for number, step in slice_steps {
-      places = placement.rows.chunk(number, rows.size)
+    for number, step in cut.slice_steps {
+      places = placement.rows.chunk(number, cut.rows.size)
+      piece: ProofOnly<Piece> =
+        proof_only(Scene { tiling, job, cut, sweep, placement }.piece(number))
       with_slice(slice ^ step, (edit items) => {
-        if placement.within_line.size < items_per_line {
-          trade_lines<T, 1>(edit items, rows, in_slice, edit buffer, places, placement)
-        } else if placement.keeps_rows_whole and sweep.filled != sweep.saved {
-          trade_rows(edit items, rows, in_slice, edit buffer, places, placement.lines.size)
-        } else {
-          trade_lines<T, items_per_line>(edit items, rows, in_slice, edit buffer, places, placement)
-        }
+        trade(edit items, cut.rows, sweep.in_slice(job), edit buffer, places, placement, piece)
       })
     }
 
@@ -70,7 +61,30 @@ fn move_tiles<T: Plain>(job: Job, tiling: Tiling, with_slice: fn(SliceNumber, fn
   }
 }
 
-// Does the part of a sweep that's in one slice, in lines of `n` items.
+// Does the part of a sweep that's in one slice.
+inline fn trade<T: Plain>(
+  edit items: [T],
+  rows: [Size],
+  sweep: Sweep,
+  edit buffer: [T],
+  places: [Size],
+  placement: Placement,
+  piece: ProofOnly<Piece>,
+) {
+  proved require piece.describes(items.size, rows, sweep, buffer.size, places, placement)
+  claim piece.is_traded(old items, old buffer, items, buffer, rows.size, 0)
+  claim never panics
+
+  if placement.within_line.size < items_per_line {
+    trade_lines<T, 1>(edit items, rows, sweep, edit buffer, places, placement, piece)
+  } else if placement.keeps_rows_whole and sweep.filled != sweep.saved {
+    trade_rows(edit items, rows, sweep, edit buffer, places, placement, piece)
+  } else {
+    trade_lines<T, items_per_line>(edit items, rows, sweep, edit buffer, places, placement, piece)
+  }
+}
+
+// Trades lines of `n` items.
 simd fn trade_lines<T: Plain, n>(
   edit items: [T],
   rows: [Size],
@@ -78,25 +92,53 @@ simd fn trade_lines<T: Plain, n>(
   edit buffer: [T],
   places: [Size],
   placement: Placement,
+  piece: ProofOnly<Piece>,
 ) {
+  proved require piece.describes(items.size, rows, sweep, buffer.size, places, placement)
+  proved require placement.within_line.size == n
+  claim piece.is_traded(old items, old buffer, items, buffer, rows.size, 0)
+  claim never panics
+
+  proof nothing_is_traded_yet(piece, items, buffer)
   lines = placement.lines[..]
   var within = [Size(0); n]
   within.copy_from(placement.within_line)
   var span = 0
   for place in within { span = max(span, place + 1) }
+  prove (every place in within { place < span }) and any place in within { place + 1 == span }
   var entering = [buffer[0]; n]
   for number, row in rows {
+    invariant piece.is_traded(old items, old buffer, items, buffer, number, 0)
+
+    proof a_line_fits(piece, number, 0)
     soon = sweep.row_after(rows, number)
     edit held = buffer[places[number]..]
     (saved, filled) = (sweep.saved + row, sweep.filled + row)
     for line, place in lines {
+      invariant piece.is_traded(old items, old buffer, items, buffer, number, line * n)
+
+      proof a_line_fits(piece, number, line)
+      spec (items_before, buffer_before) = (items, buffer)
       items.prefetch(soon + line * n)
       entering.copy_from(items[saved + line * n..][..n])
       edit out = items[filled + line * n..][..n]
       edit scattered = held[place..place + span]
       for k in 0..n { out[k] = scattered[within[k]] }
       for k in 0..n { scattered[within[k]] = entering[k] }
+      proof one_more_line(
+        piece,
+        old items,
+        old buffer,
+        items_before,
+        buffer_before,
+        items,
+        buffer,
+        number,
+        line,
+      )
     }
+
+    proof one_more_row(piece, old items, old buffer, items, buffer, number)
   }
 }
 
@@ -107,17 +149,47 @@ simd fn trade_rows<T: Plain>(
   sweep: Sweep,
   edit buffer: [T],
   places: [Size],
-  line_count: Size,
+  placement: Placement,
+  piece: ProofOnly<Piece>,
 ) {
+  proved require piece.describes(items.size, rows, sweep, buffer.size, places, placement)
+  proved require placement.within_line.size == items_per_line
+    and placement.keeps_rows_whole
+    and sweep.filled != sweep.saved
+  claim piece.is_traded(old items, old buffer, items, buffer, rows.size, 0)
+  claim never panics
+
+  proof nothing_is_traded_yet(piece, items, buffer)
+  line_count = placement.lines.size
   for number, row in rows {
+    invariant piece.is_traded(old items, old buffer, items, buffer, number, 0)
+
+    proof a_line_fits(piece, number, line_count - 1)
     soon = sweep.row_after(rows, number)
     edit held = buffer[places[number]..][..line_count * items_per_line]
     for line in 0..line_count {
+      invariant piece.is_traded(old items, old buffer, items, buffer, number, line * items_per_line)
+
+      proof a_line_fits(piece, number, line)
+      spec (items_before, buffer_before) = (items, buffer)
       at = row + line * items_per_line
       edit traded = held.chunk(line, items_per_line)
       items.prefetch(soon + line * items_per_line)
       items[sweep.filled + at..][..items_per_line].copy_from(traded)
       traded.copy_from(items[sweep.saved + at..][..items_per_line])
+      proof one_more_line(
+        piece,
+        old items,
+        old buffer,
+        items_before,
+        buffer_before,
+        items,
+        buffer,
+        number,
+        line,
+      )
     }
+
+    proof one_more_row(piece, old items, old buffer, items, buffer, number)
   }
 }

@@ -16,9 +16,6 @@ type Tiling {
   // The index bits that vary within a tile.
   tile_mask: Bits,
 
-  // How far each row is from its tile's first item, in rising order.
-  row_offsets: List<Size>,
-
   // The target of tile 0, and the bits of it that each value of each digit of a tile's index
   // inverts.
   first_target: Bits,
@@ -44,11 +41,9 @@ fn Tiling.new(pass: Mapping, tile_bits: TileBits) -> Tiling {
 
   tile_mask = pass.working_tile(tile_bits)
   buffer = BufferShape.new(tile_mask)
-  row_bits = buffer.bits[buffer.row_end..]
   Tiling {
     pass,
     tile_mask,
-    row_offsets: sums_by_bit(row_bits.size, rank => (0, 1 << row_bits[rank])),
     first_target: pass.target(tile_mask, 0),
     target_terms: pass.target_terms(tile_mask),
     placements: buffer.placements(pass, tile_bits),
@@ -104,21 +99,6 @@ fn Mapping.target_terms(self, tile_mask: Bits) -> List<Bits> {
   List.filled_by(@bit_count().ceil_div(digit_bits) * digit_values, at => {
     @target(tile_mask, (at % digit_values) << (at / digit_values * digit_bits)) ^ first
   })
-}
-
-// Returns a sum for each number of `bit_count` bits. Each bit adds the first of its terms if it's
-// clear, and the second if it's set.
-fn sums_by_bit(bit_count: Int, terms: fn(Int) -> (Int, Int)) -> List<Size> {
-  var sums = List<Size>.filled(1 << bit_count, 0)
-  for bit in 0..bit_count {
-    (if_clear, if_set) = terms(bit)
-    for number in 0..1 << bit {
-      sums[number + (1 << bit)] = sums[number] + if_set
-      sums[number] += if_clear
-    }
-  }
-
-  sums
 }
 
 // Does the same as `Mapping.target`, from the table.

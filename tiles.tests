@@ -8,10 +8,14 @@ fn Placement.bytes(self) -> Int { 8 * (@rows.size + @lines.size + @within_line.s
 fn expect_a_few_tiles(pass: Mapping, tile_bits: TileBits) {
   tiling = Tiling.new(pass, tile_bits)
   tile_bytes = max(1 << tile_bits, 4096)
-  shared_bytes = 8 * (tiling.row_offsets.size + tiling.target_terms.size)
-    + tiling.placements.sum(placement => placement.bytes())
-  expect shared_bytes <= 4 * tile_bytes
+  shared_bytes =
+    8 * tiling.target_terms.size + tiling.placements.sum(placement => placement.bytes())
+  expect shared_bytes <= 3 * tile_bytes
+
+  // Each job has these.
+  cut = Cut.new(tiling, Job.whole(pass, tiling.tile_mask, tile_bits), 0)
   expect tiling.buffer.size + tiling.buffer.placement(pass).bytes() <= 2 * tile_bytes
+  expect 8 * cut.rows.size <= tile_bytes
 }
 
 test "cycles of uneven lengths only take a few tiles of memory" {

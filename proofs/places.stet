@@ -138,3 +138,188 @@ proof fn equal_distances(bits: [Bit], strides: Strides, a: Bits, b: Bits) {
   require every bit in bits { is_one(a, bit) == is_one(b, bit) }
   claim distance(bits, strides, a) == distance(bits, strides, b)
 }
+
+proof fn a_distance_in_any_order(a: [Bit], b: [Bit], strides: Strides, index: Bits) {
+  require a.all_distinct(bit => bit), b.all_distinct(bit => bit)
+  require (every bit in a { b.has(bit) }), every bit in b { a.has(bit) }
+  claim distance(a, strides, index) == distance(b, strides, index)
+  decreases a.size
+
+  if a.last() is some(last) and b.find(last) is some(at) {
+    a_distance_in_any_order(a[..a.size - 1], b.without(at), strides, index)
+  }
+}
+
+proof fn the_tables_add_up(shape: BufferShape, pass: Mapping, placement: Placement, index: Bits) {
+  spec (bits, line_end, row_end) = (shape.bits, shape.line_end, shape.row_end)
+  spec column = index & shape.columns()
+
+  require shape.is_placement(placement, pass)
+
+  claim shape.has_table_sizes(placement)
+    and shape.place(placement.moved, index)
+      == placement.rows[gathered(index, bits[row_end..])]
+        + placement.lines[column >> line_end]
+        + placement.within_line[column & ((1 << line_end) - 1)]
+
+  moved = placement.moved
+  a_shapes_bits(shape, pass.bit_count())
+  prove every bit in bits { moved.bits_at(bits).has(bit) } by {
+    prove bits.has(moved.position_of(bit))
+  }
+
+  a_distance_in_any_order(moved.bits_at(bits), bits, shape.strides, moved.preimage(index))
+  prove moved.bits_at(bits)
+    == moved.bits_at(bits[..line_end])
+      + moved.bits_at(bits[line_end..row_end])
+      + moved.bits_at(bits[row_end..])
+  gathering_a_column(shape, index)
+  reading_a_table(placement.rows, moved, bits[row_end..], shape.strides, index)
+  reading_a_table(placement.lines, moved, bits[line_end..row_end], shape.strides, index)
+  reading_a_table(placement.within_line, moved, bits[..line_end], shape.strides, index)
+  a_distance_in_three(
+    moved.bits_at(bits[..line_end]),
+    moved.bits_at(bits[line_end..row_end]),
+    moved.bits_at(bits[row_end..]),
+    shape.strides,
+    moved.preimage(index),
+  )
+}
+
+proof fn reading_a_table(
+  table: [Size],
+  moved: Mapping,
+  bits: [Bit],
+  strides: Strides,
+  index: Bits,
+) {
+  require is_table(table, moved, bits, strides)
+  claim table.size == 1 << bits.size
+    and table[gathered(index, bits)]
+      == distance(moved.bits_at(bits), strides, moved.preimage(index))
+}
+
+proof fn a_distance_in_three(a: [Bit], b: [Bit], c: [Bit], strides: Strides, index: Bits) {
+  claim distance(a + b + c, strides, index)
+    == distance(a, strides, index) + distance(b, strides, index) + distance(c, strides, index)
+}
+
+spec fn BufferShape.columns(self) -> Bits { (1 << @row_end) - 1 }
+
+spec fn BufferShape.has_table_sizes(self, placement: Placement) -> Bool {
+  placement.rows.size == 1 << (@bits.size - @row_end)
+    and placement.lines.size == 1 << (@row_end - @line_end)
+    and placement.within_line.size == 1 << @line_end
+}
+
+proof fn gathering_a_column(shape: BufferShape, index: Bits) {
+  spec column = index & shape.columns()
+
+  claim gathered(index, shape.bits[shape.line_end..shape.row_end]) == column >> shape.line_end
+  claim gathered(index, shape.bits[..shape.line_end]) == column & ((1 << shape.line_end) - 1)
+
+  gathering_neighbors(
+    shape.bits[shape.line_end..shape.row_end],
+    shape.strides,
+    shape.line_end,
+    index,
+  )
+  gathering_neighbors(shape.bits[..shape.line_end], shape.strides, 0, index)
+}
+
+proof fn gathering_neighbors(bits: [Bit], strides: Strides, first: Size, index: Bits) {
+  require first + bits.size <= max_row_bits,
+    every at, bit in bits { bit == first + at and strides[bit] == 1 << bit }
+  claim gathered(index, bits) == (index >> first) & ((1 << bits.size) - 1)
+  claim distance(bits, strides, index) == gathered(index, bits) << first
+
+  if bits.size > 0 {
+    gathering_neighbors(bits[..bits.size - 1], strides, first, index)
+  }
+}
+
+proof fn a_table_of_unmoved_bits(
+  table: [Size],
+  moved: Mapping,
+  bits: [Bit],
+  strides: Strides,
+  first: Size,
+) {
+  require first + bits.size <= min(max_row_bits, moved.bit_count()),
+    every at, bit in bits { bit == first + at and strides[bit] == 1 << bit }
+  require is_table(table, moved, bits, strides), moved.keeps_all(bits)
+  claim every at, entry in table { entry == at << first } by {
+    index = at << first
+    prove at < 1 << bits.size and moved.bits_at(bits) == bits
+    gathering_neighbors(bits, strides, first, index)
+    prove gathered(index, bits) == at
+    bits_of_preimage(moved, index)
+    equal_distances(bits, strides, moved.preimage(index), index)
+  }
+}
+
+proof fn unmoved_rows_are_whole(shape: BufferShape, pass: Mapping, placement: Placement) {
+  require shape.is_placement(placement, pass), placement.keeps_rows_whole
+  claim placement.has_whole_rows()
+
+  (bits, line_end) = (shape.bits[..shape.row_end], shape.line_end)
+  prove shape.row_end <= pass.bit_count() and placement.moved.keeps_all(bits)
+  a_table_of_unmoved_bits(
+    placement.lines,
+    placement.moved,
+    shape.bits[line_end..shape.row_end],
+    shape.strides,
+    line_end,
+  )
+  a_table_of_unmoved_bits(
+    placement.within_line,
+    placement.moved,
+    shape.bits[..line_end],
+    shape.strides,
+    0,
+  )
+}
+
+proof fn distances_differ(bits: [Bit], strides: Strides, size: Int, a: Bits, b: Bits) {
+  require keep_doubling(bits, strides, size)
+  claim 0 <= distance(bits, strides, a) < size and 0 <= distance(bits, strides, b) < size
+  claim if distance(bits, strides, a) == distance(bits, strides, b) {
+    every bit in bits { is_one(a, bit) == is_one(b, bit) }
+  }
+
+  if bits.last() is some(last) {
+    distances_differ(bits[..bits.size - 1], strides, strides[last], a, b)
+  }
+}
+
+// Two items have the same place exactly when they're at the same spot in their tiles.
+proof fn places_are_apart(shape: BufferShape, moved: Mapping, a: Bits, b: Bits) {
+  require moved.keeps_together(shape.tile_mask)
+  claim 0 <= shape.place(moved, a) < shape.size
+  claim (shape.place(moved, a) == shape.place(moved, b))
+    == (a & shape.tile_mask == b & shape.tile_mask)
+
+  a_shapes_bits(shape, moved.bit_count())
+  distances_differ(shape.bits, shape.strides, shape.size, moved.preimage(a), moved.preimage(b))
+  bits_of_preimage(moved, a)
+  bits_of_preimage(moved, b)
+  if a & shape.tile_mask == b & shape.tile_mask {
+    prove every bit in 0..64 {
+      is_one(a & shape.tile_mask, bit) == is_one(b & shape.tile_mask, bit)
+    }
+
+    prove every bit in 0..64 {
+      not is_one(shape.tile_mask, bit) or is_one(a, bit) == is_one(b, bit)
+    }
+
+    equal_distances(shape.bits, shape.strides, moved.preimage(a), moved.preimage(b))
+  }
+
+  if shape.place(moved, a) == shape.place(moved, b) {
+    prove every position in shape.bits { is_one(a, position) == is_one(b, position) } by {
+      prove shape.bits.has(moved.bit_at(position))
+    }
+
+    same_bits(a & shape.tile_mask, b & shape.tile_mask)
+  }
+}
