@@ -191,7 +191,7 @@ fn Placer.new(tiling: Tiling) -> Placer {
 
 fn Placer.current(self, tiling: Tiling) -> read Placement {
   proved require @is_sound(tiling)
-  claim tiling.buffer.is_placement(result, tiling.pass) and result.moved == @moved(tiling)
+  claim result == @placement(tiling)
   claim never panics
 
   match self {
@@ -255,11 +255,18 @@ spec fn Placer.is_sound(self, tiling: Tiling) -> Bool {
   }
 }
 
+spec fn Placer.placement(self, tiling: Tiling) -> Placement {
+  require @is_sound(tiling)
+  claim tiling.buffer.is_placement(result, tiling.pass)
+
+  match self {
+    :kept(number) => tiling.placements[number]
+    :own(placement) => placement
+  }
+}
+
 spec fn Placer.moved(self, tiling: Tiling) -> Mapping {
   require @is_sound(tiling)
 
-  match self {
-    :kept(number) => tiling.placements[number].moved
-    :own(placement) => placement.moved
-  }
+  @placement(tiling).moved
 }

@@ -3,21 +3,10 @@
 
 pub module
 
-part mapping
-part passes
-part parity
-part jobs
-part slices
-part tiles
-part cycles
-part buffer
-part pieces
-part sweeps
-part register
-part uses
-part planner
-part proofs/bits, proofs/parities, proofs/slicings, proofs/dividing, proofs/walks
-part proofs/places, proofs/cutting, proofs/trading, proofs/planning
+part mapping, passes, register, uses, planner
+part parity, jobs, slices, tiles, cycles, buffer, pieces, mover, sweeps
+part proofs/bits, proofs/planning, proofs/parities, proofs/slicings, proofs/dividing, proofs/walks
+part proofs/places, proofs/cutting, proofs/trading, proofs/memories, proofs/moving
 
 import parallel
 

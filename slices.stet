@@ -88,6 +88,12 @@ fn run_job<T: Plain>(
 ) {
   tiling = task.tiling
   for turn in task.job.turns(tiling.pass) {
+    spec before = Memory {
+      slicing: turn.slicing(),
+      slices: [s0, s1, s2, s3, s4, s5, s6, s7, s8, s9, s10, s11, s12, s13, s14, s15]
+        + [s16, s17, s18, s19, s20, s21, s22, s23, s24, s25, s26, s27, s28, s29, s30, s31],
+    }
+
     if turn.useful_division(tiling.pass) is some(division) {
       // allow(may-not-terminate): each division halves the slices, after at most 62 shuffles.
       divide_job(
@@ -160,7 +166,8 @@ fn run_job<T: Plain>(
         edit s31[s31.size / 2..],
       )
     } else {
-      move_tiles<T>(turn, tiling, (number, work) => {
+      var mover = Mover<T>.new(Task { tiling, job: turn }, proof_only(before)) else continue
+      while mover.next_slice() is some(number) {
         edit slice = match number {
           0 => s0
           1 => s1
@@ -196,8 +203,8 @@ fn run_job<T: Plain>(
           31 => s31
         }
 
-        work(edit slice)
-      })
+        mover.trade(edit slice, proof_only(number))
+      }
     }
   }
 }

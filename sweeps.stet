@@ -1,4 +1,4 @@
-// Moves one job's items, a tile at a time.
+// The loops that move items between the array and the buffer.
 //
 // A buffer holds one tile's items. A sweep takes each of them to its destination, and puts an item
 // of the next tile in its place. So the array is only read and written in whole rows, and all of
@@ -31,34 +31,6 @@ fn Sweep.in_slice(self, job: Job) -> Sweep {
 inline fn Sweep.row_after(self, rows: [Size], number: Int) -> Int {
   ahead = number + min(rows_ahead, rows.size)
   if ahead < rows.size { @saved + rows[ahead] } else { @upcoming + rows[ahead - rows.size] }
-}
-
-fn move_tiles<T: Plain>(job: Job, tiling: Tiling, with_slice: fn(SliceNumber, fn(edit [T]))) {
-  proved require tiling.has_job(job)
-
-  tiles = job.tiles else return
-  cut = Cut.new(tiling, job, tiles.first)
-  var buffer = List<T>(), placer = Placer.new(tiling), sweeps = Sweeps.new(tiling, job, tiles)
-  with_slice(
-    job.slice_of(tiles.first),
-    (edit items) => buffer.grow_to(tiling.buffer.size, items[0]),
-  )
-  while sweeps.next(tiling, job) is some(sweep) {
-    invariant sweeps.is_sound(tiling, job) and placer.is_sound(tiling)
-
-    slice = job.slice_of(sweep.saved)
-    placement = placer.current(tiling)
-    for number, step in cut.slice_steps {
-      places = placement.rows.chunk(number, cut.rows.size)
-      piece: ProofOnly<Piece> =
-        proof_only(Scene { tiling, job, cut, sweep, placement }.piece(number))
-      with_slice(slice ^ step, (edit items) => {
-        trade(edit items, cut.rows, sweep.in_slice(job), edit buffer, places, placement, piece)
-      })
-    }
-
-    placer.advance(tiling)
-  }
 }
 
 // Does the part of a sweep that's in one slice.
