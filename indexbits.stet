@@ -6,7 +6,7 @@ pub module
 part mapping, passes, register, uses, planner
 part parity, jobs, slices, tiles, cycles, buffer, pieces, mover, sweeps
 part proofs/bits, proofs/planning, proofs/parities, proofs/slicings, proofs/dividing, proofs/walks
-part proofs/places, proofs/cutting, proofs/trading, proofs/memories, proofs/moving
+part proofs/places, proofs/cutting, proofs/trading, proofs/memories, proofs/moving, proofs/lending
 
 import parallel
 
@@ -50,14 +50,33 @@ pub fn permute<T: Plain>(
   claim run_pass.calls.size <= 2
   claim if fails or mapping.is_identity() { identical(items, old items) }
   claim if succeeds { result == mapping.passes(tile_bits).size }
-  tested claim if succeeds {
-    every index, item in old items { identical(items[mapping.destination(index)], item) }
-  }
+  claim if succeeds { mapping.reorders(old items, items) }
+  claim never panics except ["deep recursion"]
+  claim terminates
 
   mapping.check_size(items.size)
   passes = mapping.passes(tile_bits)
-  for pass in passes { run_pass(edit items, pass, tile_bits) }
+  match passes {
+    [] => {
+      proof the_identity_moves_nothing(mapping, items)
+    }
+    [only] => run_pass(edit items, only, tile_bits)
+    [first, second, ..] => {
+      run_pass(edit items, first, tile_bits)
+      spec between = items
+      run_pass(edit items, second, tile_bits)
+      proof reorderings_combine(first, second, old items, between, items)
+    }
+  }
+
   passes.size
+}
+
+// Each item of `before` is at its destination in `after`.
+pub spec fn Mapping.reorders<T: Exact>(self, before: [T], after: [T]) -> Bool {
+  before.size == 1 << @bit_count()
+    and after.size == before.size
+    and every index, item in before { identical(after[@destination(index)], item) }
 }
 
 fn Mapping.check_size(self, size: Size) fails Error {

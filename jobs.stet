@@ -215,7 +215,7 @@ fn Job.parts(self, pass: Mapping, division: Division) -> List<Job> {
   proved require @can_divide(pass, division)
   claim 1 <= result.size <= 2
     and every job in result { job.is_sound(pass) and job.slice_bits < @slice_bits }
-  claim every tile: Bits { result.sum(job => job.times(tile)) == @times(tile) }
+  claim every tile: Bits { times_among(result, tile) == @times(tile) }
   claim never panics
 
   var sorted = division
@@ -269,17 +269,23 @@ fn Job.slice_of(self, index: Bits) -> SliceNumber {
   for number in 0..slice_count {
     invariant every earlier in 0..number { @slicing().start(earlier) != wanted }
 
-    var inverted: Bits = 0
-    for rank, step in @start_steps {
-      invariant inverted == chosen(@start_steps[..rank], number)
-
-      inverted ^= if is_set(u64(number), rank) { step } else { 0 }
-    }
-
-    if @first_start ^ inverted == wanted { return number }
+    if @slice_start(number) == wanted { return number }
   }
 
   panic("a job's tiles are in its slices")
+}
+
+inline fn Job.slice_start(self, number: SliceNumber) -> Bits {
+  claim result == @slicing().start(number)
+
+  var inverted: Bits = 0
+  for rank, step in @start_steps {
+    invariant inverted == chosen(@start_steps[..rank], number)
+
+    inverted ^= if is_set(u64(number), rank) { step } else { 0 }
+  }
+
+  @first_start ^ inverted
 }
 
 // Returns the lowest choice of one or more of a mask's bits that passes a test.
@@ -301,6 +307,8 @@ inline fn find_subset(mask: Bits, passes: fn(Bits) -> Bool) -> Bits? {
 
 // The number of times that a job has a tile.
 spec fn Job.times(self, tile: Bits) -> Int { times_in(@tiles, tile) }
+
+spec fn times_among(jobs: [Job], tile: Bits) -> Int { jobs.sum(job => job.times(tile)) }
 
 // Whether an item is in one of a job's tiles.
 spec fn Job.has(self, index: Bits) -> Bool { @times(index & ~@tile_mask) > 0 }
@@ -334,7 +342,7 @@ spec fn Job.keeps_its_tiles(self, pass: Mapping) -> Bool {
 spec fn Job.is_done_by(self, turns: [Job], pass: Mapping) -> Bool {
   (every turn in turns {
     turn.is_sound(pass) and turn == Job { ..self, tiles: turn.tiles }
-  }) and every tile: Bits { turns.sum(turn => turn.times(tile)) == @times(tile) }
+  }) and every tile: Bits { times_among(turns, tile) == @times(tile) }
 }
 
 // None of a job's tiles changes its parity in a mask's bits.

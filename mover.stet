@@ -59,7 +59,7 @@ fn Mover.new(take task: Task, memory: ProofOnly<Memory<T>>) -> Mover<T>? {
 }
 
 // Returns the slice that the next trade needs, or none if every tile has been moved.
-inline fn Mover.next_slice(self) -> SliceNumber? {
+fn Mover.next_slice(self) -> SliceNumber? {
   proved require @is_sound()
   claim result == @wanted_slice()
   claim if result is none {
@@ -72,11 +72,11 @@ inline fn Mover.next_slice(self) -> SliceNumber? {
 }
 
 // Trades the next piece, given the slice that `next_slice` asked for.
-inline fn Mover.trade(edit self, edit items: [T], number: ProofOnly<SliceNumber>) {
+fn Mover.trade(edit self, edit items: [T], number: ProofOnly<SliceNumber>) {
   proved require @is_sound() and @wanted_slice() == number and @history.now.has_slice(number, items)
   claim @is_sound() and @left() < (old self).left()
   claim identical(@task, old @task) and identical(@history.first, old @history.first)
-  claim identical(@history.now, (old @history.now).with_slice(number, items))
+  claim identical(@history.now.slices, (old @history.now.slices).with_item_at(number, items))
   claim never panics
 
   sweep = @sweep else panic("a slice was asked for")

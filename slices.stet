@@ -9,12 +9,17 @@ type Task { tiling: read Tiling, job: Job }
   claim @tiling.has_job(@job)
 
 fn run_pass<T: Plain>(edit items: [T], pass: Mapping, tile_bits: TileBits) {
-  require items.size == 1 << pass.bit_count()
+  proved require items.size == 1 << pass.bit_count()
+  claim pass.reorders(old items, items)
+  claim never panics except ["deep recursion"]
+  claim terminates
 
   tiling = Tiling.new(pass, tile_bits)
+  task = Task { tiling, job: Job.whole(pass, tiling.tile_mask, tile_bits) }
+  proof the_whole_slicing_is_tidy(pass.bit_count())
   var empty = List.filled(slice_count, List<T>())
   run_job(
-    Task { tiling, job: Job.whole(tiling.pass, tiling.tile_mask, tile_bits) },
+    task,
     edit items,
     edit empty[1],
     edit empty[2],
@@ -48,6 +53,22 @@ fn run_pass<T: Plain>(edit items: [T], pass: Mapping, tile_bits: TileBits) {
     edit empty[30],
     edit empty[31],
   )
+  proof the_whole_job_reorders(task.job, pass, old items, whole_memory(items, pass.bit_count()))
+}
+
+// Whether the slices from `first` on have the sizes that the job's should.
+fn Task.fits(self, first: SliceNumber, sizes: [Size; 8]) -> Bool {
+  require first + sizes.size <= slice_count
+  claim result == every at in 0..8 {
+    sizes[at] == @job.slicing().size_of(first + at, @tiling.pass.bit_count())
+  }
+
+  claim never panics
+
+  sizes.size.all_below(at => {
+    is_used = @job.slice_start(first + at) < 1 << @tiling.pass.bit_count()
+    sizes[at] == if is_used { 1 << @job.slice_bits } else { 0 }
+  })
 }
 
 // Does a job, given its slices in order.
@@ -86,17 +107,75 @@ fn run_job<T: Plain>(
   edit s30: [T],
   edit s31: [T],
 ) {
-  tiling = task.tiling
-  for turn in task.job.turns(tiling.pass) {
-    spec before = Memory {
-      slicing: turn.slicing(),
-      slices: [s0, s1, s2, s3, s4, s5, s6, s7, s8, s9, s10, s11, s12, s13, s14, s15]
-        + [s16, s17, s18, s19, s20, s21, s22, s23, s24, s25, s26, s27, s28, s29, s30, s31],
-    }
+  spec first = task.job.memory(
+    old (
+      [s0, s1, s2, s3, s4, s5, s6, s7, s8, s9, s10, s11, s12, s13, s14, s15]
+        + [s16, s17, s18, s19, s20, s21, s22, s23, s24, s25, s26, s27, s28, s29, s30, s31]
+    )
+  )
 
+  require task.fits(0, [s0.size, s1.size, s2.size, s3.size, s4.size, s5.size, s6.size, s7.size])
+  require task.fits(8, [
+    s8.size,
+    s9.size,
+    s10.size,
+    s11.size,
+    s12.size,
+    s13.size,
+    s14.size,
+    s15.size,
+  ])
+  require task.fits(16, [
+    s16.size,
+    s17.size,
+    s18.size,
+    s19.size,
+    s20.size,
+    s21.size,
+    s22.size,
+    s23.size,
+  ])
+  require task.fits(24, [
+    s24.size,
+    s25.size,
+    s26.size,
+    s27.size,
+    s28.size,
+    s29.size,
+    s30.size,
+    s31.size,
+  ])
+  claim task.job.has_moved(
+    task.tiling.pass,
+    first,
+    task.job.memory(
+      [s0, s1, s2, s3, s4, s5, s6, s7, s8, s9, s10, s11, s12, s13, s14, s15]
+        + [s16, s17, s18, s19, s20, s21, s22, s23, s24, s25, s26, s27, s28, s29, s30, s31]
+    ),
+  )
+  claim never panics except ["deep recursion"]
+  claim terminates
+  decreases (task.job.slice_bits, 256)
+
+  tiling = task.tiling
+  prove task.job.is_given(first, tiling.pass)
+  spec var now = first
+  turns = task.job.turns(tiling.pass)
+  for done, turn in turns {
+    invariant task.job.is_given(now, tiling.pass) and task.has_done(turns[..done], first, now)
+    invariant identical(
+      now.slices,
+      [s0, s1, s2, s3, s4, s5, s6, s7, s8, s9, s10, s11, s12, s13, s14, s15]
+        + [s16, s17, s18, s19, s20, s21, s22, s23, s24, s25, s26, s27, s28, s29, s30, s31],
+    )
+
+    spec last = now
     if turn.useful_division(tiling.pass) is some(division) {
-      // allow(may-not-terminate): each division halves the slices, after at most 62 shuffles.
-      divide_job(
+      proof halving_keeps_the_items(turn, tiling.pass, last)
+      proof spelling_out_halves(last)
+
+      // allow(deep-input): each division halves the slices, after at most 62 shuffles.
+      halves = divide_job(
         tiling,
         turn,
         division,
@@ -165,9 +244,32 @@ fn run_job<T: Plain>(
         edit s30[s30.size / 2..],
         edit s31[s31.size / 2..],
       )
-    } else {
-      var mover = Mover<T>.new(Task { tiling, job: turn }, proof_only(before)) else continue
+      spec now = turn.memory(
+        [s0, s1, s2, s3, s4, s5, s6, s7, s8, s9, s10, s11, s12, s13, s14, s15]
+          + [s16, s17, s18, s19, s20, s21, s22, s23, s24, s25, s26, s27, s28, s29, s30, s31]
+      )
+      prove every number in 0..slice_count { now.is_joined(halves, number) } by { cases number }
+      proof joining_keeps_the_moves(turn, tiling.pass, last, halves, now)
+    } else if Mover<T>.new(
+      Task { tiling, job: turn },
+      proof_only(
+        turn.memory(
+          [s0, s1, s2, s3, s4, s5, s6, s7, s8, s9, s10, s11, s12, s13, s14, s15]
+            + [s16, s17, s18, s19, s20, s21, s22, s23, s24, s25, s26, s27, s28, s29, s30, s31]
+        )
+      ),
+    ) is some(started) {
+      var mover = started
       while mover.next_slice() is some(number) {
+        invariant mover.is_sound() and identical(mover.history.first, last)
+        invariant identical(mover.task, Task { tiling, job: turn })
+        invariant identical(
+          mover.history.now.slices,
+          [s0, s1, s2, s3, s4, s5, s6, s7, s8, s9, s10, s11, s12, s13, s14, s15]
+            + [s16, s17, s18, s19, s20, s21, s22, s23, s24, s25, s26, s27, s28, s29, s30, s31],
+        )
+        decreases mover.left()
+
         edit slice = match number {
           0 => s0
           1 => s1
@@ -203,9 +305,37 @@ fn run_job<T: Plain>(
           31 => s31
         }
 
+        spec lent = mover.history.now.slices
         mover.trade(edit slice, proof_only(number))
+        spec traded = slice
+        prove every at, each in [
+          s0,
+          s1,
+          s2,
+          s3,
+          s4,
+          s5,
+          s6,
+          s7,
+          s8,
+          s9,
+          s10,
+          s11,
+          s12,
+          s13,
+          s14,
+          s15,
+        ] + [s16, s17, s18, s19, s20, s21, s22, s23, s24, s25, s26, s27, s28, s29, s30, s31] {
+          identical(each, if at == number { traded } else { lent[at] })
+        } by {
+          cases number
+        }
       }
+
+      spec now = mover.history.now
     }
+
+    proof one_more_turn(task, turns, done, first, last, now)
   }
 }
 
@@ -279,12 +409,76 @@ fn divide_job<T: Plain>(
   edit h61: [T],
   edit h62: [T],
   edit h63: [T],
-) {
+) -> ProofOnly<Memory<T>> {
+  spec before = Memory {
+    slicing: job.halves(division),
+    slices: old (
+      [h0, h1, h2, h3, h4, h5, h6, h7, h8, h9, h10, h11, h12, h13, h14, h15]
+        + [h16, h17, h18, h19, h20, h21, h22, h23, h24, h25, h26, h27, h28, h29, h30, h31]
+        + [h32, h33, h34, h35, h36, h37, h38, h39, h40, h41, h42, h43, h44, h45, h46, h47]
+        + [h48, h49, h50, h51, h52, h53, h54, h55, h56, h57, h58, h59, h60, h61, h62, h63]
+    ),
+  }
+
   proved require job.can_divide(tiling.pass, division) and job.tile_mask == tiling.tile_mask
+  proved require before.has_sizes_for(tiling.pass.bit_count())
+  claim identical(
+    result.slices,
+    [h0, h1, h2, h3, h4, h5, h6, h7, h8, h9, h10, h11, h12, h13, h14, h15]
+      + [h16, h17, h18, h19, h20, h21, h22, h23, h24, h25, h26, h27, h28, h29, h30, h31]
+      + [h32, h33, h34, h35, h36, h37, h38, h39, h40, h41, h42, h43, h44, h45, h46, h47]
+      + [h48, h49, h50, h51, h52, h53, h54, h55, h56, h57, h58, h59, h60, h61, h62, h63],
+  )
+  claim job.has_moved(tiling.pass, before, result)
+  claim never panics except ["deep recursion"]
+  claim terminates
+  decreases (job.slice_bits, division.shuffles_left())
 
   if division.is_sorted() {
     first = Task { tiling, job: job.part(tiling.pass, division, 0) }
     second = Task { tiling, job: job.part(tiling.pass, division, 1) }
+    proof a_part_has_its_slices(job, tiling.pass, division, first.job, 0, before)
+    proof a_part_has_its_slices(job, tiling.pass, division, second.job, 1, before)
+    prove second.fits(0, [
+      h32.size,
+      h33.size,
+      h34.size,
+      h35.size,
+      h36.size,
+      h37.size,
+      h38.size,
+      h39.size,
+    ])
+    prove second.fits(8, [
+      h40.size,
+      h41.size,
+      h42.size,
+      h43.size,
+      h44.size,
+      h45.size,
+      h46.size,
+      h47.size,
+    ])
+    prove second.fits(16, [
+      h48.size,
+      h49.size,
+      h50.size,
+      h51.size,
+      h52.size,
+      h53.size,
+      h54.size,
+      h55.size,
+    ])
+    prove second.fits(24, [
+      h56.size,
+      h57.size,
+      h58.size,
+      h59.size,
+      h60.size,
+      h61.size,
+      h62.size,
+      h63.size,
+    ])
     _ = parallel.both_complete(
       () => run_job(
         first,
@@ -357,9 +551,20 @@ fn divide_job<T: Plain>(
         edit h63,
       ),
     )
+    spec after = Memory {
+      ..before,
+      slices: [h0, h1, h2, h3, h4, h5, h6, h7, h8, h9, h10, h11, h12, h13, h14, h15]
+        + [h16, h17, h18, h19, h20, h21, h22, h23, h24, h25, h26, h27, h28, h29, h30, h31]
+        + [h32, h33, h34, h35, h36, h37, h38, h39, h40, h41, h42, h43, h44, h45, h46, h47]
+        + [h48, h49, h50, h51, h52, h53, h54, h55, h56, h57, h58, h59, h60, h61, h62, h63],
+    }
+
+    proof two_parts_make_the_job(job, tiling.pass, division, first.job, second.job, before, after)
+    proof_only(after)
   } else {
     proof a_division_can_be_shuffled(job, tiling.pass, division)
-    divide_job(
+    proof shuffling_keeps_the_items(job, tiling.pass, division, before)
+    _ = divide_job(
       tiling,
       job,
       division.shuffled(),
@@ -428,5 +633,17 @@ fn divide_job<T: Plain>(
       edit h63,
       edit h61,
     )
+    spec after = Memory {
+      ..before,
+      slices: [h0, h1, h2, h3, h4, h5, h6, h7, h8, h9, h10, h11, h12, h13, h14, h15]
+        + [h16, h17, h18, h19, h20, h21, h22, h23, h24, h25, h26, h27, h28, h29, h30, h31]
+        + [h32, h33, h34, h35, h36, h37, h38, h39, h40, h41, h42, h43, h44, h45, h46, h47]
+        + [h48, h49, h50, h51, h52, h53, h54, h55, h56, h57, h58, h59, h60, h61, h62, h63],
+    }
+
+    proof spelling_out_a_shuffle(job, division, before)
+    proof spelling_out_a_shuffle(job, division, after)
+    proof unshuffling_keeps_the_moves(job, tiling.pass, division, before, after)
+    proof_only(after)
   }
 }

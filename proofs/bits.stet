@@ -116,3 +116,39 @@ proof fn tiles_move_whole(pass: Mapping, tile_mask: Bits, index: Bits) {
     same_bits(pass.preimage(index) & ~tile_mask, pass.preimage(index & ~tile_mask) & ~tile_mask)
   }
 }
+
+proof fn the_identity_moves_nothing<T: Exact>(mapping: Mapping, items: [T]) {
+  require mapping.is_identity(), items.size == 1 << mapping.bit_count()
+  claim mapping.reorders(items, items)
+  claim every index in 0..items.size { mapping.destination(index) == index }
+
+  prove every index in 0..items.size { mapping.destination(index) == index } by {
+    bits_below(index, mapping.bit_count())
+    same_bits(mapping.destination(index), index)
+  }
+}
+
+proof fn destinations_combine(first: Mapping, second: Mapping, index: Int) {
+  require second.bit_count() == first.bit_count(), 0 <= index < 1 << first.bit_count()
+  claim first.then(second).destination(index) == second.destination(first.destination(index))
+}
+
+proof fn reorderings_combine<T: Exact>(
+  first: Mapping,
+  second: Mapping,
+  before: [T],
+  between: [T],
+  after: [T],
+) {
+  require first.bit_count() == second.bit_count(),
+    first.reorders(before, between),
+    second.reorders(between, after)
+  claim first.then(second).reorders(before, after)
+
+  prove every index, item in before {
+    identical(after[first.then(second).destination(index)], item)
+  } by {
+    destinations_combine(first, second, index)
+    prove identical(between[first.destination(index)], item)
+  }
+}

@@ -82,6 +82,12 @@ spec fn unshuffled(number: Int) -> Int {
   if number < slice_count { 2 * number } else { 2 * (number - slice_count) + 3 - 4 * (number % 2) }
 }
 
+spec fn after_shuffle(number: Int) -> Int {
+  claim if 0 <= number < 64 { 0 <= result < 64 and unshuffled(result) == number }
+
+  if number % 2 == 0 { number / 2 } else { slice_count + number / 2 + 1 - number / 2 % 2 * 2 }
+}
+
 proof fn slices_are_aligned(slicing: Slicing, number: Bits) {
   require slicing.is_tidy()
   claim slicing.start(number) & slicing.within() == 0
@@ -228,11 +234,7 @@ proof fn shuffling_keeps_slices_tidy(job: Job, division: Division) {
   claim after.is_tidy() and every index: Bits { not before.holds(index) or after.holds(index) }
 
   starts_after_a_shuffle(job, division)
-  prove every number in 0..64 {
-    before.start(number) == after.start(
-      if number % 2 == 0 { number / 2 } else { slice_count + number / 2 + 1 - number / 2 % 2 * 2 }
-    )
-  }
+  prove every number in 0..64 { before.start(number) == after.start(after_shuffle(number)) }
 
   prove after.are_apart()
   prove every mask: Bits { not before.varies_in(mask) or after.varies_in(mask) } by {
