@@ -251,7 +251,7 @@ pub fn Mapping.then_flip(self, position: Int) -> Mapping {
 }
 
 // Mappings that treat every bit alike are equal.
-proof fn equal_by_bits(a: Mapping, b: Mapping) {
+internal proof fn equal_by_bits(a: Mapping, b: Mapping) {
   require a.count == b.count
   claim if every bit in 0..a.count {
     a.position_of(bit) == b.position_of(bit) and a.is_flipped(bit) == b.is_flipped(bit)

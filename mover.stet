@@ -59,7 +59,7 @@ fn Mover.new(take task: Task, memory: ProofOnly<Memory<T>>) -> Mover<T>? {
 }
 
 // Returns the slice that the next trade needs, or none if every tile has been moved.
-fn Mover.next_slice(self) -> SliceNumber? {
+inline fn Mover.next_slice(self) -> SliceNumber? {
   proved require @is_sound()
   claim result == @wanted_slice()
   claim if result is none {
@@ -72,7 +72,7 @@ fn Mover.next_slice(self) -> SliceNumber? {
 }
 
 // Trades the next piece, given the slice that `next_slice` asked for.
-fn Mover.trade(edit self, edit items: [T], number: ProofOnly<SliceNumber>) {
+inline fn Mover.trade(edit self, edit items: [T], number: ProofOnly<SliceNumber>) {
   proved require @is_sound() and @wanted_slice() == number and @history.now.has_slice(number, items)
   claim @is_sound() and @left() < (old self).left()
   claim identical(@task, old @task) and identical(@history.first, old @history.first)

@@ -1,5 +1,5 @@
 // Laws about several calls. This file is only here for its proofs, and users can't import it.
-import ./indexbits { Mapping }
+import ./indexbits { Error, Mapping, Register }
 
 // A combined mapping sends each index where its two parts would, one after the other.
 pub proof fn combining_keeps_destinations(first: Mapping, second: Mapping, index: Int) {
@@ -32,4 +32,91 @@ proof fn an_inverse_undoes(mapping: Mapping, index: Int) {
 proof fn no_higher_bits(word: u64, count: Int) {
   require 0 <= count <= 56, word < 1 << count
   claim every k in 0..64 { k < count or not has_bit(word, k) } by bits
+}
+
+// Two requests that a register combines give the same array as making them one at a time.
+pub fn combining_keeps_the_array(items: [Int], first: Mapping, second: Mapping) -> Bool
+    fails Error {
+  require second.bit_count() == first.bit_count(), items.size == 1 << first.bit_count()
+  claim succeeds and result
+
+  var register = Register<Int>.new(items)
+  spec unmoved = register.layout
+  register.request(first)
+  register.request(second)
+  combined = register.into_items()
+
+  var one_at_a_time = copy items
+  _ = indexbits.permute(edit one_at_a_time, first)
+  spec between = one_at_a_time
+  _ = indexbits.permute(edit one_at_a_time, second)
+
+  prove every at, item in combined { item == one_at_a_time[at] } by {
+    layout = unmoved.then(first).then(second)
+    index = layout.inverse().destination(at)
+    every_index_is_reached(layout, at)
+    the_identity_keeps_destinations(unmoved, index)
+    combining_keeps_destinations(unmoved, first, index)
+    combining_keeps_destinations(unmoved.then(first), second, index)
+    prove item == items[index] and item == between[first.destination(index)]
+  }
+
+  combined == one_at_a_time
+}
+
+// A request and its inverse cause no pass, whatever came before them.
+pub fn undoing_causes_no_pass(edit register: Register<Int>, mapping: Mapping) -> Bool fails Error {
+  require mapping.bit_count() == register.layout.bit_count()
+  claim succeeds and result
+
+  register.flush()
+  passes_before = register.pass_count
+  register.request(mapping)
+  register.request(mapping.inverse())
+  proof indexbits.equal_by_bits(register.layout, old register.layout)
+  _ = register.items().size
+  register.pass_count == passes_before
+}
+
+// The lent array has each item where the layout says. If the requests cancel out, it takes no pass.
+pub fn reading_the_items(edit register: Register<Int>) -> List<Int> {
+  claim register.layout == old register.layout and register.pending().is_identity()
+  claim register.in_first_order() == (old register).in_first_order()
+  claim register.layout.reorders(register.in_first_order(), result)
+  claim if (old register).pending().is_identity() { indexbits.run_pass never called }
+  claim if (old register).pending().is_identity() { register.pass_count == old register.pass_count }
+  claim never panics except ["deep recursion", indexbits.pass_count_is_full]
+
+  copy register.items()
+}
+
+// A change to the lent array is a change to the item that the layout puts there, and to no other.
+pub fn a_change_stays_with_its_item(edit register: Register<Int>, index: Int, value: Int) {
+  require 0 <= index < 1 << register.layout.bit_count()
+  claim every other: Int {
+    register.get(other) == if other == index { value } else { (old register).get(other) }
+  }
+
+  at = register.layout.destination(index)
+  prove every other in 0..1 << register.layout.bit_count() {
+    other == index or register.layout.destination(other) != at
+  } by {
+    no_two_indexes_collide(register.layout, other, index)
+  }
+
+  register.items()[at] = value
+}
+
+proof fn every_index_is_reached(mapping: Mapping, index: Int) {
+  require 0 <= index < 1 << mapping.bit_count()
+  claim mapping.destination(mapping.inverse().destination(index)) == index
+
+  no_higher_bits(u64(index), mapping.bit_count())
+}
+
+proof fn the_identity_keeps_destinations(mapping: Mapping, index: Int) {
+  require mapping.is_identity(), 0 <= index < 1 << mapping.bit_count()
+  claim mapping.destination(index) == index
+
+  no_higher_bits(u64(index), mapping.bit_count())
 }

@@ -19,19 +19,22 @@ pub unique type Register<T: Plain> {
   // The number of passes that have been made over the array.
   pub readonly pass_count: Int,
 }
-  claim @stored.bit_count() == @layout.bit_count()
+  claim @stored.bit_count() == @layout.bit_count() and @values.size == 1 << @layout.bit_count()
 
 pub fn Register.new(take items: List<T>, tile_bits: TileBits = default_tile_bits) -> Register<T>
     fails Error {
   claim fails == not (old items).size.is_power_of_two()
   claim if succeeds {
-    result.layout.is_identity() and result.pending().is_identity()
+    result.layout.is_identity() and result.pending().is_identity() and result.pass_count == 0
   }
+
+  claim if succeeds { identical(result.in_first_order(), old items) }
 
   claim never panics
 
   if not items.size.is_power_of_two() { fail :not_a_power_of_two(items.size) }
   layout = Mapping.identity(items.size.trailing_zeros())
+  proof the_identity_moves_nothing(layout, items)
   Register { values: items, tile_bits, stored: layout, layout, pass_count: 0 }
 }
 
@@ -103,21 +106,30 @@ pub fn Register.pending(self) -> Mapping {
 // Carries out the pending requests now.
 pub fn Register.flush(edit self) {
   claim @layout == old @layout and @pending().is_identity()
+  claim identical(@in_first_order(), (old self).in_first_order())
+  claim @layout.reorders(@in_first_order(), @values)
   claim if old @layout == old @stored { run_pass never called }
   claim old @pass_count <= @pass_count <= old @pass_count + 2
   claim if old @layout == old @stored {
     @pass_count == old @pass_count and identical(@values, old @values)
   }
 
+  claim never panics except ["deep recursion", pass_count_is_full]
+  claim terminates
+
   passes = permute(edit @values, @pending(), @tile_bits) catch _ {
     panic("the array's size never changes")
   }
 
-  @pass_count += passes
+  proof reorderings_combine(@stored, @pending(), (old self).in_first_order(), old @values, @values)
+  @pass_count = @pass_count.checked_add(passes) else pass_count_is_full()
   @stored = @layout
 }
 
-// Carries out the pending requests, and returns the array itself, to read or to change.
+fn pass_count_is_full() -> never { panic("a register has made 2^63 passes") }
+
+// Carries out the pending requests, and returns the array itself, to read or to change. A function
+// that lends a place can't have claims, so they are in proved.stet.
 pub fn Register.items(edit self) -> edit [T] {
   @flush()
   @values[..]
@@ -125,12 +137,19 @@ pub fn Register.items(edit self) -> edit [T] {
 
 // Carries out the pending requests, and gives the array back.
 pub fn Register.into_items(take self) -> List<T> {
+  claim @layout.reorders(@in_first_order(), result)
+  claim if @layout == @stored { run_pass never called }
+  claim never panics except ["deep recursion", pass_count_is_full]
+
   @flush()
   take @values
 }
 
 // Returns an item by its index in the first order, wherever it is now. It makes no pass.
 pub fn Register.get(self, first_index: Int) -> T? {
+  claim identical(result, @in_first_order().get(first_index))
+  claim never panics
+
   if not (0 <= first_index < @values.size) { return none }
   @values[@stored.destination(first_index)]
 }
@@ -141,4 +160,9 @@ fn Register.check_fits(self, mapping: Mapping) fails Error {
 
 fn Mapping.check_bit(self, bit: Int) fails Error {
   if not (0 <= bit < @bit_count()) { fail :no_such_bit(bit) }
+}
+
+// The items as they'd be after `restore`. It's only for claims, and is never compiled.
+pub spec fn Register.in_first_order(self) -> [T] {
+  range_list(0, @values.size).map(index => @values[@stored.destination(index)])
 }
