@@ -87,3 +87,8 @@ test "an array of the wrong size is refused, and left as it was" {
   expect permute(edit items, Mapping.of([1, 0])) fails :wrong_size(SizeMismatch { expected: 4, .. })
   expect items == List.filled_by(size, index => index)
 }
+
+test "the largest tile_bits matches the plain version" {
+  var rng = random.new(each(0..8))
+  expect_as_plain(random_request(edit rng, each(0, 1, 7)), indexbits.max_bits)
+}
