@@ -74,7 +74,6 @@ fn BufferShape.new(tile_mask: Bits) -> BufferShape {
     invariant size <= (1 + row_gap) << rank and (rank > row_end or size == 1 << rank)
     invariant every each in 0..min(rank, row_end) { strides[each] == 1 << each }
     invariant every stride in strides { stride <= max_stride }
-    invariant keep_doubling(bits[..rank], strides, size)
 
     if rank == row_end { size += row_gap }
     strides[bit] = size
@@ -145,7 +144,6 @@ fn source_table(moved: Mapping, positions: [Bit], strides: Strides) -> List<Size
   var sums = List<Size>.filled(1 << positions.size, 0)
   for rank, position in positions {
     invariant sums.size == 1 << positions.size and every sum in sums { sum <= rank * max_stride }
-    invariant is_table(sums[..1 << rank], moved, positions[..rank], strides)
 
     bit = moved.sources[position]
     (if_clear, if_set) = if is_set(moved.flips, bit) {

@@ -51,7 +51,6 @@ fn Sweeps.next(edit self, tiling: Tiling, job: Job) -> Sweep? {
 
   proof a_job_has_whole_cycles(tiling, job)
   if @cycle is some(cycle) and cycle.tile != cycle.leader {
-    proof walking_on(tiling, @unsaved, cycle.leader, cycle.tile)
     proof a_cycle_has_one_lowest(tiling, cycle.leader, cycle.tile)
     return @save(tiling, job, cycle, filled: cycle.tile)
   }

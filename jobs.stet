@@ -220,7 +220,6 @@ fn Job.parts(self, pass: Mapping, division: Division) -> List<Job> {
 
   var sorted = division
   while not sorted.is_sorted() {
-    invariant @can_divide(pass, sorted)
     decreases sorted.shuffles_left()
 
     proof a_division_can_be_shuffled(self, pass, sorted)
@@ -228,7 +227,6 @@ fn Job.parts(self, pass: Mapping, division: Division) -> List<Job> {
   }
 
   (first, second) = (@part(pass, sorted, 0), @part(pass, sorted, 1))
-  proof choices_are_outside_tiles(self, pass)
   if first.tiles is none {
     [second]
   } else if second.tiles is none {
@@ -267,8 +265,6 @@ fn Job.slice_of(self, index: Bits) -> SliceNumber {
 
   wanted = index & ~((1 << @slice_bits) - 1)
   for number in 0..slice_count {
-    invariant every earlier in 0..number { @slicing().start(earlier) != wanted }
-
     if @slice_start(number) == wanted { return number }
   }
 
@@ -280,8 +276,6 @@ inline fn Job.slice_start(self, number: SliceNumber) -> Bits {
 
   var inverted: Bits = 0
   for rank, step in @start_steps {
-    invariant inverted == chosen(@start_steps[..rank], number)
-
     inverted ^= if is_set(u64(number), rank) { step } else { 0 }
   }
 

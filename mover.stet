@@ -34,7 +34,6 @@ fn Mover.new(take task: Task, memory: ProofOnly<Memory<T>>) -> Mover<T>? {
   claim never panics
 
   tiles = try task.job.tiles
-  proof choices_are_outside_tiles(task.job, task.tiling.pass)
   cut = Cut.new(task.tiling, task.job, tiles.first)
   sweeps = Sweeps.new(task.tiling, task.job, tiles)
   placer = Placer.new(task.tiling)

@@ -69,12 +69,7 @@ fn IndexSet.with_parity(self, mask: Bits, odd: Bool) -> IndexSet? {
 
   var steps = copy @steps
   removed = steps.remove(at)
-  for done, edit step in steps {
-    invariant steps.size == @steps.size - 1 and every k, now in steps {
-      was = @steps[if k < at { k } else { k + 1 }]
-      now == if k < done and parity(was, mask) { was ^ removed } else { was }
-    }
-
+  for edit step in steps {
     if is_odd_in(step, mask) { step ^= removed }
   }
 
@@ -103,7 +98,6 @@ fn Mapping.parity_changers(self, mask: Bits) -> Bits {
 
   var sources: Bits = 0, rest = mask
   while rest != 0 {
-    invariant rest & mask == rest and @moves_bits(sources, mask ^ rest)
     decreases rest
 
     proof moving_one_more_bit(self, sources, mask, rest)

@@ -138,12 +138,9 @@ fn bits_of(mask: Bits) -> List<Bit> {
 
   var bits = List<Bit>()
   for bit in 0..max_bits {
-    invariant are_rising(bits) and bits.size <= bit
-    invariant every at, each in bits { at <= each }
     invariant every at in 0..min(bit, (~mask).trailing_zeros()) { bits.get(at) == at }
     invariant bit > (~mask).trailing_zeros() or bits.size == bit
     invariant every each in bits { each < bit and is_one(mask, each) }
-    invariant every each in 0..bit { not is_one(mask, each) or bits.has(each) }
 
     if is_set(u64(mask), bit) { bits.push(bit) }
   }

@@ -33,17 +33,18 @@ pub fn plan(layout: Mapping, operations: [List<Int>], low_count: Size) -> List<S
   var next_uses: List<Size> = List.filled_by(layout.bit_count(), qubit => all_uses.next(qubit, 0))
   while start < operations.size {
     invariant current == if stages.is_empty() { layout } else { stages[stages.size - 1].layout }
-    invariant current.bit_count() == layout.bit_count() and next_uses.size == layout.bit_count()
+
+    // The table of next uses is up to date.
     invariant every qubit, at in next_uses {
       all_uses.is_first(qubit, start, at) and at == next_use(operations, qubit, start)
     }
 
+    // Every stage so far keeps the rules.
     invariant every number, stage in stages {
       before = if number == 0 { layout } else { stages[number - 1].layout }
       may_follow(before, stage, operations, low_count)
     }
 
-    invariant stages.size <= start
     decreases operations.size - start
 
     end = current.start_stage(operations, next_uses, start, low_count)
@@ -81,16 +82,11 @@ inline fn Mapping.start_stage(
 
   if @first_miss(next_uses, low_count, operations.size) == start {
     proof an_operation_fits(operations[start], next_uses, start, low_count)
-    prove fits(next_uses, start, low_count)
     self = @bring_low(next_uses, low_count)
   }
 
   end = @first_miss(next_uses, low_count, operations.size)
-  spec stage = Stage { start, end, layout: self }
-  prove is_ready(stage, operations, low_count)
-  prove displaces_furthest(old self, stage, operations, low_count)
   prove low_count >= @bit_count() or end <= next_uses[@bit_at(low_count)] <= operations.size
-  prove moves_only_for_need(old self, stage, operations, low_count)
   end
 }
 

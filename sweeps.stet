@@ -77,18 +77,13 @@ simd fn trade_lines<T: Plain, n>(
   within.copy_from(placement.within_line)
   var span = 0
   for place in within { span = max(span, place + 1) }
-  prove (every place in within { place < span }) and any place in within { place + 1 == span }
   var entering = [buffer[0]; n]
   for number, row in rows {
-    invariant piece.is_traded(old items, old buffer, items, buffer, number, 0)
-
     proof a_line_fits(piece, number, 0)
     soon = sweep.row_after(rows, number)
     edit held = buffer[places[number]..]
     (saved, filled) = (sweep.saved + row, sweep.filled + row)
     for line, place in lines {
-      invariant piece.is_traded(old items, old buffer, items, buffer, number, line * n)
-
       proof a_line_fits(piece, number, line)
       spec (items_before, buffer_before) = (items, buffer)
       items.prefetch(soon + line * n)
@@ -131,7 +126,6 @@ simd fn trade_rows<T: Plain>(
   claim piece.is_traded(old items, old buffer, items, buffer, rows.size, 0)
   claim never panics
 
-  proof nothing_is_traded_yet(piece, items, buffer)
   line_count = placement.lines.size
   for number, row in rows {
     invariant piece.is_traded(old items, old buffer, items, buffer, number, 0)
@@ -140,9 +134,6 @@ simd fn trade_rows<T: Plain>(
     soon = sweep.row_after(rows, number)
     edit held = buffer[places[number]..][..line_count * items_per_line]
     for line in 0..line_count {
-      invariant piece.is_traded(old items, old buffer, items, buffer, number, line * items_per_line)
-
-      proof a_line_fits(piece, number, line)
       spec (items_before, buffer_before) = (items, buffer)
       at = row + line * items_per_line
       edit traded = held.chunk(line, items_per_line)

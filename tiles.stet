@@ -63,8 +63,6 @@ fn Mapping.working_tile(self, tile_bits: TileBits) -> Bits {
   wanted_row_bits = max(needed_row_bits, tile_bits / 2 - 1)
   var tile: Bits = 0
   for bit in 0..@bit_count() {
-    invariant @keeps_together(tile) and tile.count_ones() <= tile_bits
-
     is_too_small = bit < wanted_row_bits or tile.count_ones() < 2 * tile_bits / 3
     limit = if is_too_small { tile_bits } else { tile_bits - 3 }
     if tile.count_ones() >= limit { break }
@@ -139,12 +137,10 @@ fn Tiling.is_leader(self, tile: Bits) -> Bool {
     invariant every lower in 0..tile { not @is_tile(lower) or unseen.has(lower) }
     decreases unseen.size()
 
-    proof walking_on(self, unseen, tile, other)
     spec unseen = unseen.without(other)
     other = @target(other)
   }
 
-  proof if other == tile { a_rising_cycle_starts_lowest(self, unseen, tile) }
   other == tile
 }
 

@@ -66,12 +66,6 @@ fn mark_uses(edit words: [u64], operations: [List<Int>], start: Size, low_count:
 
   words.fill(0)
   for at in 0..min(block_size, operations.size - start) {
-    invariant every other, word in words {
-      every k in 0..64 {
-        has_bit(word, k) == (k < at and operations[start + k].has(other))
-      }
-    }
-
     qubits = operations[start + at]
     for number, qubit in qubits {
       invariant every other, word in words {
@@ -102,8 +96,6 @@ fn count_different(qubits: [Int]) -> Size {
   claim result == SpecSet.of(qubits).size()
 
   different = Set.of(qubits)
-  proof pigeonhole(different.keys(), qubit => qubit, SpecSet.of(qubits).keys())
-  proof pigeonhole(SpecSet.of(qubits).keys(), qubit => qubit, different.keys())
   different.size
 }
 

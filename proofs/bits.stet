@@ -50,8 +50,6 @@ proof fn bits_of_preimage(mapping: Mapping, index: Bits) {
       == (bit < mapping.bit_count()
         and is_one(index, mapping.position_of(bit)) != mapping.is_flipped(bit))
   }
-
-  bits_of_image(mapping.inverse(), index)
 }
 
 proof fn bits_of_image(mapping: Mapping, index: Bits) {
@@ -80,13 +78,11 @@ proof fn preimage_undoes_image(mapping: Mapping, index: Bits) {
   claim mapping.preimage(mapping.image(index)) == index by {
     bits_of_image(mapping, index)
     bits_of_preimage(mapping, mapping.image(index))
-    same_bits(mapping.preimage(mapping.image(index)), index)
   }
 
   claim mapping.image(mapping.preimage(index)) == index by {
     bits_of_preimage(mapping, index)
     bits_of_image(mapping, mapping.preimage(index))
-    same_bits(mapping.image(mapping.preimage(index)), index)
   }
 
   bits_below(index, mapping.bit_count())
@@ -95,10 +91,8 @@ proof fn preimage_undoes_image(mapping: Mapping, index: Bits) {
 proof fn images_are_linear(mapping: Mapping, a: Bits, b: Bits) {
   claim mapping.image(a ^ b) == mapping.image(a) ^ mapping.image(b) ^ mapping.image(0)
 
-  bits_of_image(mapping, a ^ b)
   bits_of_image(mapping, a)
   bits_of_image(mapping, b)
-  bits_of_image(mapping, 0)
   same_bits(mapping.image(a ^ b), mapping.image(a) ^ mapping.image(b) ^ mapping.image(0))
 }
 
@@ -123,7 +117,6 @@ proof fn the_identity_moves_nothing<T: Exact>(mapping: Mapping, items: [T]) {
   claim every index in 0..items.size { mapping.destination(index) == index }
 
   prove every index in 0..items.size { mapping.destination(index) == index } by {
-    bits_below(index, mapping.bit_count())
     same_bits(mapping.destination(index), index)
   }
 }
@@ -149,6 +142,5 @@ proof fn reorderings_combine<T: Exact>(
     identical(after[first.then(second).destination(index)], item)
   } by {
     destinations_combine(first, second, index)
-    prove identical(between[first.destination(index)], item)
   }
 }

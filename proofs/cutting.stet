@@ -55,7 +55,6 @@ proof fn doubling_offsets(before: [Size], after: [Size], bits: [Bit]) {
   }
 
   prove every index: Bits { after[gathered(index, bits)] == index & mask_of(bits) } by {
-    prove before[gathered(index, others)] == index & mask_of(others)
     masking_one_more_bit(index, mask_of(others), last)
   }
 }
@@ -108,7 +107,6 @@ proof fn a_piece_is_in_a_slice(tiling: Tiling, job: Job, tile: Bits, piece: Bits
   claim job.slicing().holds(tile | piece) and (tile | piece) & ~within == (tile & ~within) ^ piece
   claim tile | piece < 1 << tiling.pass.bit_count() and tiling.is_tile(tile)
 
-  a_job_has_whole_cycles(tiling, job)
   prove tiling.is_tile(tile)
   prove (tile | piece) & ~job.tile_mask == tile and job.has(tile | piece)
 }
@@ -117,7 +115,6 @@ proof fn stepping_to_a_slice(slicing: Slicing, number: SliceNumber, step: SliceN
   claim slicing.start(number ^ step) == slicing.start(number) ^ chosen(slicing.steps, step)
 
   choosing_is_linear(slicing.steps, number, step)
-  inverting_in_any_order(slicing.first, chosen(slicing.steps, number), chosen(slicing.steps, step))
 }
 
 proof fn the_step_between_slices(slicing: Slicing, a: SliceNumber, b: SliceNumber, piece: Bits) {
@@ -125,7 +122,6 @@ proof fn the_step_between_slices(slicing: Slicing, a: SliceNumber, b: SliceNumbe
   claim chosen(slicing.steps, b ^ a) == piece
 
   stepping_to_a_slice(slicing, a, b ^ a)
-  prove a ^ (b ^ a) == b
 }
 
 // All that decides what one sweep does.
@@ -187,9 +183,7 @@ proof fn the_rows_of_a_piece(scene: Scene, number: Size, index: Bits) {
 
   (bits, middle) = (shape.bits[shape.row_end..], scene.cut.slice_end - shape.row_end)
   the_tables_add_up(shape, scene.tiling.pass, scene.placement, 0)
-  prove bits[..middle] == scene.row_bits() and bits[middle..] == scene.piece_bits()
   gathering_in_two(index, bits, middle)
-  prove scene.placement.rows.size == scene.cut.pieces.size * scene.cut.rows.size
 }
 
 proof fn a_spot_of_a_piece(scene: Scene, number: Size, offset: Int) {

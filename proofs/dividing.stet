@@ -21,14 +21,11 @@ proof fn the_whole_slicing_is_tidy(bit_count: BitCount) {
   claim slicing.is_tidy()
   claim every number in 0..slice_count { slicing.start(number) == number << max_bits }
 
-  prove every number in 0..slice_count { slicing.start(number) == number << max_bits } by {
-    unfold chosen(slicing.steps, number) 6
-  }
+  prove every number in 0..slice_count { slicing.start(number) == number << max_bits }
 
   prove every mask: Bits { not is_part_of(mask, unused_bits) or slicing.varies_in(mask) } by {
     bit = mask.trailing_zeros()
     prove max_bits <= bit < max_bits + max_held_bits and is_one(mask, bit)
-    prove slicing.steps[bit - max_bits] == 1 << bit
     parity_of_one_bit(mask, bit)
   }
 }
@@ -47,10 +44,7 @@ proof fn changers_are_outside_tiles(pass: Mapping, tile_mask: Bits, mask: Bits, 
     mask & tile_mask == 0
   claim changers & tile_mask == 0
 
-  prove every bit in 0..64 { not (is_one(mask, bit) and is_one(tile_mask, bit)) }
-
   bits_below(tile_mask, pass.bit_count())
-  same_bits(changers & tile_mask, 0)
 }
 
 proof fn a_kept_parity_keeps_tiles_together(
@@ -106,7 +100,6 @@ proof fn a_division_can_be_shuffled(job: Job, pass: Mapping, division: Division)
 
   shuffling_keeps_slices_tidy(job, division)
   prove job.halves(division).varies_in(division.mask)
-  prove any step in division.start_steps { parity(step, division.mask) }
   a_shuffle_gets_nearer(division)
 }
 
@@ -117,7 +110,6 @@ proof fn a_shuffle_gets_nearer(division: Division) {
   odd = division.odd_steps()
   parity_is_linear(division.start_steps[0], division.start_steps[1], division.mask)
   prove division.shuffled().odd_steps() == shifted(odd)
-  prove odd != 0 and (odd != slice_count or division.is_sorted())
   prove every state in 1..64 {
     state == slice_count or shuffle_counts[shifted(state)] < shuffle_counts[state]
   }

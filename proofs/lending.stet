@@ -108,10 +108,6 @@ proof fn halving_keeps_the_items<T: Exact>(job: Job, pass: Mapping, memory: Memo
     prove every number in 0..slice_count { memory.keeps_in_halves(number, index) } by {
       an_item_of_a_half(job, pass, memory, number, index)
     }
-
-    prove every number in 0..2 * slice_count { not halves.slicing.is_in(number, index) } by {
-      prove memory.keeps_in_halves(number % slice_count, index)
-    }
   }
 }
 
@@ -192,10 +188,6 @@ proof fn joining_keeps_the_moves<T: Exact>(
     2 * halves.slice(number).size == size and 2 * halves.slice(number + slice_count).size == size
   } by {
     sizes_of_halves(job, pass, number)
-  }
-
-  prove every number, half in halves.slices { identical(half, after.halved().slices[number]) } by {
-    prove after.is_joined(halves, number % slice_count)
   }
 
   prove identical(after.halved(), halves)
@@ -390,16 +382,13 @@ proof fn the_whole_job_reorders<T: Exact>(job: Job, pass: Mapping, items: [T], a
   claim pass.reorders(items, after.slice(0))
 
   the_whole_slicing_is_tidy(pass.bit_count())
-  prove after.slices.size == slice_count and after.slice(0).size == items.size
   prove every index, item in items { identical(after.slice(0)[pass.destination(index)], item) } by {
     moved = pass.image(index)
     image_is_destination(pass, index)
     preimage_undoes_image(pass, index)
     prove job.has(moved) and before.slicing.is_in(0, index) and before.slicing.is_in(0, moved)
-    reading_a_slice(before, 0, index)
     reading_a_slice(after, 0, moved)
     prove index & before.slicing.within() == index and moved & before.slicing.within() == moved
-    prove identical(after.at(moved), before.at(index))
   }
 }
 

@@ -205,7 +205,6 @@ proof fn a_sweep_has_two_tiles(task: Task, before: Progress, after: Progress, sw
   claim task.job.share_slices(sweep.filled, sweep.saved) and task.job.slicing().holds(sweep.saved)
 
   a_piece_is_in_a_slice(task.tiling, task.job, sweep.saved, 0)
-  a_piece_is_in_a_slice(task.tiling, task.job, sweep.filled, 0)
 }
 
 proof fn a_pieces_slice_is_full<T: Exact>(
@@ -384,7 +383,6 @@ proof fn a_twin_in_the_saved_tile(scene: Scene, index: Bits) {
   claim twin & ~mask == scene.sweep.saved and scene.place(twin) == scene.place(index)
   claim gathered(twin, scene.piece_bits()) == gathered(index, scene.piece_bits())
 
-  prove twin & mask == index & mask
   the_same_place_is_in_the_same_piece(scene, twin, index)
 }
 
@@ -397,7 +395,6 @@ proof fn the_same_place_is_in_the_same_piece(scene: Scene, a: Bits, b: Bits) {
   } by {
     within = scene.job.slicing().within()
     prove a & (mask & ~within) == b & (mask & ~within)
-    finding_an_offset(scene.cut.pieces, scene.piece_bits(), gathered(a, scene.piece_bits()), a)
     finding_an_offset(scene.cut.pieces, scene.piece_bits(), gathered(a, scene.piece_bits()), b)
   }
 
@@ -563,14 +560,12 @@ proof fn every_tile_has_moved<T: Exact>(
 
   claim task.job.has_moved(pass, first, now.memory)
 
-  a_job_has_whole_cycles(task.tiling, task.job)
   prove every index: Bits {
     identical(
       now.memory.at(index),
       first.at(if task.job.has(index) { pass.preimage(index) } else { index }),
     )
   } by {
-    prove progress.describes_item(task, first, now, moved, index)
     if task.job.has(index) and progress.unsaved.has(index & ~task.job.tile_mask) {
       an_item_is_left_alone(task.tiling, index)
     }

@@ -7,7 +7,6 @@ proof fn parity_is_linear(a: Bits, b: Bits, mask: Bits) {
   claim parity(mask, a ^ b) == (parity(mask, a) != parity(mask, b))
 
   counts_of_ones(a & mask, b & mask)
-  prove (a ^ b) & mask == (a & mask) ^ (b & mask)
 }
 
 proof fn counts_of_ones(a: Bits, b: Bits) {
@@ -17,8 +16,6 @@ proof fn counts_of_ones(a: Bits, b: Bits) {
 proof fn parity_ignores_other_bits(index: Bits, mask: Bits, others: Bits) {
   require mask & others == 0
   claim parity(index & ~others, mask) == parity(index, mask)
-
-  prove (index & ~others) & mask == index & mask
 }
 
 proof fn parity_of_one_bit(bits: Bits, bit: Int) {
@@ -198,7 +195,6 @@ proof fn moving_one_more_bit(mapping: Mapping, sources: Bits, mask: Bits, rest: 
       mask ^ (rest & (rest - 1)),
     )
 
-  prove rest.trailing_zeros() < mapping.bit_count()
   prove mask ^ (rest & (rest - 1)) == (mask ^ rest) ^ (1 << rest.trailing_zeros())
 
   inverting_a_moved_bit(mapping, sources, mask ^ rest, rest.trailing_zeros())
@@ -218,10 +214,8 @@ proof fn parity_of_image(mapping: Mapping, sources: Bits, targets: Bits, index: 
 
   if targets == 0 {
     bits_below(sources, mapping.bit_count())
-    same_bits(sources, 0)
   } else {
     position = targets.trailing_zeros()
-    prove position < mapping.bit_count() and targets ^ (1 << position) < targets
     bit = mapping.bit_at(position)
     inverting_a_moved_bit(mapping, sources, targets, position)
     parity_of_image(mapping, sources ^ (1 << bit), targets ^ (1 << position), index)

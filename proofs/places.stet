@@ -73,15 +73,11 @@ proof fn doubling_a_table(
 
   claim is_table(after, moved, positions, strides)
 
-  (others, last) = (positions[..positions.size - 1], positions[positions.size - 1])
-  prove moved.bits_at(positions) == moved.bits_at(others) + [Bit(moved.sources[last])]
   prove every index: Bits {
     after[gathered(index, positions)]
       == distance(moved.bits_at(positions), strides, moved.preimage(index))
   } by {
     bits_of_preimage(moved, index)
-    prove before[gathered(index, others)]
-      == distance(moved.bits_at(others), strides, moved.preimage(index))
   }
 }
 
@@ -89,9 +85,7 @@ proof fn one_pass_further(shape: BufferShape, moved: Mapping, pass: Mapping) {
   require moved.bit_count() == pass.bit_count()
   require moved.keeps_together(shape.tile_mask), pass.keeps_together(shape.tile_mask)
   claim moved.then(pass).keeps_together(shape.tile_mask)
-  claim shape.follows(moved, pass, moved.then(pass)) by {
-    following_by_bits(shape, moved, pass, moved.then(pass))
-  }
+  claim shape.follows(moved, pass, moved.then(pass))
 
   claim if moved.then(pass).keeps_all(shape.bits) {
     shape.follows(moved, pass, Mapping.identity(pass.bit_count()))
@@ -105,8 +99,6 @@ proof fn one_pass_further(shape: BufferShape, moved: Mapping, pass: Mapping) {
 proof fn a_shapes_bits(shape: BufferShape, bit_count: BitCount) {
   require shape.tile_mask < 1 << bit_count
   claim are_bits_of(shape.bits, shape.tile_mask) and every bit in shape.bits { bit < bit_count }
-
-  bits_below(shape.tile_mask, bit_count)
 }
 
 proof fn following_by_bits(shape: BufferShape, before: Mapping, pass: Mapping, after: Mapping) {
@@ -169,10 +161,6 @@ proof fn the_tables_add_up(shape: BufferShape, pass: Mapping, placement: Placeme
   }
 
   a_distance_in_any_order(moved.bits_at(bits), bits, shape.strides, moved.preimage(index))
-  prove moved.bits_at(bits)
-    == moved.bits_at(bits[..line_end])
-      + moved.bits_at(bits[line_end..row_end])
-      + moved.bits_at(bits[row_end..])
   gathering_a_column(shape, index)
   reading_a_table(placement.rows, moved, bits[row_end..], shape.strides, index)
   reading_a_table(placement.lines, moved, bits[line_end..row_end], shape.strides, index)
@@ -304,14 +292,6 @@ proof fn places_are_apart(shape: BufferShape, moved: Mapping, a: Bits, b: Bits) 
   bits_of_preimage(moved, a)
   bits_of_preimage(moved, b)
   if a & shape.tile_mask == b & shape.tile_mask {
-    prove every bit in 0..64 {
-      is_one(a & shape.tile_mask, bit) == is_one(b & shape.tile_mask, bit)
-    }
-
-    prove every bit in 0..64 {
-      not is_one(shape.tile_mask, bit) or is_one(a, bit) == is_one(b, bit)
-    }
-
     equal_distances(shape.bits, shape.strides, moved.preimage(a), moved.preimage(b))
   }
 

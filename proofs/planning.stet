@@ -48,8 +48,6 @@ proof fn some_low_qubit_can_leave(layout: Mapping, next_uses: [Size], high: Int,
     low_count,
   )
 
-  prove low_count > 0
-
   furthest = layout.bit_at(layout.furthest_low(next_uses, low_count))
   last = max(next_uses[furthest], next_uses[layout.bit_at(high)])
   qubits = layout.sources[..low_count] + [layout.sources[high]]

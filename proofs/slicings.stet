@@ -131,7 +131,6 @@ proof fn starts_of_halves(slicing: Slicing, number: SliceNumber) {
 
   choosing_the_last_of_six(slicing.halved().steps, number)
   slices_are_aligned(slicing, number)
-  prove slicing.halved().steps[..max_held_bits] == slicing.steps
   inverting_in_any_order(slicing.first, chosen(slicing.steps, number), (1 << slicing.bits) / 2)
   prove slicing.halved().start(number + slice_count)
     == slicing.start(number) ^ ((1 << slicing.bits) / 2)
@@ -154,14 +153,9 @@ proof fn halving_keeps_slices_tidy(slicing: Slicing) {
 
   prove every mask: Bits { not is_part_of(mask, halves.held) or halves.varies_in(mask) } by {
     parity_of_one_bit(mask, slicing.bits - 1)
-    prove halves.steps[max_held_bits] == middle
-    prove is_one(mask, slicing.bits - 1) or is_part_of(mask, slicing.held)
-    prove is_one(mask, slicing.bits - 1) or slicing.varies_in(mask)
   }
 
-  prove every step in halves.steps { step & halves.within() == 0 } by {
-    prove step == middle or step & slicing.within() == 0
-  }
+  prove every step in halves.steps { step & halves.within() == 0 }
 }
 
 proof fn halving_loses_no_index(slicing: Slicing, index: Bits) {
@@ -210,12 +204,6 @@ proof fn shuffling_six(division: Division, number: Int) {
     == chosen_of_six(division.start_steps, unshuffled(number))
 
   (before, after) = (division.start_steps, division.shuffled().start_steps)
-  prove after[0] == before[1]
-    and after[1] == before[2]
-    and after[2] == before[3]
-    and after[3] == before[4]
-    and after[4] == before[5]
-    and after[5] == before[0] ^ before[1]
   shuffling_six_steps(before[0], before[1], before[2], before[3], before[4], before[5], number)
 }
 
@@ -236,11 +224,8 @@ proof fn shuffling_keeps_slices_tidy(job: Job, division: Division) {
   starts_after_a_shuffle(job, division)
   prove every number in 0..64 { before.start(number) == after.start(after_shuffle(number)) }
 
-  prove after.are_apart()
   prove every mask: Bits { not before.varies_in(mask) or after.varies_in(mask) } by {
     parity_is_linear(before.steps[0], before.steps[1], mask)
-    prove every at in 1..6 { before.steps[at] == after.steps[at - 1] }
-    prove after.steps[5] == before.steps[0] ^ before.steps[1]
   }
 
   prove every step in after.steps { step & after.within() == 0 }

@@ -182,12 +182,6 @@ proof fn a_line_fits(piece: Piece, row: Size, line: Size) {
   claim saved == filled or (saved - filled).abs() >= within.size
 
   spots_of_a_line(piece, row, line)
-  start = piece.rows[row] + piece.placement.line_start(line)
-  prove every k, place in within {
-    piece.spot(start + k)?.place == piece.places[row] + piece.placement.lines[line] + place
-  }
-
-  prove piece.spot(start) is not none and piece.spot(start + within.size - 1) is not none
 }
 
 proof fn spots_of_a_line(piece: Piece, row: Size, line: Size) {
@@ -254,7 +248,6 @@ proof fn one_more_line<T: Exact>(
   )
 
   spots_of_a_line(piece, row, line)
-  a_line_fits(piece, row, line)
   (column, end) = (piece.placement.line_start(line), piece.placement.line_start(line + 1))
   prove every offset: Size {
     piece.done(offset, row, end)
@@ -266,19 +259,7 @@ proof fn one_more_line<T: Exact>(
   }
 
   prove every k, place in within {
-    piece.spot(start + k) == Spot { row, column: column + k, place: held + place }
-      and piece.owner(held + place) == start + k
-  }
-
-  prove every place in within {
-    identical(buffer_before.get(held + place), old_buffer.get(held + place))
-  }
-
-  prove every k, place in within {
     identical(buffer.get(held + place), old_items.get(piece.sweep.saved + start + k))
-  } by {
-    prove piece.spot(start + k) is not none
-    prove piece.done(piece.sweep.saved + start + k - piece.sweep.filled, row, column) is none
   }
 }
 

@@ -120,8 +120,6 @@ proof fn one_more_digit(tiling: Tiling, tile: Bits, digit: Size, value: Size) {
     == tiling.next(tile & ((1 << done) - 1)) ^ tiling.target_terms[digit * digit_values + value]
 
   prove tile & ((1 << (done + digit_bits)) - 1) == (tile & ((1 << done) - 1)) ^ (value << done)
-  prove tiling.target_terms[digit * digit_values + value]
-    == tiling.next(value << done) ^ tiling.next(0)
   targets_are_linear(tiling.pass, tiling.tile_mask, tile & ((1 << done) - 1), value << done)
 }
 
@@ -146,7 +144,6 @@ proof fn walking_on(tiling: Tiling, unseen: SpecSet<Bits>, start: Bits, end: Bit
 
   prove every tile: Bits { not tiling.is_step(tile, tiling.next(end)) or tile == end } by {
     a_target_has_one_source(tiling, tile)
-    a_target_has_one_source(tiling, end)
   }
 
   prove tiling.is_open_at(unseen.without(end), start, tiling.next(end))
@@ -163,8 +160,6 @@ proof fn a_rising_cycle_starts_lowest(tiling: Tiling, unseen: SpecSet<Bits>, til
 proof fn a_cycle_has_one_lowest(tiling: Tiling, a: Bits, b: Bits) {
   require tiling.is_tile(a), tiling.is_tile(b), tiling.share_a_cycle(a, b), a != b
   claim not (tiling.is_lowest(a) and tiling.is_lowest(b))
-
-  prove tiling.share_a_cycle(b, a)
 }
 
 proof fn a_job_has_whole_cycles(tiling: Tiling, job: Job) {
@@ -198,11 +193,8 @@ proof fn the_leaders_reach_tiles_below(tiling: Tiling, unsaved: SpecSet<Bits>, e
       prove every lower in 0..end - 1 {
         not (tiling.is_tile(lower) and tiling.share_a_cycle(end - 1, lower))
       } by {
-        prove unsaved.has(lower) and tiling.next(lower) == lower
         walking_on(tiling, unsaved, lower, lower)
       }
-
-      prove tiling.is_lowest(end - 1)
     }
   }
 }

@@ -31,7 +31,10 @@ fn main() {
   reorder_and_check(bits.map(bit => (bit + 1) % qubits), flipped: [3])
 
   // Cycles of three, four and seven bits have too many placements to keep.
-  reorder_and_check([1, 6, 3, 7, 5, 9, 0, 8, 2, 10, 11, 12, 13, 4] + bits[14..].reversed(), flipped: [2])
+  reorder_and_check(
+    [1, 6, 3, 7, 5, 9, 0, 8, 2, 10, 11, 12, 13, 4] + bits[14..].reversed(),
+    flipped: [2],
+  )
 
   var rng = random.new(1)
   for swaps in [1, 2, 3, 4, 6, 8, 12, 24, 48] {
