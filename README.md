@@ -68,16 +68,42 @@ bench/simulation.stet times a simulator's whole run on 2^28 items. Its 251 passe
 With the default tiles, separate swaps on a large array are shared among the cores, though a reversal only makes four jobs at a time. A pass that sends most of the top bits around longer cycles, or swaps them and flips one of each pair, may get fewer cores, or just one.
 
 ## What's proved
-These cover the calls that return. It isn't proved that no call panics.
+**Mappings**
 - `Mapping.of` accepts exactly the lists that are reorderings. A mapping sends each bit of an index to the position that was asked for, flipped if that was asked for, and no two indexes collide.
 - Combined mappings send every index where they would one after the other, and a mapping's inverse cancels it.
 - A mapping is broken into at most two passes, which together equal it.
-- A request to a register doesn't touch its array, and one that's refused changes nothing. If the pending requests cancel out, a flush makes no pass.
-- `permute` refuses an array only if its size is wrong, and then leaves it as it was.
-- A plan is refused only for a qubit that doesn't exist, or an operation with too many. Otherwise it has every operation once, in order, with all of its qubits low. That each stage gets past at least one operation is checked on every call.
+
+**Moving the array**
+- `permute` puts every value, unchanged, at its destination, for any mapping and any `tile_bits`. That covers the whole pass: each tile is in exactly one job, however the jobs are divided and take turns, and each job moves its own tiles once and leaves the others as they were.
+- It makes at most two passes, and none if the mapping moves nothing. A tile has at most 2^`tile_bits` items.
+- It refuses an array only if its size is wrong, and then leaves it as it was.
+
+**Registers**
+- `get` returns the item that had that index when the register was made, whatever has been requested or flushed since. `items` and `into_items` have each item where `layout` says. Writing one item through `items` changes what `get` returns for it, and for no other.
+- Combined requests give the same array as making them one at a time.
+- A request doesn't touch the array, and one that's refused changes nothing. If the pending requests cancel out, `flush`, `items` and `into_items` make no pass.
+
+**Plans**
+- A plan is refused only for a qubit that doesn't exist, or an operation with too many. Otherwise it has every operation once, in order, with all of its qubits low.
 - No qubit that stays low is next used later than one that's displaced.
+- A stage flips nothing, and moves nothing unless its first operation has a high qubit. Its only moves are of a low qubit and a high one to each other's position, and it uses every qubit that it brings low.
+
+**Panics**
+- No call panics, unless a Mapping's method is given a bit, an index or a second mapping that doesn't fit, a register has made 2^63 passes, or the stack runs out. `permute`, `flush` and `plan` always end.
+
+### Where the proofs stop
+- They don't cover running out of memory or stack, either of which loses the array if it happens during a pass. Dividing a pass into jobs is a recursion. On 2^28 items, the passes that we tried ran in 1 MB of stack with the default tiles, and in 4 MB with the smallest. A Stet program has 64 MB unless it's built with `--stack`.
+- Generic code is proved for the item types that this project uses: Int, u8, and records of two u64s or two F64s. If a claim of yours relies on these, your own release proves them for your type.
+- Stet has no way to tell one NaN from another, so "unchanged" only says that a NaN stays a NaN.
+- They take Stet's own library as given, including that jobs which run together act as they would one after the other.
+
+The lemmas are in proofs/. To read a file without its proofs, run `stet doc FILE --code`.
 
 ## What's only tested
-- That the passes put every value, bit for bit, at its destination. They're compared with a plain version on every mapping of up to four bits, on random larger ones, and through random sequences of requests. On real threads, test/large.stet checks every value of a 256 MB array, and test/many.stet those of 10,000 small ones.
-- That each pass's tiles stay within `tile_bits`, and that separate swaps take one pass and are shared among the cores.
-- That a plan moves only the qubits that it needs, and has the fewest reorderings, which is compared with trying every choice. Whole plans, including how ties are broken, are compared with a plain version.
+- That a pass takes only a few tiles of extra memory for each core. tiles.tests adds up the buffer and the tables of random passes, and test/memory.stet measures the real peak beside a 256 MB array of single bytes.
+- That tiles have long rows, and that separate swaps, such as a stage's, take one pass and are shared among the cores.
+- That a plan has the fewest reorderings, which is compared with trying every choice. Whole plans, including how ties are broken, are compared with a plain version.
+- Which error a refusal gives.
+- The built program, on real threads. test/large.stet checks every value of a 256 MB array, and test/many.stet those of 10,000 small ones.
+
+No rule depends on a check at run time.

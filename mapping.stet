@@ -109,6 +109,7 @@ spec fn are_different_bits(bits: [Int], bit_count: Int) -> Bool {
 // Returns the mapping that leaves every index as it is.
 pub fn Mapping.identity(bit_count: BitCount) -> Mapping {
   claim result.bit_count() == bit_count and result.is_identity()
+  claim never panics
 
   Mapping { count: bit_count, positions: unmoved, sources: unmoved, flips: 0 }
 }
@@ -119,6 +120,7 @@ pub fn Mapping.bit_count(self) -> BitCount { @count }
 // Returns the position that a bit moves to.
 pub fn Mapping.position_of(self, bit: Int) -> Int {
   require 0 <= bit < @bit_count()
+  claim never panics
 
   @positions[bit]
 }
@@ -127,6 +129,7 @@ pub fn Mapping.position_of(self, bit: Int) -> Int {
 pub fn Mapping.bit_at(self, position: Int) -> Int {
   require 0 <= position < @bit_count()
   claim 0 <= result < @bit_count() and @position_of(result) == position
+  claim never panics
 
   @sources[position]
 }
@@ -134,6 +137,7 @@ pub fn Mapping.bit_at(self, position: Int) -> Int {
 // Whether a bit, numbered as it was before the move, is inverted.
 pub fn Mapping.is_flipped(self, bit: Int) -> Bool {
   require 0 <= bit < @bit_count()
+  claim never panics
 
   is_set(@flips, bit)
 }
@@ -145,6 +149,7 @@ fn Mapping.keeps_all(self, bits: [Bit]) -> Bool { bits.all(bit => @keeps(bit)) }
 
 pub fn Mapping.is_identity(self) -> Bool {
   claim result == every bit in 0..@bit_count() { @position_of(bit) == bit and not @is_flipped(bit) }
+  claim never panics
 
   @bit_count().all_below(bit => @keeps(bit))
 }

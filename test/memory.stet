@@ -8,9 +8,12 @@ import unix { Process }
 
 const bit_count = 28
 
-// These are large enough for a few of them to stand out from what the threads themselves take.
-const tile_bits = 19
 const max_tiles_per_core = 4
+
+// These are large enough for a few of them to stand out from the stack that dividing a pass takes.
+// The default ones aren't, so they're allowed that as well.
+const large_tile_bits = 19
+const stack_bytes = 1 << 20
 
 fn peak_bytes() -> Int {
   :ok(_, _, peak) = Process.resource_usage() else panic("can't read the peak memory")
@@ -51,16 +54,22 @@ fn cases() -> List<(Text, Mapping)> {
   all
 }
 
-fn main() {
+fn main() -> u8 {
   // This starts the threads too.
   var items = parallel.filled_by(1 << bit_count, index => u8.wrap(index))
   before = peak_bytes()
-  limit = (max_tiles_per_core * (cores.count() + 1)) << tile_bits
-  for (name, mapping) in cases() {
-    _ = indexbits.permute(edit items, mapping, tile_bits)
-    extra = peak_bytes() - before
-    if extra > limit {
-      panic("after {name}, the peak is {extra} bytes beyond the array")
+  for (tile_bits, allowance) in [(indexbits.default_tile_bits, stack_bytes), (large_tile_bits, 0)] {
+    // The tables that the cores share count as one more core.
+    limit = ((max_tiles_per_core << tile_bits) + allowance) * (cores.count() + 1)
+    for (name, mapping) in cases() {
+      _ = indexbits.permute(edit items, mapping, tile_bits)
+      extra = peak_bytes() - before
+      if extra > limit {
+        Log.line("{name} with tile_bits {tile_bits} took {extra} bytes beyond the array")
+        return 1
+      }
     }
   }
+
+  0
 }
