@@ -32,6 +32,10 @@ const unused_steps: [Bits; max_held_bits] = [
   16 << max_bits,
 ]
 
+// Each shuffle of a job's halves is a call that stays on the stack until the job is done, so a
+// division may only take this many.
+const max_shuffles = 2 * max_held_bits
+
 // Each job has to set up its own buffer, so it gets at least 16 full tiles' worth of items.
 const min_tiles_per_job_bits = 4
 

@@ -155,7 +155,7 @@ fn run_job<T: Plain>(
   )
   claim never panics except ["deep recursion"]
   claim terminates
-  decreases (task.job.slice_bits, 256)
+  decreases (task.job.slice_bits, max_shuffles + 1)
 
   tiling = task.tiling
   prove task.job.is_given(first, tiling.pass)

@@ -118,7 +118,7 @@ proof fn a_shuffle_gets_nearer(division: Division) {
 spec fn Division.shuffles_left(self) -> Int {
   opaque
 
-  claim 0 <= result < 256
+  claim 0 <= result <= max_shuffles
 
   shuffle_counts[@odd_steps()]
 }
