@@ -2,7 +2,7 @@
 
 ## Open questions about the spec
 - **May a qubit be brought low before the operation that needs it?** The spec doesn't say. One pass costs about the same however many qubits it swaps, so we assume that it may. Nothing moves until an operation needs a qubit that's high. That pass then also brings in the qubits of as many of the following operations as fit, and next uses are counted from where the pass happens. This gives the fewest reorderings, but not always the fewest swapped qubits.
-- **Does a thread's stack count toward rule 4's few tiles?** We assume that it doesn't, and that tiles under 4 KB count as 4 KB. Dividing a pass takes up to about 1 MB of stack on each core with the default tiles, whatever the items' size. That's four tiles of complex doubles, but 64 of single bytes.
+- **Does a thread's stack count toward rule 4's few tiles?** We assume that it doesn't, and that tiles under 4 KB count as 4 KB. Dividing a pass may take up to 512 KB of stack on each core, and the passes that we tried on 2^32 items fit in half of that. With the default tiles, 512 KB is two tiles of complex doubles, but 32 of single bytes.
 
 ## Rules that must always hold
 1. Every value lands, bit for bit, at the index that the requested mapping gives.

@@ -92,7 +92,7 @@ With the default tiles, separate swaps on a large array are shared among the cor
 - No call panics, unless a Mapping's method is given a bit, an index or a second mapping that doesn't fit, a register has made 2^63 passes, or the stack runs out. `permute`, `flush` and `plan` always end.
 
 ### Where the proofs stop
-- They don't cover running out of memory or stack, either of which loses the array if it happens during a pass. Dividing a pass into jobs is a recursion. On 2^28 items, the passes that we tried ran in 1 MB of stack with the default tiles, and in 4 MB with the smallest. A Stet program has 64 MB unless it's built with `--stack`.
+- They don't cover running out of memory or stack, either of which loses the array if it happens during a pass. Dividing a pass into jobs is a recursion, which is proved to go at most a dozen calls deep for each bit of the index.
 - Generic code is proved for the item types that this project uses: Int, u8, and records of two u64s or two F64s. If a claim of yours relies on these, your own release proves them for your type.
 - Stet has no way to tell one NaN from another, so "unchanged" only says that a NaN stays a NaN.
 - They take Stet's own library as given, including that jobs which run together act as they would one after the other.
@@ -101,6 +101,7 @@ The lemmas are in proofs/. To read a file without its proofs, run `stet doc FILE
 
 ## What's only tested
 - That a pass takes only a few tiles of extra memory for each core. tiles.tests adds up the buffer and the tables of random passes, and test/memory.stet measures the real peak beside a 256 MB array of single bytes.
+- That a pass fits in 512 KB of stack, which test/stack.sh tries on up to 2^28 items. A Stet program has 64 MB, and a library that's called from another language has 1 MB.
 - That tiles have long rows, and that separate swaps, such as a stage's, take one pass and are shared among the cores.
 - That a plan has the fewest reorderings, which is compared with trying every choice. Whole plans, including how ties are broken, are compared with a plain version.
 - Which error a refusal gives.

@@ -180,11 +180,19 @@ fn Division.is_sorted(self) -> Bool {
   not @start_steps[..max_held_bits].any(step => is_odd_in(step, @mask))
 }
 
-// Renumbers the halves. This is a shift register with the longest period, so repeating it sorts
-// them for any mask.
+// Whether halves 0 and 1 go to different jobs.
+fn Division.first_step_crosses(self) -> Bool { is_odd_in(@start_steps[0], @mask) }
+
+// Renumbers the halves, by sending the first step to the back of the five. If it crosses between
+// the jobs, it becomes the last step, and the two of them together go there instead. So one round
+// of the five makes the last step cross, and another leaves no other that does.
 fn Division.shuffled(self) -> Division {
   [a, b, c, d, e, f] = @start_steps
-  Division { ..self, start_steps: [b, c, d, e, f, a ^ b] }
+  if @first_step_crosses() {
+    Division { ..self, start_steps: [b, c, d, e, a ^ f, a] }
+  } else {
+    Division { ..self, start_steps: [b, c, d, e, a, f] }
+  }
 }
 
 // Returns the job that gets the first 32 halves if `number` is 0, or the last 32 if it's 1.

@@ -36,14 +36,10 @@ test "any swaps of low bits with high ones are shared among the cores" (seed: u3
 
 test "a small array is one job" { expect divisions_of(Mapping.identity(18).then_flip(0)) == 0 }
 
-test "shuffling sorts the halves for any mask" {
-  var division = Division { mask: each(1..64), start_steps: [1, 2, 4, 8, 16, 32] }, sorted = 0
-  for _ in 0..63 {
-    sorted += Int(division.is_sorted())
-    division = division.shuffled()
-  }
-
-  expect sorted == 1
+test "a few shuffles sort the halves for any mask" {
+  var division = Division { mask: each(1..64), start_steps: [1, 2, 4, 8, 16, 32] }
+  for _ in 0..max_shuffles { division = division.shuffled() }
+  expect division.is_sorted()
 }
 
 // This follows one line of divisions, so it reaches arrays that are too large to make.

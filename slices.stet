@@ -174,7 +174,7 @@ fn run_job<T: Plain>(
       proof halving_keeps_the_items(turn, tiling.pass, last)
       proof spelling_out_halves(last)
 
-      // allow(deep-input): each division halves the slices, after at most 62 shuffles.
+      // allow(deep-input): each division halves the slices, after at most `max_shuffles`.
       halves = divide_job(
         tiling,
         turn,
@@ -340,7 +340,7 @@ fn run_job<T: Plain>(
 }
 
 // Shuffles the halves of a job's slices until each part's are together, and then runs both parts.
-// The order of the last call's arguments has to match `Division.shuffled`.
+// The order of the last two calls' arguments has to match `Division.shuffled`.
 fn divide_job<T: Plain>(
   tiling: Tiling,
   job: Job,
@@ -564,75 +564,148 @@ fn divide_job<T: Plain>(
   } else {
     proof a_division_can_be_shuffled(job, tiling.pass, division)
     proof shuffling_keeps_the_items(job, tiling.pass, division, before)
-    _ = divide_job(
-      tiling,
-      job,
-      division.shuffled(),
-      edit h0,
-      edit h2,
-      edit h4,
-      edit h6,
-      edit h8,
-      edit h10,
-      edit h12,
-      edit h14,
-      edit h16,
-      edit h18,
-      edit h20,
-      edit h22,
-      edit h24,
-      edit h26,
-      edit h28,
-      edit h30,
-      edit h32,
-      edit h34,
-      edit h36,
-      edit h38,
-      edit h40,
-      edit h42,
-      edit h44,
-      edit h46,
-      edit h48,
-      edit h50,
-      edit h52,
-      edit h54,
-      edit h56,
-      edit h58,
-      edit h60,
-      edit h62,
-      edit h3,
-      edit h1,
-      edit h7,
-      edit h5,
-      edit h11,
-      edit h9,
-      edit h15,
-      edit h13,
-      edit h19,
-      edit h17,
-      edit h23,
-      edit h21,
-      edit h27,
-      edit h25,
-      edit h31,
-      edit h29,
-      edit h35,
-      edit h33,
-      edit h39,
-      edit h37,
-      edit h43,
-      edit h41,
-      edit h47,
-      edit h45,
-      edit h51,
-      edit h49,
-      edit h55,
-      edit h53,
-      edit h59,
-      edit h57,
-      edit h63,
-      edit h61,
-    )
+    if division.first_step_crosses() {
+      _ = divide_job(
+        tiling,
+        job,
+        division.shuffled(),
+        edit h0,
+        edit h2,
+        edit h4,
+        edit h6,
+        edit h8,
+        edit h10,
+        edit h12,
+        edit h14,
+        edit h16,
+        edit h18,
+        edit h20,
+        edit h22,
+        edit h24,
+        edit h26,
+        edit h28,
+        edit h30,
+        edit h33,
+        edit h35,
+        edit h37,
+        edit h39,
+        edit h41,
+        edit h43,
+        edit h45,
+        edit h47,
+        edit h49,
+        edit h51,
+        edit h53,
+        edit h55,
+        edit h57,
+        edit h59,
+        edit h61,
+        edit h63,
+        edit h1,
+        edit h3,
+        edit h5,
+        edit h7,
+        edit h9,
+        edit h11,
+        edit h13,
+        edit h15,
+        edit h17,
+        edit h19,
+        edit h21,
+        edit h23,
+        edit h25,
+        edit h27,
+        edit h29,
+        edit h31,
+        edit h32,
+        edit h34,
+        edit h36,
+        edit h38,
+        edit h40,
+        edit h42,
+        edit h44,
+        edit h46,
+        edit h48,
+        edit h50,
+        edit h52,
+        edit h54,
+        edit h56,
+        edit h58,
+        edit h60,
+        edit h62,
+      )
+    } else {
+      _ = divide_job(
+        tiling,
+        job,
+        division.shuffled(),
+        edit h0,
+        edit h2,
+        edit h4,
+        edit h6,
+        edit h8,
+        edit h10,
+        edit h12,
+        edit h14,
+        edit h16,
+        edit h18,
+        edit h20,
+        edit h22,
+        edit h24,
+        edit h26,
+        edit h28,
+        edit h30,
+        edit h1,
+        edit h3,
+        edit h5,
+        edit h7,
+        edit h9,
+        edit h11,
+        edit h13,
+        edit h15,
+        edit h17,
+        edit h19,
+        edit h21,
+        edit h23,
+        edit h25,
+        edit h27,
+        edit h29,
+        edit h31,
+        edit h32,
+        edit h34,
+        edit h36,
+        edit h38,
+        edit h40,
+        edit h42,
+        edit h44,
+        edit h46,
+        edit h48,
+        edit h50,
+        edit h52,
+        edit h54,
+        edit h56,
+        edit h58,
+        edit h60,
+        edit h62,
+        edit h33,
+        edit h35,
+        edit h37,
+        edit h39,
+        edit h41,
+        edit h43,
+        edit h45,
+        edit h47,
+        edit h49,
+        edit h51,
+        edit h53,
+        edit h55,
+        edit h57,
+        edit h59,
+        edit h61,
+        edit h63,
+      )
+    }
+
     spec after = Memory {
       ..before,
       slices: [h0, h1, h2, h3, h4, h5, h6, h7, h8, h9, h10, h11, h12, h13, h14, h15]

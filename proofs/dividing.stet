@@ -107,12 +107,7 @@ proof fn a_shuffle_gets_nearer(division: Division) {
   require any step in division.start_steps { parity(step, division.mask) }
   claim division.is_sorted() or division.shuffled().shuffles_left() < division.shuffles_left()
 
-  odd = division.odd_steps()
-  parity_is_linear(division.start_steps[0], division.start_steps[1], division.mask)
-  prove division.shuffled().odd_steps() == shifted(odd)
-  prove every state in 1..64 {
-    state == slice_count or shuffle_counts[shifted(state)] < shuffle_counts[state]
-  }
+  parity_is_linear(division.start_steps[0], division.start_steps[max_held_bits], division.mask)
 }
 
 spec fn Division.shuffles_left(self) -> Int {
@@ -120,36 +115,21 @@ spec fn Division.shuffles_left(self) -> Int {
 
   claim 0 <= result <= max_shuffles
 
-  shuffle_counts[@odd_steps()]
-}
-
-// This has a bit for each step, which is set if it leads to a half of the other part.
-spec fn Division.odd_steps(self) -> Int {
-  [a, b, c, d, e, f] = @start_steps
-  Int(parity(a, @mask))
-    + 2 * Int(parity(b, @mask))
-    + 4 * Int(parity(c, @mask))
-    + 8 * Int(parity(d, @mask))
-    + 16 * Int(parity(e, @mask))
-    + 32 * Int(parity(f, @mask))
-}
-
-// What a shuffle does to those bits.
-fn shifted(odd_steps: Size) -> Size {
-  odd_steps / 2 + (odd_steps + odd_steps / 2) % 2 * slice_count
-}
-
-// For each value of those bits, the number of shuffles until only the last is set.
-const shuffle_counts: [u8; 64] = count_shuffles()
-
-fn count_shuffles() -> [u8; 64] {
-  var counts = [u8(0); 64], odd_steps: Size = slice_count
-  for count in reverse 0..63 {
-    odd_steps = shifted(odd_steps)
-    counts[odd_steps] = u8(count)
+  (a, b, c, d, e) = (@crosses(0), @crosses(1), @crosses(2), @crosses(3), @crosses(4))
+  if @crosses(max_held_bits) {
+    // Every other step that crosses has to reach the front.
+    if e { 5 } else if d { 4 } else if c { 3 } else if b { 2 } else if a { 1 } else { 0 }
+  } else {
+    // One has to reach the front, which leaves another at the back.
+    max_held_bits + if a { 1 } else if b { 2 } else if c { 3 } else if d { 4 } else { 5 }
   }
+}
 
-  counts
+// Whether a step leads to a half of the other part.
+spec fn Division.crosses(self, rank: Int) -> Bool {
+  require 0 <= rank <= max_held_bits
+
+  parity(@start_steps[rank], @mask)
 }
 
 proof fn a_part_is_sound(job: Job, part: Job, pass: Mapping, division: Division, number: Int) {

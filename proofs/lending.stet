@@ -25,7 +25,7 @@ spec fn Memory.halved(self) -> Memory<T> {
 }
 
 spec fn Memory.shuffled(self, job: Job, division: Division) -> Memory<T> {
-  slices = range_list(0, 2 * slice_count).map(number => @slice(unshuffled(number)))
+  slices = range_list(0, 2 * slice_count).map(number => @slice(division.unshuffled(number)))
   Memory { slicing: job.halves(division.shuffled()), slices }
 }
 
@@ -212,11 +212,11 @@ proof fn shuffling_keeps_the_items<T: Exact>(
   claim every index: Bits { identical(shuffled.at(index), memory.at(index)) } by {
     prove every number in 0..2 * slice_count { not shuffled.slicing.is_in(number, index) } by {
       reading_a_slice(shuffled, number, index)
-      reading_a_slice(memory, unshuffled(number), index)
+      reading_a_slice(memory, division.unshuffled(number), index)
     }
 
     prove every number in 0..2 * slice_count { not memory.slicing.is_in(number, index) } by {
-      prove not shuffled.slicing.is_in(after_shuffle(number), index)
+      prove not shuffled.slicing.is_in(division.after_shuffle(number), index)
     }
   }
 
@@ -242,7 +242,7 @@ proof fn unshuffling_keeps_the_moves<T: Exact>(
   prove every number, slice in after.slices {
     slice.size == after.slicing.size_of(number, pass.bit_count())
   } by {
-    prove slice.size == after.shuffled(job, division).slices[after_shuffle(number)].size
+    prove slice.size == after.shuffled(job, division).slices[division.after_shuffle(number)].size
   }
 
   shuffling_keeps_the_items(job, pass, division, before)
@@ -494,8 +494,13 @@ proof fn spelling_out_a_shuffle<T: Exact>(job: Job, division: Division, memory: 
 
   require h.size == 2 * slice_count
 
-  claim identical(
-    memory.shuffled(job, division).slices,
+  claim identical(memory.shuffled(job, division).slices, listed_shuffle(division, h))
+}
+
+spec fn listed_shuffle<T: Exact>(division: Division, h: [[T]]) -> [[T]] {
+  require h.size == 2 * slice_count
+
+  if division.first_step_crosses() {
     [
       h[0],
       h[2],
@@ -515,6 +520,97 @@ proof fn spelling_out_a_shuffle<T: Exact>(job: Job, division: Division, memory: 
       h[30],
     ]
       + [
+        h[33],
+        h[35],
+        h[37],
+        h[39],
+        h[41],
+        h[43],
+        h[45],
+        h[47],
+        h[49],
+        h[51],
+        h[53],
+        h[55],
+        h[57],
+        h[59],
+        h[61],
+        h[63],
+      ]
+      + [
+        h[1],
+        h[3],
+        h[5],
+        h[7],
+        h[9],
+        h[11],
+        h[13],
+        h[15],
+        h[17],
+        h[19],
+        h[21],
+        h[23],
+        h[25],
+        h[27],
+        h[29],
+        h[31],
+      ]
+      + [
+        h[32],
+        h[34],
+        h[36],
+        h[38],
+        h[40],
+        h[42],
+        h[44],
+        h[46],
+        h[48],
+        h[50],
+        h[52],
+        h[54],
+        h[56],
+        h[58],
+        h[60],
+        h[62],
+      ]
+  } else {
+    [
+      h[0],
+      h[2],
+      h[4],
+      h[6],
+      h[8],
+      h[10],
+      h[12],
+      h[14],
+      h[16],
+      h[18],
+      h[20],
+      h[22],
+      h[24],
+      h[26],
+      h[28],
+      h[30],
+    ]
+      + [
+        h[1],
+        h[3],
+        h[5],
+        h[7],
+        h[9],
+        h[11],
+        h[13],
+        h[15],
+        h[17],
+        h[19],
+        h[21],
+        h[23],
+        h[25],
+        h[27],
+        h[29],
+        h[31],
+      ]
+      + [
         h[32],
         h[34],
         h[36],
@@ -533,40 +629,22 @@ proof fn spelling_out_a_shuffle<T: Exact>(job: Job, division: Division, memory: 
         h[62],
       ]
       + [
-        h[3],
-        h[1],
-        h[7],
-        h[5],
-        h[11],
-        h[9],
-        h[15],
-        h[13],
-        h[19],
-        h[17],
-        h[23],
-        h[21],
-        h[27],
-        h[25],
-        h[31],
-        h[29],
-      ]
-      + [
-        h[35],
         h[33],
-        h[39],
+        h[35],
         h[37],
-        h[43],
+        h[39],
         h[41],
-        h[47],
+        h[43],
         h[45],
-        h[51],
+        h[47],
         h[49],
-        h[55],
+        h[51],
         h[53],
-        h[59],
+        h[55],
         h[57],
-        h[63],
+        h[59],
         h[61],
-      ],
-  )
+        h[63],
+      ]
+  }
 }

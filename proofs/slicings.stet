@@ -78,14 +78,32 @@ spec fn Slicing.part(self, mask: Bits, number: Int) -> Slicing {
 }
 
 // The number that a half had before it was shuffled.
-spec fn unshuffled(number: Int) -> Int {
-  if number < slice_count { 2 * number } else { 2 * (number - slice_count) + 3 - 4 * (number % 2) }
+spec fn Division.unshuffled(self, number: Int) -> Int {
+  claim if 0 <= number < 64 { 0 <= result < 64 }
+
+  unshuffled_if(@first_step_crosses(), number)
 }
 
-spec fn after_shuffle(number: Int) -> Int {
-  claim if 0 <= number < 64 { 0 <= result < 64 and unshuffled(result) == number }
+spec fn unshuffled_if(crosses: Bool, number: Int) -> Int {
+  match number / 16 {
+    0 => 2 * number
+    1 => 2 * (number - 16) + if crosses { 33 } else { 1 }
+    2 => 2 * (number - 32) + if crosses { 1 } else { 32 }
+    else => 2 * (number - 48) + if crosses { 32 } else { 33 }
+  }
+}
 
-  if number % 2 == 0 { number / 2 } else { slice_count + number / 2 + 1 - number / 2 % 2 * 2 }
+spec fn Division.after_shuffle(self, number: Int) -> Int {
+  claim if 0 <= number < 64 { 0 <= result < 64 and @unshuffled(result) == number }
+
+  (has_first, has_last) = (number % 2 == 1, number >= slice_count)
+  quarter = if @first_step_crosses() {
+    Int(has_last) + 2 * Int(has_first != has_last)
+  } else {
+    Int(has_first) + 2 * Int(has_last)
+  }
+
+  16 * quarter + number % slice_count / 2
 }
 
 proof fn slices_are_aligned(slicing: Slicing, number: Bits) {
@@ -173,10 +191,11 @@ proof fn halving_loses_no_index(slicing: Slicing, index: Bits) {
 
 proof fn starts_after_a_shuffle(job: Job, division: Division) {
   claim every number in 0..64 {
-    job.halves(division.shuffled()).start(number) == job.halves(division).start(unshuffled(number))
+    job.halves(division.shuffled()).start(number)
+      == job.halves(division).start(division.unshuffled(number))
   } by {
     choosing_of_six(division.shuffled().start_steps, number)
-    choosing_of_six(division.start_steps, unshuffled(number))
+    choosing_of_six(division.start_steps, division.unshuffled(number))
     shuffling_six(division, number)
   }
 }
@@ -201,16 +220,18 @@ proof fn choosing_of_six(steps: [Bits; 6], choice: Bits) {
 proof fn shuffling_six(division: Division, number: Int) {
   require 0 <= number < 64
   claim chosen_of_six(division.shuffled().start_steps, number)
-    == chosen_of_six(division.start_steps, unshuffled(number))
+    == chosen_of_six(division.start_steps, division.unshuffled(number))
 
-  (before, after) = (division.start_steps, division.shuffled().start_steps)
-  shuffling_six_steps(before[0], before[1], before[2], before[3], before[4], before[5], number)
+  [a, b, c, d, e, f] = division.start_steps
+  shuffling_six_steps(a, b, c, d, e, f, number)
 }
 
 proof fn shuffling_six_steps(a: Bits, b: Bits, c: Bits, d: Bits, e: Bits, f: Bits, number: Int) {
   require 0 <= number < 64
-  claim chosen_of(b, c, d, e, f, a ^ b, number)
-    == chosen_of(a, b, c, d, e, f, unshuffled(number)) by bits
+  claim chosen_of(b, c, d, e, a ^ f, a, number)
+    == chosen_of(a, b, c, d, e, f, unshuffled_if(true, number)) by bits
+  claim chosen_of(b, c, d, e, a, f, number)
+    == chosen_of(a, b, c, d, e, f, unshuffled_if(false, number)) by bits
 }
 
 proof fn shuffling_keeps_slices_tidy(job: Job, division: Division) {
@@ -222,13 +243,18 @@ proof fn shuffling_keeps_slices_tidy(job: Job, division: Division) {
   claim after.is_tidy() and every index: Bits { not before.holds(index) or after.holds(index) }
 
   starts_after_a_shuffle(job, division)
-  prove every number in 0..64 { before.start(number) == after.start(after_shuffle(number)) }
-
-  prove every mask: Bits { not before.varies_in(mask) or after.varies_in(mask) } by {
-    parity_is_linear(before.steps[0], before.steps[1], mask)
+  prove every number in 0..64 {
+    before.start(number) == after.start(division.after_shuffle(number))
   }
 
-  prove every step in after.steps { step & after.within() == 0 }
+  prove every mask: Bits { not before.varies_in(mask) or after.varies_in(mask) } by {
+    parity_is_linear(before.steps[0], before.steps[max_held_bits], mask)
+  }
+
+  prove before.steps[0] & before.within() == 0
+    and before.steps[max_held_bits] & before.within() == 0
+  prove (before.steps[0] ^ before.steps[max_held_bits]) & before.within() == 0
+  prove every at in 0..6 { after.steps[at] & after.within() == 0 } by { cases at }
 }
 
 // Once the halves are sorted, each part has all of those with one parity.

@@ -13,7 +13,7 @@ const max_tiles_per_core = 4
 // These are large enough for a few of them to stand out from the stack that dividing a pass takes.
 // The default ones aren't, so they're allowed that as well.
 const large_tile_bits = 19
-const stack_bytes = 1 << 20
+const stack_bytes = 512 << 10
 
 fn peak_bytes() -> Int {
   :ok(_, _, peak) = Process.resource_usage() else panic("can't read the peak memory")
