@@ -1,5 +1,5 @@
 #!/bin/sh
-# Proves a program of a user's whose claims rely on this package's, with an item type of its own.
+# Proves a program of a user's whose claims rely on this package's, with item types of its own.
 # `stet add` leaves proofs/found/ behind, so every proof that it needs is searched for afresh. That
 # takes a few minutes. Run it from the project's top after you change or prune a proof.
 set -e
@@ -10,19 +10,43 @@ stet new "$folder/user" tool empty
 cd "$folder/user"
 stet add "$package" lab/indexbits
 cat > src/main.stet <<'END'
-import lab/indexbits { Mapping }
+import lab/indexbits { Error, Mapping, Register, Stage }
 
 data Amplitude { re: F32, im: F32 }
 
-fn reorder(edit items: [Amplitude], mapping: Mapping) fails indexbits.Error {
+fn reorder<T: Plain>(edit items: [T], mapping: Mapping) fails Error {
   claim if succeeds { mapping.reorders(old items, items) }
+  claim never panics except ["deep recursion"]
 
   _ = indexbits.permute(edit items, mapping)
 }
 
+fn reorder_later(edit register: Register<Amplitude>, mapping: Mapping) fails Error {
+  claim identical(register.in_first_order(), (old register).in_first_order())
+
+  register.request(mapping)
+  register.flush()
+}
+
+fn stages_for(layout: Mapping, operations: [List<Int>]) -> List<Stage> fails Error {
+  claim if succeeds {
+    indexbits.cover(result, operations.size)
+      and every stage in result { indexbits.is_ready(stage, operations, 2) }
+  }
+
+  indexbits.plan(layout, operations, low_count: 2)
+}
+
 fn main() {
-  var items = List.filled(8, Amplitude { re: 0.0, im: 1.0 })
-  reorder(edit items, Mapping.of([2, 1, 0]))
+  mapping = Mapping.of([2, 1, 0]).then_flip(0).then_swap(0, 1).inverse()
+  var chances = List.filled(8, 0.125)
+  reorder(edit chances, mapping)
+
+  var register = Register.new(List.filled(8, Amplitude { re: 0.0, im: 1.0 }))
+  reorder_later(edit register, mapping)
+  for stage in stages_for(register.layout, [[0, 2]]) { register.move_to(stage.layout) }
+  _ = register.into_items()
 }
 END
 stet prove --thorough
+stet prove deps --thorough
