@@ -91,6 +91,7 @@ fn Job.whole(pass: Mapping, tile_mask: Bits, tile_bits: TileBits) -> Job {
     held: unused_bits,
   }
 
+  proof the_whole_job_has_every_tile(job, pass)
   proof the_whole_job_is_sound(job, pass)
   job
 }

@@ -268,3 +268,19 @@ internal proof fn equal_by_bits(a: Mapping, b: Mapping) {
     prove every k in 0..64 { has_bit(a.flips, k) == has_bit(b.flips, k) }
   }
 }
+
+// Undoing one mapping and doing another is what's left to do after the first.
+proof fn the_rest_leads_there(done: Mapping, goal: Mapping) {
+  require done.bit_count() == goal.bit_count()
+  claim done.then(done.inverse().then(goal)) == goal
+
+  whole = done.then(done.inverse().then(goal))
+  prove every bit in 0..goal.bit_count() {
+    whole.position_of(bit) == goal.position_of(bit)
+      and whole.is_flipped(bit) == goal.is_flipped(bit)
+  } by {
+    prove done.bit_at(done.position_of(bit)) == bit
+  }
+
+  equal_by_bits(whole, goal)
+}

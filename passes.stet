@@ -33,7 +33,7 @@ pub fn Mapping.passes(self, tile_bits: TileBits = default_tile_bits) -> List<Map
   // Turning a cycle by one step is the same as reflecting it twice, about two neighboring axes. A
   // reflection only swaps bits in pairs, so it always fits.
   reflection = @reflect_cycles()
-  proof equal_by_bits(reflection.then(reflection.inverse().then(self)), self)
+  proof the_rest_leads_there(reflection, self)
   [reflection, reflection.inverse().then(self)]
 }
 
@@ -62,9 +62,13 @@ fn Mapping.reflect_cycles(self) -> Mapping {
 
   var reflection = Mapping.identity(@bit_count())
   for bit in 0..@bit_count() {
+    invariant reflection.bit_count() == @bit_count()
+
     cycle = @cycle_from(bit)
     if cycle.max() != bit { continue }
     for step in 1..cycle.size.ceil_div(2) {
+      invariant reflection.bit_count() == @bit_count()
+
       reflection = reflection.then_swap(cycle[step], cycle[cycle.size - step])
     }
   }

@@ -13,7 +13,7 @@ pub data Stage { start: Int, end: Int, layout: Mapping }
 // operations as fit, since they all come for the price of one pass.
 pub fn plan(layout: Mapping, operations: [List<Int>], low_count: Size) -> List<Stage> fails Error {
   claim succeeds == every qubits in operations {
-    SpecSet.of(qubits).size() <= low_count
+    qubit_set(qubits).size() <= low_count
       and every qubit in qubits { 0 <= qubit < layout.bit_count() }
   }
 

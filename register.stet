@@ -98,7 +98,7 @@ pub fn Register.pending(self) -> Mapping {
   claim result.is_identity() == (@layout == @stored)
   claim never panics
 
-  proof equal_by_bits(@stored.then(@stored.inverse().then(@layout)), @layout)
+  proof the_rest_leads_there(@stored, @layout)
   proof equal_by_bits(@layout, @stored)
   @stored.inverse().then(@layout)
 }

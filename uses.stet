@@ -93,8 +93,9 @@ fn mark_uses(edit words: [u64], operations: [List<Int>], start: Size, low_count:
 }
 
 fn count_different(qubits: [Int]) -> Size {
-  claim result == SpecSet.of(qubits).size()
+  claim result == qubit_set(qubits).size()
 
+  prove qubit_set(qubits) == SpecSet.of(qubits)
   different = Set.of(qubits)
   different.size
 }
@@ -119,8 +120,18 @@ fn Uses.next(self, qubit: Size, start: Size) -> Size {
 
 // The claims above are written in these terms, which are never compiled.
 
+// It's the same as `SpecSet.of`, but the prover can't use a claim with that in an importer's proof.
+pub spec fn qubit_set(qubits: [Int]) -> SpecSet<Int> {
+  claim every qubit in Int.min_value()..=Int.max_value() { result.has(qubit) == qubits.has(qubit) }
+  claim result.size() <= qubits.size
+
+  last = qubits.last() else return SpecSet<Int>()
+  rest = qubit_set(qubits[..qubits.size - 1])
+  if Int.min_value() <= last <= Int.max_value() { rest.with_key(last) } else { rest }
+}
+
 spec fn can_run(qubits: [Int], qubit_count: Int, low_count: Int) -> Bool {
-  SpecSet.of(qubits).size() <= low_count and every qubit in qubits { 0 <= qubit < qubit_count }
+  qubit_set(qubits).size() <= low_count and every qubit in qubits { 0 <= qubit < qubit_count }
 }
 
 spec fn can_run_block(

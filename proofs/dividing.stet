@@ -2,6 +2,24 @@
 
 part of indexbits
 
+proof fn the_whole_job_has_every_tile(job: Job, pass: Mapping) {
+  spec outside = ((1 << pass.bit_count()) - 1) & ~job.tile_mask
+
+  require job.tiles is some(tiles)
+    and tiles.first == 0
+    and every index: Bits { ways(tiles.steps, index) == Int(index & outside == index) }
+
+  claim every tile: Bits { job.times(tile) == Int(pass.is_tile(job.tile_mask, tile)) } by {
+    prove job.tiles is some(tiles) and job.times(tile) == ways(tiles.steps, tile)
+    tiles_have_only_the_other_bits(job.tile_mask, pass.bit_count(), tile)
+  }
+}
+
+proof fn tiles_have_only_the_other_bits(tile_mask: Bits, bit_count: BitCount, index: Bits) {
+  claim (index & (((1 << bit_count) - 1) & ~tile_mask) == index)
+    == (index < 1 << bit_count and index & tile_mask == 0) by bits
+}
+
 proof fn the_whole_job_is_sound(job: Job, pass: Mapping) {
   require pass.keeps_together(job.tile_mask), job.slicing() == whole_slicing(pass.bit_count())
   require every tile: Bits { job.times(tile) == Int(pass.is_tile(job.tile_mask, tile)) }
@@ -9,10 +27,31 @@ proof fn the_whole_job_is_sound(job: Job, pass: Mapping) {
 
   the_whole_slicing_is_tidy(pass.bit_count())
   prove every index: Bits { not job.has(index) or job.slicing().holds(index) } by {
-    prove job.slicing().start(0) == index & ~job.slicing().within()
+    if job.has(index) {
+      a_tiles_items_are_in_the_array(pass, job.tile_mask, index)
+      the_whole_slicing_holds(pass.bit_count(), index)
+    }
   }
 
   prove job.keeps_its_tiles(pass)
+  prove job.tile_mask < 1 << pass.bit_count() and job.slice_bits == pass.bit_count()
+  rows_are_in_the_array(job.tile_mask, pass.bit_count())
+}
+
+proof fn the_whole_slicing_holds(bit_count: BitCount, index: Bits) {
+  spec slicing = whole_slicing(bit_count)
+
+  require index < 1 << bit_count
+
+  claim slicing.holds(index)
+
+  the_whole_slicing_is_tidy(bit_count)
+  prove slicing.start(0) == 0 and index & ~slicing.within() == 0
+}
+
+proof fn rows_are_in_the_array(tile_mask: Bits, bit_count: BitCount) {
+  require tile_mask < 1 << bit_count
+  claim (~tile_mask).trailing_zeros() <= bit_count by bits
 }
 
 proof fn the_whole_slicing_is_tidy(bit_count: BitCount) {

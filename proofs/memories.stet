@@ -8,8 +8,16 @@ spec data Memory<T: Exact> { slicing: Slicing, slices: List<List<T>> }
 spec fn Memory.at(self, index: Bits) -> T? {
   opaque
 
-  number = try range_list(0, @slicing.count()).find_where(number => @slicing.is_in(number, index))
+  number = try @slicing.slice_with(index)
   (try @slices.get(number)).get(index & @slicing.within())
+}
+
+spec fn Slicing.slice_with(self, index: Bits) -> Int? {
+  opaque
+
+  claim if result is some(number) { @is_in(number, index) }
+
+  range_list(0, @count()).find_where(number => @is_in(number, index))
 }
 
 spec fn Slicing.is_in(self, number: Int, index: Bits) -> Bool {
@@ -60,7 +68,15 @@ proof fn reading_a_slice<T: Exact>(memory: Memory<T>, number: Int, index: Bits) 
     identical(memory.at(index), memory.slices[number].get(index & memory.slicing.within()))
   }
 
-  prove memory.slicing.are_apart()
+  if memory.slicing.is_in(number, index) { only_one_slice_has_it(memory.slicing, number, index) }
+  unfold memory.at(index)
+}
+
+proof fn only_one_slice_has_it(slicing: Slicing, number: Int, index: Bits) {
+  require slicing.is_tidy(), slicing.is_in(number, index)
+  claim slicing.slice_with(index) == number
+
+  prove slicing.are_apart()
 }
 
 proof fn changing_a_slice<T: Exact>(memory: Memory<T>, number: Int, items: [T], index: Bits) {

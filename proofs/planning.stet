@@ -30,10 +30,12 @@ proof fn a_shorter_run_fits(next_uses: [Size], sooner: Int, later: Int, low_coun
 // The qubits that are needed now are all in one operation, which was accepted.
 proof fn an_operation_fits(qubits: [Int], next_uses: [Size], now: Int, low_count: Int) {
   require every qubit, at in next_uses { at > now or qubits.has(qubit) }
-  require SpecSet.of(qubits).size() <= low_count
+  require qubit_set(qubits).size() <= low_count, next_uses.size <= max_bits
   claim fits(next_uses, now, low_count)
 
-  pigeonhole(needed_by(next_uses, now), qubit => qubit, SpecSet.of(qubits).keys())
+  prove every qubit in needed_by(next_uses, now) { qubit_set(qubits).has(qubit) }
+
+  pigeonhole(needed_by(next_uses, now), qubit => qubit, qubit_set(qubits).keys())
 }
 
 // If a high qubit's run fits, then that of the furthest low one doesn't. Or else the longer of the

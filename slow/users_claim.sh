@@ -48,5 +48,5 @@ fn main() {
   _ = register.into_items()
 }
 END
-stet prove --thorough
-stet prove deps --thorough
+stet prove --thorough --fresh
+stet prove deps
