@@ -274,6 +274,7 @@ proof fn the_rest_leads_there(done: Mapping, goal: Mapping) {
   require done.bit_count() == goal.bit_count()
   claim done.then(done.inverse().then(goal)) == goal
 
+  // The inverse takes each bit back to where it began.
   whole = done.then(done.inverse().then(goal))
   prove every bit in 0..goal.bit_count() {
     whole.position_of(bit) == goal.position_of(bit)

@@ -67,8 +67,6 @@ fn Mapping.reflect_cycles(self) -> Mapping {
     cycle = @cycle_from(bit)
     if cycle.max() != bit { continue }
     for step in 1..cycle.size.ceil_div(2) {
-      invariant reflection.bit_count() == @bit_count()
-
       reflection = reflection.then_swap(cycle[step], cycle[cycle.size - step])
     }
   }

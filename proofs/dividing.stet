@@ -11,13 +11,7 @@ proof fn the_whole_job_has_every_tile(job: Job, pass: Mapping) {
 
   claim every tile: Bits { job.times(tile) == Int(pass.is_tile(job.tile_mask, tile)) } by {
     prove job.tiles is some(tiles) and job.times(tile) == ways(tiles.steps, tile)
-    tiles_have_only_the_other_bits(job.tile_mask, pass.bit_count(), tile)
   }
-}
-
-proof fn tiles_have_only_the_other_bits(tile_mask: Bits, bit_count: BitCount, index: Bits) {
-  claim (index & (((1 << bit_count) - 1) & ~tile_mask) == index)
-    == (index < 1 << bit_count and index & tile_mask == 0) by bits
 }
 
 proof fn the_whole_job_is_sound(job: Job, pass: Mapping) {
@@ -33,7 +27,6 @@ proof fn the_whole_job_is_sound(job: Job, pass: Mapping) {
     }
   }
 
-  prove job.keeps_its_tiles(pass)
   prove job.tile_mask < 1 << pass.bit_count() and job.slice_bits == pass.bit_count()
   rows_are_in_the_array(job.tile_mask, pass.bit_count())
 }
@@ -45,7 +38,6 @@ proof fn the_whole_slicing_holds(bit_count: BitCount, index: Bits) {
 
   claim slicing.holds(index)
 
-  the_whole_slicing_is_tidy(bit_count)
   prove slicing.start(0) == 0 and index & ~slicing.within() == 0
 }
 

@@ -69,7 +69,6 @@ proof fn reading_a_slice<T: Exact>(memory: Memory<T>, number: Int, index: Bits) 
   }
 
   if memory.slicing.is_in(number, index) { only_one_slice_has_it(memory.slicing, number, index) }
-  unfold memory.at(index)
 }
 
 proof fn only_one_slice_has_it(slicing: Slicing, number: Int, index: Bits) {

@@ -165,6 +165,8 @@ proof fn the_tables_add_up(shape: BufferShape, pass: Mapping, placement: Placeme
   reading_a_table(placement.rows, moved, bits[row_end..], shape.strides, index)
   reading_a_table(placement.lines, moved, bits[line_end..row_end], shape.strides, index)
   reading_a_table(placement.within_line, moved, bits[..line_end], shape.strides, index)
+
+  // The three tables split the tile's bits between them.
   a_distance_in_three(
     moved.bits_at(bits[..line_end]),
     moved.bits_at(bits[line_end..row_end]),

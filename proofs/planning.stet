@@ -33,8 +33,6 @@ proof fn an_operation_fits(qubits: [Int], next_uses: [Size], now: Int, low_count
   require qubit_set(qubits).size() <= low_count, next_uses.size <= max_bits
   claim fits(next_uses, now, low_count)
 
-  prove every qubit in needed_by(next_uses, now) { qubit_set(qubits).has(qubit) }
-
   pigeonhole(needed_by(next_uses, now), qubit => qubit, qubit_set(qubits).keys())
 }
 

@@ -195,7 +195,6 @@ proof fn starts_after_a_shuffle(job: Job, division: Division) {
       == job.halves(division).start(division.unshuffled(number))
   } by {
     choosing_of_six(division.shuffled().start_steps, number)
-    choosing_of_six(division.start_steps, division.unshuffled(number))
     shuffling_six(division, number)
   }
 }
@@ -251,10 +250,7 @@ proof fn shuffling_keeps_slices_tidy(job: Job, division: Division) {
     parity_is_linear(before.steps[0], before.steps[max_held_bits], mask)
   }
 
-  prove before.steps[0] & before.within() == 0
-    and before.steps[max_held_bits] & before.within() == 0
   prove (before.steps[0] ^ before.steps[max_held_bits]) & before.within() == 0
-  prove every at in 0..6 { after.steps[at] & after.within() == 0 } by { cases at }
 }
 
 // Once the halves are sorted, each part has all of those with one parity.

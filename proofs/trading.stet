@@ -247,6 +247,7 @@ proof fn one_more_line<T: Exact>(
     piece.placement.line_start(line + 1),
   )
 
+  // This line's offsets are the only ones that change, and the buffer now has its old items.
   spots_of_a_line(piece, row, line)
   (column, end) = (piece.placement.line_start(line), piece.placement.line_start(line + 1))
   prove every offset: Size {

@@ -148,6 +148,8 @@ proof fn walking_on(tiling: Tiling, unseen: SpecSet<Bits>, start: Bits, end: Bit
 
   prove tiling.is_open_at(unseen.without(end), start, tiling.next(end))
   prove tiling.is_step(end, tiling.next(end))
+
+  // So the walk is still on the cycle that it started on.
   prove tiling.share_a_cycle(start, tiling.next(end))
 }
 
