@@ -110,6 +110,7 @@ pub fn Register.flush(edit self) {
   claim @layout.reorders(@in_first_order(), @values)
   claim if old @layout == old @stored { run_pass never called }
   claim old @pass_count <= @pass_count <= old @pass_count + 2
+  claim @pass_count == old @pass_count + (old self).pending().passes(@tile_bits).size
   claim if old @layout == old @stored {
     @pass_count == old @pass_count and identical(@values, old @values)
   }
