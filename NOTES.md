@@ -16,7 +16,7 @@
 ## Other rules
 - An index has from 0 to 56 bits, so an array of one item is accepted and an empty one isn't.
 - A bit that's listed twice in `flipped` is refused, since it could mean one flip or two.
-- `Mapping.of`, `permute`, `plan` and a register's requests fail on bad input. A Mapping's own methods panic on a bit, an index or a second mapping that doesn't fit, as indexing a list does.
+- `Mapping.of`, `permute`, `plan` and a register's requests fail on bad input. A Mapping's own methods panic on a bit, an index or a second mapping that doesn't fit, as indexing a list does. A `tile_bits`, `low_count` or bit count that's outside its type panics in the caller.
 - A flip stays with its qubit as that moves. A plan never flips, and `restore` undoes flips as well as moves.
 - A qubit that's never used again counts as furthest away. Of qubits that tie, the one in the highest low position is displaced.
 - A displaced qubit takes the position of the one that displaced it.

@@ -47,10 +47,10 @@ The items can be of any plain type, such as your own record of two F64s. demo/ma
 | `get(index)` | Reads an item by its index in the first order, with no pass. |
 | `plan(layout, operations, low_count)` | Divides operations into stages, each with a layout in which its qubits are low. |
 
-A stage's layout is the whole layout, so moving to it undoes any swap or flip that you requested after planning. Plan again if you make one.
+A stage's layout is the whole layout, so moving to it undoes any swap or flip that you requested after planning. Plan again if you make one. It keeps the flips that you requested before planning, so if you make any, have your operations check `is_flipped`. The demo's don't.
 
 ## Speed
-Any reordering takes one or two passes. Separate swaps and flips, however many, take one, and so does each stage of a plan. A pass works on tiles of up to 2^14 items, and usually 2^11 or 2^12, with one buffer of about that size for each core. For another cache or item size, pass `tile_bits` to `permute` or `Register.new`.
+Any reordering takes one or two passes. Separate swaps and flips, however many, take one, and so does each stage of a plan. A pass works on tiles of up to 2^14 items, and usually 2^11 or 2^12, with one buffer of about that size for each core. For another cache or item size, pass `tile_bits`, from 2 to 56, to `permute` or `Register.new`. A tile that's as large as the array doubles the memory used.
 
 These are for 2^30 complex doubles (16 GB) on four cores of a shared AMD EPYC, where the program used about 4 MB beyond the array. To time your own machine, run `stet build bench/main.stet -o tmp/bench && tmp/bench 30`.
 
@@ -81,7 +81,7 @@ With the default tiles, separate swaps on a large array are shared among the cor
 **Registers**
 - `get` returns the item that had that index when the register was made, whatever has been requested or flushed since. `items` and `into_items` have each item where `layout` says. Writing one item through `items` changes what `get` returns for it, and for no other.
 - Combined requests give the same array as making them one at a time.
-- A request doesn't touch the array, and one that's refused changes nothing. If the pending requests cancel out, `flush`, `items` and `into_items` make no pass.
+- A request doesn't touch the array, and one that's refused changes nothing. If the pending requests cancel out, `flush`, `items` and `into_items` make no pass. `pass_count` goes up by the number of passes that `pending()` is broken into.
 
 **Plans**
 - A plan is refused only for a qubit that doesn't exist, or an operation with too many. Otherwise it has every operation once, in order, with all of its qubits low.
@@ -89,11 +89,12 @@ With the default tiles, separate swaps on a large array are shared among the cor
 - A stage flips nothing, and moves nothing unless its first operation has a high qubit. Its only moves are of a low qubit and a high one to each other's position, and it uses every qubit that it brings low.
 
 **Panics**
-- No call panics, unless a Mapping's method is given a bit, an index or a second mapping that doesn't fit, a register has made 2^63 passes, or the stack runs out. `permute`, `flush` and `plan` always end.
+- No call panics, unless a Mapping's method is given a bit, an index or a second mapping that doesn't fit, a register has made 2^63 passes, or the stack runs out. That's for numbers that fit their types: your own call panics if it passes a negative `low_count`, a `tile_bits` outside 2 to 56, or a bit count outside 0 to 56 to `Mapping.identity`.
+- `permute`, `flush` and `plan` always end.
 
 ### Where the proofs stop
 - They don't cover running out of memory or stack, either of which loses the array if it happens during a pass. Dividing a pass into jobs is a recursion, which is proved to go at most a dozen calls deep for each bit of the index.
-- Generic code is proved for the item types that this project uses: Int, u8, and records of two u64s or two F64s. If a claim of yours relies on these, your own release proves them for your type.
+- Generic code is proved for the item types that this project uses: Int, u8, and records of two u64s or two F64s. If a claim of yours relies on these, your own release proves them for your type, which takes a few minutes the first time. slow/users_claim.sh tries that with two more types. The gate doesn't run it, so run it after you change or prune a proof.
 - Stet has no way to tell one NaN from another, so "unchanged" only says that a NaN stays a NaN.
 - They take Stet's own library as given, including that jobs which run together act as they would one after the other.
 
