@@ -73,6 +73,15 @@ pub fn undoing_causes_no_pass(edit register: Register<Int>, mapping: Mapping) ->
   passes_before = register.pass_count
   register.request(mapping)
   register.request(mapping.inverse())
+
+  // Each qubit goes there and back.
+  prove every qubit in 0..mapping.bit_count() {
+    position = (old register.layout).position_of(qubit)
+    mapping.bit_at(mapping.position_of(position)) == position
+      and register.layout.position_of(qubit) == position
+      and register.layout.is_flipped(qubit) == (old register.layout).is_flipped(qubit)
+  }
+
   proof indexbits.equal_by_bits(register.layout, old register.layout)
   _ = register.items().size
   register.pass_count == passes_before
