@@ -1,24 +1,30 @@
 # Notes
 
 ## Open questions about the spec
-- **May a qubit be brought low before the operation that needs it?** The spec doesn't say. One pass costs about the same however many qubits it swaps, so we assume that it may. Nothing moves until an operation needs a qubit that's high. That pass then also brings in the qubits of as many of the following operations as fit, and next uses are counted from where the pass happens. This gives the fewest reorderings, but not always the fewest swapped qubits.
-- **Does a thread's stack count toward rule 4's few tiles?** We assume that it doesn't, and that tiles under 4 KB count as 4 KB. Dividing a pass may take up to 512 KB of stack on each core, and the passes that we tried on 2^32 items fit in half of that. With the default tiles, 512 KB is two tiles of complex doubles, but 32 of single bytes.
+None.
 
 ## Rules that must always hold
 1. Every value lands, bit for bit, at the index that the requested mapping gives.
 2. Several requests that are combined give the same array as making them one at a time.
 3. Requests that cancel out cause no pass over the array.
-4. Any reordering takes at most two passes, in place, with only a few tiles of extra memory for each core.
+4. Any reordering takes at most two passes, in place, with only a few tiles of extra memory for each core. Tiles under 4 KB count as 4 KB. A thread's stack doesn't count, so long as the README gives its size.
 5. A plan runs every operation once, in order, with all of its qubits low.
-6. When a low position is needed, the qubit displaced is the one whose next use is furthest away.
+6. When a low position is needed, the qubit displaced is the one whose next use is furthest away. Uses are counted from the stage's start. In a schedule only targets are uses, in the order that the schedule runs.
 7. A request that's refused changes nothing.
+8. A schedule runs every operation once, with its targets low, and tied operations in their given order.
+9. A schedule never takes more reorderings than a plan of the same targets from the same layout.
 
 ## Other rules
 - An index has from 0 to 56 bits, so an array of one item is accepted and an empty one isn't.
 - A bit that's listed twice in `flipped` is refused, since it could mean one flip or two.
-- `Mapping.of`, `permute`, `plan` and a register's requests fail on bad input. A Mapping's own methods panic on a bit, an index or a second mapping that doesn't fit, as indexing a list does. A `tile_bits`, `low_count` or bit count that's outside its type panics in the caller.
-- A flip stays with its qubit as that moves. A plan never flips, and `restore` undoes flips as well as moves.
+- `Mapping.of`, `permute`, `plan`, `schedule` and a register's requests fail on bad input. A Mapping's own methods panic on a bit, an index or a second mapping that doesn't fit, as indexing a list does. A `tile_bits`, `low_count` or bit count that's outside its type panics in the caller.
+- A flip stays with its qubit as that moves. A plan or a schedule keeps earlier flips and makes none, and `restore` undoes flips as well as moves.
+- A qubit may come low early. In a plan, nothing moves until an operation needs a qubit that's high. That pass then also brings in the qubits of as many of the following operations as fit.
 - A qubit that's never used again counts as furthest away. Of qubits that tie, the one in the highest low position is displaced.
-- A displaced qubit takes the position of the one that displaced it.
-- An operation may have no qubits, and one that's listed twice counts once. Operations are never reordered.
+- A displaced qubit takes the position of the one that displaced it. High qubits come low in the order of their positions, lowest first.
+- An operation may have no qubits, and one that's listed twice counts once. A qubit that's both a target and a control is a target.
 - If `low_count` is at least the number of qubits, they're all low.
+- A schedule fills a stage by going through all of the remaining operations by number. It takes each that fits, unless it's tied to an earlier one that's still not taken.
+- A schedule's first stage keeps the given layout, and an operation fits if its targets are already low. It's left out if it takes nothing. In a later stage, an operation fits if its targets, with those already taken, are no more qubits than there are low positions.
+- A schedule is refused for the first operation that can't be run. A missing target is reported before a missing control, and either before too many targets.
+- Scheduling two million operations on 28 qubits takes a few seconds at most, however many stages they make, and even if some qubits are idle or only ever controls.
