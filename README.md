@@ -40,6 +40,7 @@ The items can be of any plain type, such as your own record of two F64s. demo/ma
 | `Mapping.of(positions, flipped)` | Moves bit `b` to `positions[b]`, and inverts the bits in `flipped`, numbered as before the move. |
 | `Mapping.identity(n)`, `then`, `then_swap`, `then_flip`, `inverse` | Build and combine mappings. |
 | `destination(index)`, `position_of(bit)`, `bit_at(position)`, `is_flipped(bit)` | Say where things go. |
+| `value_of(qubit, index)` | Gives a qubit's value, 0 or 1, at an index of the reordered array. That's the bit at its position, inverted if it's flipped. |
 | `permute(edit items, mapping)` | Reorders any slice now, and returns the number of passes. `mapping.passes()` lists them beforehand. |
 | `Register.new(items)` | Takes over a list. Qubit `q` is bit `q` of its indexes at that time. |
 | `request(mapping)`, `swap(a, b)`, `flip(position)`, `move_to(layout)`, `restore()` | Ask for a reordering, without touching the array. `layout` is all that's been asked for, and `pending()` what's still to do. |

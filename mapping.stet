@@ -176,6 +176,16 @@ pub fn Mapping.destination(self, index: Int) -> Int {
   Int(moved)
 }
 
+// Returns the value, 0 or 1, that a bit had before the move, for the item that's now at `index`.
+// So a layout gives a qubit's value, wherever that qubit is and whether or not it's flipped.
+pub fn Mapping.value_of(self, bit: Int, index: Int) -> Int {
+  require 0 <= bit < @bit_count(), 0 <= index < 1 << @bit_count()
+  claim result == Int(has_bit(u64(index), @position_of(bit)) != @is_flipped(bit))
+  claim never panics
+
+  Int(is_set(u64(index), @positions[bit]) != is_set(@flips, bit))
+}
+
 // Returns the mapping that does this one and then `next`.
 pub fn Mapping.then(self, next: Mapping) -> Mapping {
   require next.bit_count() == @bit_count()

@@ -22,6 +22,12 @@ pub proof fn no_two_indexes_collide(mapping: Mapping, a: Int, b: Int) {
   an_inverse_undoes(mapping, b)
 }
 
+// Wherever an item is moved to, a qubit's value there is its bit of the item's first index.
+pub proof fn a_value_follows_its_item(layout: Mapping, qubit: Int, index: Int) {
+  require 0 <= qubit < layout.bit_count(), 0 <= index < 1 << layout.bit_count()
+  claim layout.value_of(qubit, layout.destination(index)) == Int(has_bit(u64(index), qubit))
+}
+
 proof fn an_inverse_undoes(mapping: Mapping, index: Int) {
   require 0 <= index < 1 << mapping.bit_count()
   claim mapping.inverse().destination(mapping.destination(index)) == index

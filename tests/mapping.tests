@@ -1,5 +1,7 @@
 import indexbits { BitCount, Mapping }
 import random
+import sim
+import tasks
 import ./plain { random_request }
 
 test "bits move to their positions, and flips are numbered as before the move" {
@@ -38,4 +40,30 @@ test "an index goes where the plain version sends it" (bit_count: BitCount, seed
   expect first.mapping().destination(index) == moved
   expect first.mapping().inverse().destination(moved) == index
   expect first.mapping().then(second.mapping()).destination(index) == second.destination(moved)
+}
+
+test "a qubit's value is the index's bit at its position, inverted if it's flipped" {
+  layout = Mapping.of([0, 3, 2, 1], flipped: [1])
+  for index in 0..16 {
+    expect layout.value_of(1, index) == if index < 8 { 1 } else { 0 }
+  }
+
+  expect layout.value_of(3, index: 2) == 1
+  expect layout.value_of(3, index: 8) == 0
+}
+
+test "the qubits' values spell an item's first index" (bit_count: BitCount, seed: u32) {
+  var rng = random.new(seed)
+  request = random_request(edit rng, bit_count)
+  index = rng.below(1 << bit_count)
+  (layout, moved) = (request.mapping(), request.destination(index))
+  for qubit in 0..bit_count { expect layout.value_of(qubit, moved) == (index >> qubit) & 1 }
+}
+
+test "asking for the value of a qubit or at an index that doesn't fit panics" {
+  sim.allow_panics(1)
+  (qubit, index) = each((-1, 0), (4, 0), (0, -1), (0, 16))
+  expect tasks.isolated(() => Mapping.identity(4).value_of(qubit, index)) fails tasks.StopReport {
+    ..,
+  }
 }
