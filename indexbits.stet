@@ -3,7 +3,7 @@
 
 pub module
 
-part mapping, passes, register, uses, planner
+part mapping, passes, register, uses, planner, staging, scheduler
 part parity, jobs, slices, tiles, cycles, buffer, pieces, mover, sweeps
 part proofs/bits, proofs/planning, proofs/parities, proofs/slicings, proofs/dividing, proofs/walks
 part proofs/places, proofs/cutting, proofs/trading, proofs/memories, proofs/moving, proofs/lending

@@ -1,0 +1,94 @@
+import indexbits { Mapping, Operation, Register, plan, schedule }
+
+fn gate(targets: [Int], controls: [Int] = []) -> Operation { Operation { targets, controls } }
+
+const barrier = Operation { is_barrier: true }
+
+// Shows each stage of a schedule for four qubits as its operations and the qubits' positions.
+fn outline(operations: [Operation], low_count: Size = 2) -> Text {
+  stages = schedule(Mapping.identity(4), operations, low_count)
+  stages
+    .map(stage => {
+      "{stage.operations} in {List.filled_by(4, qubit => stage.layout.position_of(qubit))}"
+    })
+    .join(", ")
+}
+
+// Returns the number of passes that a register of four qubits makes to visit some layouts.
+fn passes_to_follow(layouts: [Mapping]) -> Int {
+  var register = Register.new(List.filled(16, 0))
+  for layout in layouts {
+    register.move_to(layout)
+    register.flush()
+  }
+
+  register.pass_count
+}
+
+test "operations that aren't tied run out of order, which saves passes" {
+  operations = [gate([0, 1]), gate([2, 3]), gate([0, 1]), gate([2, 3])]
+  expect outline(operations) == "[0, 2] in [0, 1, 2, 3], [1, 3] in [3, 2, 1, 0]"
+
+  scheduled = schedule(Mapping.identity(4), operations, 2)
+  planned = plan(Mapping.identity(4), operations.map(operation => operation.targets), 2)
+  expect passes_to_follow(scheduled.map(stage => stage.layout)) == 1
+  expect passes_to_follow(planned.map(stage => stage.layout)) == 3
+}
+
+test "nothing moves past a barrier, though it may share a stage" {
+  expect outline([gate([0, 1]), gate([2, 3]), barrier, gate([0, 1]), gate([2, 3])])
+    == "[0] in [0, 1, 2, 3], [1, 2, 4] in [3, 2, 1, 0], [3] in [0, 1, 2, 3]"
+  expect outline([Operation { targets: [2], is_barrier: true }, gate([]), gate([0])])
+    == "[0, 1, 2] in [0, 2, 1, 3]"
+}
+
+test "a control stays high, and sharing one doesn't tie operations" {
+  expect outline([gate([2], [3]), gate([0], [3]), gate([1], [2]), gate([], [0, 3])])
+    == "[1, 3] in [0, 1, 2, 3], [0, 2] in [2, 1, 0, 3]"
+}
+
+test "a target waits for an earlier operation that it controls" {
+  expect outline([gate([2], [0]), gate([0])]) == "[0, 1] in [0, 2, 1, 3]"
+
+  // The last one that it controls isn't the last to run.
+  expect outline([gate([2], [0]), gate([1], [0]), gate([0])])
+    == "[1] in [0, 1, 2, 3], [0, 2] in [0, 2, 1, 3]"
+}
+
+test "next uses are of targets, in the order that the schedule runs" {
+  expect outline([gate([2]), gate([3, 0], [2]), gate([1], [2])])
+    == "[0, 2] in [2, 1, 0, 3], [1] in [1, 2, 3, 0]"
+}
+
+test "a schedule keeps flips" {
+  expect schedule(Mapping.identity(4).then_flip(1), [gate([3], [0, 1, 2])], 2) == [
+    indexbits.ScheduledStage { operations: [0], layout: Mapping.of([0, 3, 2, 1], flipped: [1]) },
+  ]
+}
+
+test "an operation that can't be run is refused" {
+  expect outline([gate([0], [4])]) fails :no_such_bit(4)
+  expect outline([gate([0]), gate([0, 1, 2])]) fails :too_many_qubits(1)
+  expect outline([gate([-1])]) fails :no_such_bit(-1)
+  expect outline([gate([], [64])]) fails :no_such_bit(64)
+  expect outline([gate([0])], low_count: 0) fails :too_many_qubits(0)
+}
+
+test "a refusal is for the first such operation, by its given number" {
+  expect outline([gate([2]), gate([1, 2, 3]), gate([0]), gate([7])]) fails :too_many_qubits(1)
+  expect outline([gate([0, 1, 2], [5])]) fails :no_such_bit(5)
+  expect outline([gate([6], [5])]) fails :no_such_bit(6)
+}
+
+test "a repeated qubit counts once, and one in both lists is a target" {
+  expect outline([gate([0, 0, 1], [1, 2, 3])]) == "[0] in [0, 1, 2, 3]"
+  expect outline([gate([2], [2, 2]), gate([], [2])]) == "[0, 1] in [0, 2, 1, 3]"
+}
+
+test "odd lists are scheduled" {
+  expect outline([]) == ""
+  expect outline([gate([], [0, 3])], low_count: 0) == "[0] in [0, 1, 2, 3]"
+  expect outline([gate([3, 2, 1, 0]), barrier], low_count: each(4, 99)) == "[0, 1] in [0, 1, 2, 3]"
+  expect schedule(Mapping.identity(0), [barrier, gate([])], 1).map(stage => stage.operations)
+    == [[0, 1]]
+}
