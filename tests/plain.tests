@@ -1,5 +1,5 @@
 // Slow, obvious versions that the tests compare the package with, and random inputs for them.
-import indexbits { Error, Mapping, Stage }
+import indexbits { Error, Mapping, Operation, ScheduledStage, Stage }
 import random
 
 // A mapping as a user would write it down.
@@ -90,4 +90,62 @@ fn bring_low(before: Mapping, operations: [List<Int>], low_count: Size) -> Mappi
   }
 
   layout
+}
+
+pub fn are_tied(a: Operation, b: Operation) -> Bool {
+  a.is_barrier
+    or b.is_barrier
+    or a.targets.any(qubit => b.targets.has(qubit) or b.controls.has(qubit))
+    or b.targets.any(qubit => a.controls.has(qubit))
+}
+
+// Schedules operations that can all be run, by going through the remaining ones for each stage.
+pub fn schedule(first: Mapping, operations: [Operation], low_count: Size) -> List<ScheduledStage> {
+  groups = fill_stages(first, operations, low_count)
+  var stages = List<ScheduledStage>(), layout = first
+  for at, numbers in groups {
+    upcoming = groups[at..].flatten()
+    next_uses = List.filled_by(first.bit_count(), qubit => {
+      upcoming.find_where(number => operations[number].targets.has(qubit)) else upcoming.size
+    })
+
+    for high in low_count..first.bit_count() {
+      if not numbers.any(number => operations[number].targets.has(layout.bit_at(high))) { continue }
+      lows = List.filled_by(low_count, low => low)
+      furthest = lows.max_by(low => (next_uses[layout.bit_at(low)], low)) else panic("none is low")
+      layout = layout.then_swap(furthest, high)
+    }
+
+    stages.push(ScheduledStage { operations: numbers, layout })
+  }
+
+  stages
+}
+
+fn fill_stages(first: Mapping, operations: [Operation], low_count: Size) -> List<List<Int>> {
+  var groups = List<List<Int>>(), remaining = List.filled_by(operations.size, number => number)
+  var is_first = true
+  while not remaining.is_empty() {
+    var taken = List<Int>(), left = List<Int>(), targets = Set<Int>()
+    for number in remaining {
+      operation = operations[number]
+      fits = if is_first {
+        operation.targets.all(qubit => first.position_of(qubit) < low_count)
+      } else {
+        targets.union(Set.of(operation.targets)).size <= low_count
+      }
+
+      if fits and not left.any(earlier => are_tied(operations[earlier], operation)) {
+        taken.push(number)
+        targets.extend(operation.targets)
+      } else {
+        left.push(number)
+      }
+    }
+
+    if not taken.is_empty() { groups.push(taken) }
+    (remaining, is_first) = (left, false)
+  }
+
+  groups
 }

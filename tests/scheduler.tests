@@ -1,4 +1,6 @@
 import indexbits { Mapping, Operation, Register, plan, schedule }
+import random
+import ./plain { random_request }
 
 fn gate(targets: [Int], controls: [Int] = []) -> Operation { Operation { targets, controls } }
 
@@ -91,4 +93,92 @@ test "odd lists are scheduled" {
   expect outline([gate([3, 2, 1, 0]), barrier], low_count: each(4, 99)) == "[0, 1] in [0, 1, 2, 3]"
   expect schedule(Mapping.identity(0), [barrier, gate([])], 1).map(stage => stage.operations)
     == [[0, 1]]
+}
+
+// Returns the number of times that the layout changes, each of which has to take one pass.
+fn count_reorderings(first: Mapping, layouts: [Mapping]) -> Int {
+  var before = first, count = 0
+  for layout in layouts {
+    if layout == before { continue }
+    expect before.inverse().then(layout).passes(tile_bits: 2).size == 1
+    (before, count) = (layout, count + 1)
+  }
+
+  count
+}
+
+// Returns the reorderings of a schedule, and of a plan that brings controls low too.
+fn reorderings_with_14_of_28_low(operations: [Operation]) -> (Int, Int) {
+  first = Mapping.identity(28)
+  scheduled = schedule(first, operations, 14)
+  planned = plan(first, operations.map(operation => operation.targets + operation.controls), 14)
+  expect scheduled == plain.schedule(first, operations, 14)
+  (
+    count_reorderings(first, scheduled.map(stage => stage.layout)),
+    count_reorderings(first, planned.map(stage => stage.layout)),
+  )
+}
+
+test "a Fourier transform takes one pass" {
+  var operations = List<Operation>()
+  for qubit in 0..28 {
+    operations.push(gate([qubit]))
+    for later in qubit + 1..28 { operations.push(gate([], [qubit, later])) }
+  }
+
+  expect reorderings_with_14_of_28_low(operations) == (1, 23)
+}
+
+test "twenty layers of gates on neighbors take 11 passes" {
+  var operations = List<Operation>()
+  for layer in 0..20 {
+    for qubit in 0..28 { operations.push(gate([qubit])) }
+    for qubit in layer % 2..27 by 2 { operations.push(gate([qubit, qubit + 1])) }
+  }
+
+  expect reorderings_with_14_of_28_low(operations) == (11, 78)
+}
+
+data Circuit { first: Mapping, operations: List<Operation>, low_count: Size }
+
+// Most have few low positions, so that they take many stages.
+fn random_circuit(edit rng: random.Rng) -> Circuit {
+  qubit_count = 1 + rng.below(if rng.below(2) == 0 { 8 } else { indexbits.max_bits })
+  low_count = rng.below(1 + rng.below(qubit_count + 2)) + Int(rng.below(8) > 0)
+  barriers_in_40 = rng.below(3)
+  operations = List.filled_by(rng.below(100), _ => Operation {
+    targets: random_qubits(edit rng, min(low_count, 4), qubit_count),
+    controls: random_qubits(edit rng, 3, qubit_count),
+    is_barrier: rng.below(40) < barriers_in_40,
+  })
+
+  Circuit { first: random_request(edit rng, qubit_count).mapping(), operations, low_count }
+}
+
+// The higher qubits are rare, so that their operations can run far ahead.
+fn random_qubits(edit rng: random.Rng, most: Int, qubit_count: Int) -> List<Int> {
+  List.filled_by(rng.below(most + 1), _ => rng.below(1 + rng.below(qubit_count)))
+}
+
+test "random circuits are scheduled as the plain version does" (seed: u32) {
+  var rng = random.new(seed)
+  Circuit { first, operations, low_count } = random_circuit(edit rng)
+  expect schedule(first, operations, low_count) == plain.schedule(first, operations, low_count)
+}
+
+test "a schedule keeps tied operations in order, in no more passes than a plan" (seed: u32) {
+  var rng = random.new(seed)
+  Circuit { first, operations, low_count } = random_circuit(edit rng)
+  stages = schedule(first, operations, low_count)
+  order = stages.flat_map(stage => stage.operations)
+  expect order.sorted() == List.filled_by(operations.size, number => number)
+  for at, number in order {
+    expect order[..at].all(sooner => {
+      sooner < number or not plain.are_tied(operations[sooner], operations[number])
+    })
+  }
+
+  planned = plan(first, operations.map(operation => operation.targets), low_count)
+  expect count_reorderings(first, stages.map(stage => stage.layout))
+    <= count_reorderings(first, planned.map(stage => stage.layout))
 }
