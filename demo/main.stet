@@ -1,6 +1,6 @@
-// A tiny simulator whose gates only work on the low bits. It entangles 14 qubits, so that they're
-// measured as all zeros or all ones.
-import indexbits { Register }
+// A tiny simulator whose gates need their targets in the low bits. It entangles 14 qubits, so that
+// they're measured as all zeros or all ones.
+import indexbits { Mapping, Operation, Register, ScheduledStage }
 
 const qubit_count = 14
 const low_count = 6
@@ -9,36 +9,43 @@ data Complex { re: F64, im: F64 }
 
 type Gate = hadamard(Int) | controlled_not(Int, Int)
 
-fn Gate.qubits(self) -> List<Int> {
+fn Gate.operation(self) -> Operation {
   match self {
-    :hadamard(qubit) => [qubit]
-    :controlled_not(control, target) => [control, target]
+    :hadamard(qubit) => Operation { targets: [qubit] }
+    :controlled_not(control, target) => Operation { targets: [target], controls: [control] }
   }
 }
 
-// Runs a gate on one block of amplitudes, which is all that it needs while its qubits are low.
-fn Gate.run(self, layout: indexbits.Mapping, edit block: [Complex]) {
+// Runs a gate on the block of amplitudes that begins at index `start`, which is all that it needs
+// while its target is low. A qubit's value comes from the layout, and not straight from the index,
+// since the qubit may be flipped.
+fn Gate.run(self, layout: Mapping, start: Int, edit block: [Complex]) {
   match self {
     :hadamard(qubit) => {
       bit = 1 << layout.position_of(qubit)
       scale = (0.5).sqrt()
       for index in 0..block.size {
-        if index & bit != 0 { continue }
-        (a, b) = (block[index], block[index | bit])
+        if layout.value_of(qubit, start + index) == 1 { continue }
+        (a, b) = (block[index], block[index ^ bit])
         block[index] = Complex { re: (a.re + b.re) * scale, im: (a.im + b.im) * scale }
-        block[index | bit] = Complex { re: (a.re - b.re) * scale, im: (a.im - b.im) * scale }
+        block[index ^ bit] = Complex { re: (a.re - b.re) * scale, im: (a.im - b.im) * scale }
       }
     }
     :controlled_not(control, target) => {
-      control_bit = 1 << layout.position_of(control)
-      target_bit = 1 << layout.position_of(target)
+      bit = 1 << layout.position_of(target)
       for index in 0..block.size {
-        if index & (control_bit | target_bit) == control_bit {
-          block.swap(index, index | target_bit)
-        }
+        if layout.value_of(control, start + index) == 0 { continue }
+        if layout.value_of(target, start + index) == 0 { block.swap(index, index ^ bit) }
       }
     }
   }
+}
+
+fn run_stage(edit register: Register<Complex>, gates: [Gate], stage: ScheduledStage) {
+  register.move_to(stage.layout)
+  register.items().parallel_chunks(1 << low_count, (start, edit block) => {
+    for number in stage.operations { gates[number].run(stage.layout, start, edit block) }
+  })
 }
 
 fn main() {
@@ -49,14 +56,11 @@ fn main() {
   amplitudes[0].re = 1.0
   var register = Register.new(amplitudes)
 
-  for stage in indexbits.plan(register.layout, gates.map(Gate.qubits), low_count) {
+  // Each stage after the first begins with a gate whose control is high.
+  for stage in indexbits.schedule(register.layout, gates.map(Gate.operation), low_count) {
     low = List.filled_by(low_count, position => stage.layout.bit_at(position))
-    Console.print("gates {stage.start} to {stage.end - 1} run with qubits {low} low")
-
-    register.move_to(stage.layout)
-    register.items().parallel_chunks(1 << low_count, (_, edit block) => {
-      for gate in gates[stage.start..stage.end] { gate.run(stage.layout, edit block) }
-    })
+    Console.print("gates {stage.operations} run with qubits {low} low")
+    run_stage(edit register, gates, stage)
   }
 
   register.restore()

@@ -1,3 +1,4 @@
+import random
 import system { FakeLog, FakeStdout }
 
 test "the demo entangles its qubits, in three passes" {
@@ -6,4 +7,53 @@ test "the demo entangles its qubits, in three passes" {
   expect code == 0
   expect stdout.out.utf8_lossy().lines().last_items(3)
     == ["00000000000000: 0.50", "11111111111111: 0.50", "reordering took 3 passes"]
+}
+
+test "the demo runs gate 6 while its control, qubit 5, is high" {
+  var stdout = FakeStdout.new()
+  _ = with Console = edit stdout, Log = FakeLog.new() { main() }
+  expect stdout.out.utf8_lossy().lines()[1]
+    == "gates [6, 7, 8, 9, 10, 11] run with qubits [11, 10, 9, 8, 7, 6] low"
+}
+
+// Returns the amplitudes after a gate, with each qubit at its own position and none flipped.
+fn Gate.run_plainly(self, amplitudes: [Complex]) -> List<Complex> {
+  List.filled_by(amplitudes.size, index => match self {
+    :hadamard(qubit) => {
+      (a, b) = (amplitudes[index & ~(1 << qubit)], amplitudes[index | (1 << qubit)])
+      sign = if (index >> qubit) & 1 == 0 { 1.0 } else { -1.0 }
+      Complex { re: (a.re + sign * b.re) * (0.5).sqrt(), im: (a.im + sign * b.im) * (0.5).sqrt() }
+    }
+    :controlled_not(control, target) => amplitudes[index ^ (((index >> control) & 1) << target)]
+  })
+}
+
+test "scheduled gates on flipped qubits give the same amplitudes as plain ones in order" (
+  seed: u32,
+) {
+  var rng = random.new(seed)
+  count = low_count + 3
+  gates: List<Gate> = List.filled_by(rng.below(30), _ => {
+    target = rng.below(count)
+    control = (target + 1 + rng.below(count - 1)) % count
+    if rng.below(2) == 0 { :hadamard(target) } else { :controlled_not(control, target) }
+  })
+
+  var expected = List.filled_by(1 << count, _ => Complex { re: rng.float(), im: rng.float() })
+  var register = Register.new(expected)
+  for _ in 0..count {
+    register.flip(rng.below(count))
+    register.swap(rng.below(count), rng.below(count))
+  }
+
+  for gate in gates { expected = gate.run_plainly(expected) }
+  for stage in indexbits.schedule(register.layout, gates.map(Gate.operation), low_count) {
+    run_stage(edit register, gates, stage)
+  }
+
+  // Gates that run in another order round differently.
+  register.restore()
+  for index, found in register.items() {
+    expect (found.re - expected[index].re).abs() + (found.im - expected[index].im).abs() < 1e-12
+  }
 }
