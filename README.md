@@ -5,7 +5,7 @@ A Stet package that permutes a huge power-of-two array by rearranging and flippi
 Add it to a program with `stet add path/to/this/folder lab/indexbits`.
 
 ```stet
-import lab/indexbits { Mapping, Register }
+import lab/indexbits { Mapping, Operation, Register }
 
 fn main() {
   // Reorder an array now. Bit 0 moves to position 2, bit 1 stays, and bit 2 moves to position 0.
@@ -30,6 +30,25 @@ fn main() {
       Console.print("run {qubits} on bits {positions} of {items.size} items")
     }
   }
+
+  // Or take fewer passes, by letting operations run out of order and leaving their controls high.
+  nots = [Operation { targets: [1], controls: [2] }, Operation { targets: [0], controls: [2] }]
+  register.restore()
+  for stage in indexbits.schedule(register.layout, nots, low_count: 1) {
+    Console.print("{stage.operations}")  // [1], and then [0]
+    register.move_to(stage.layout)
+    edit items = register.items()
+    for number in stage.operations {
+      (target, control) = (nots[number].targets[0], nots[number].controls[0])
+      for index in 0..items.size {
+        // The layout knows a qubit's value, even if that qubit is high or flipped.
+        if stage.layout.value_of(control, index) == 0 { continue }
+        if stage.layout.value_of(target, index) == 0 {
+          items.swap(index, index ^ (1 << stage.layout.position_of(target)))
+        }
+      }
+    }
+  }
 }
 ```
 
@@ -47,11 +66,21 @@ The items can be of any plain type, such as your own record of two F64s. demo/ma
 | `items()`, `into_items()`, `flush()` | Carry out what's pending. The first lends the array, and the second gives it back. |
 | `get(index)` | Reads an item by its index in the first order, with no pass. |
 | `plan(layout, operations, low_count)` | Divides operations into stages, each with a layout in which its qubits are low. |
+| `schedule(layout, operations, low_count)` | Does the same for `Operation`s, which may run out of order and only need their targets low. A `ScheduledStage` has a layout and its operations' numbers, ascending. |
 
-A stage's layout is the whole layout, so moving to it undoes any swap or flip that you requested after planning. Plan again if you make one. It keeps the flips that you requested before planning, so if you make any, have your operations check `is_flipped`. The demo's don't.
+A stage's layout is the whole layout, so moving to it undoes any swap or flip that you requested after planning or scheduling. Plan again if you make one. It keeps the flips that you requested before, so have your operations read their targets and controls with `value_of`, as the demo's do.
+
+## Schedules
+An `Operation` has `targets`, which have to be low, and `controls`, which may be anywhere. A diagonal gate has only controls. Set `is_barrier` on one that nothing may move past, such as a measurement.
+
+Two operations are *tied* if either is a barrier, or a target of one is a target or control of the other. Those keep their order. Each stage goes through the remaining operations by number, and takes every one whose targets still fit in the low positions, unless it's tied to one that was passed over. The first stage keeps the layout that you gave, and is left out if nothing can run there.
+
+With 14 of 28 qubits low, a Fourier transform takes 1 pass where a plan takes 23, and 20 layers of gates on neighbors take 11 where a plan takes 78.
+
+A schedule fails with `no_such_bit(qubit)` for a target or control that doesn't exist, and with `too_many_qubits(number)` for an operation that has more targets than there are low positions.
 
 ## Speed
-Any reordering takes one or two passes. Separate swaps and flips, however many, take one, and so does each stage of a plan. A pass works on tiles of up to 2^14 items, and usually 2^11 or 2^12, with one buffer of about that size for each core. For another cache or item size, pass `tile_bits`, from 2 to 56, to `permute` or `Register.new`. A tile that's as large as the array doubles the memory used.
+Any reordering takes one or two passes. Separate swaps and flips, however many, take one, and so does each stage of a plan or a schedule. A pass works on tiles of up to 2^14 items, and usually 2^11 or 2^12, with one buffer of about that size for each core. For another cache or item size, pass `tile_bits`, from 2 to 56, to `permute` or `Register.new`. A tile that's as large as the array doubles the memory used.
 
 These are for 2^30 complex doubles (16 GB) on four cores of a shared AMD EPYC, where the program used about 4 MB beyond the array. To time your own machine, run `stet build bench/main.stet -o tmp/bench && tmp/bench 30`.
 
@@ -64,7 +93,7 @@ These are for 2^30 complex doubles (16 GB) on four cores of a shared AMD EPYC, w
 | Reverse the bits | 1 | 0.51 |
 | Rotate the bits by one | 2 | 1.1 |
 
-bench/simulation.stet times a simulator's whole run on 2^28 items. Its 251 passes take about 28 s there. Planning two million operations takes under 0.1 s, and a plan takes 144 bytes for each stage.
+bench/simulation.stet times a simulator's whole run on 2^28 items. Its 251 passes take about 28 s there. Planning two million operations takes under 0.1 s, and a plan takes 144 bytes for each stage. Scheduling as many takes from 0.2 s to 1 s, which is with a stage for each.
 
 With the default tiles, separate swaps on a large array are shared among the cores, though a reversal only makes four jobs at a time. A pass that sends most of the top bits around longer cycles, or swaps them and flips one of each pair, may get fewer cores, or just one.
 
