@@ -30,7 +30,34 @@ pub fn schedule(layout: Mapping, operations: [Operation], low_count: Size) -> Li
 }
 
 fn Mapping.check_operation(self, operation: Operation, number: Int, low_count: Size) fails Error {
+  claim succeeds == can_schedule(self, operation, low_count)
+
   for qubit in operation.targets { @check_bit(qubit) }
   for qubit in operation.controls { @check_bit(qubit) }
+  proof counting_qubits(operation.targets)
   if qubit_mask(operation.targets).count_ones() > low_count { fail :too_many_qubits(number) }
+}
+
+// The claims above are written in these terms, which are never compiled.
+
+pub spec fn can_schedule(layout: Mapping, operation: Operation, low_count: Int) -> Bool {
+  are_below(operation.targets, layout.bit_count())
+    and are_below(operation.controls, layout.bit_count())
+    and qubit_set(operation.targets).size() <= low_count
+}
+
+pub spec fn are_below(numbers: [Int], count: Int) -> Bool {
+  every number in numbers { 0 <= number < count }
+}
+
+pub spec fn are_low(layout: Mapping, qubits: [Int], low_count: Int) -> Bool {
+  every qubit in qubits { is_low(layout, qubit, low_count) }
+}
+
+// Two operations have to keep their order. Sharing only controls doesn't tie them.
+pub spec fn are_tied(a: Operation, b: Operation) -> Bool {
+  a.is_barrier
+    or b.is_barrier
+    or (any qubit in b.targets { a.targets.has(qubit) or a.controls.has(qubit) })
+    or any qubit in b.controls { a.targets.has(qubit) }
 }
