@@ -87,6 +87,7 @@ inline fn Mapping.start_stage(
 
   end = @first_miss(next_uses, low_count, operations.size)
   prove low_count >= @bit_count() or end <= next_uses[@bit_at(low_count)] <= operations.size
+  proof counting_next_uses(operations, next_uses, start, end)
   end
 }
 
@@ -211,6 +212,7 @@ fn Mapping.furthest_low(self, next_uses: [Size], low_count: Size) -> Int {
 pub spec fn next_use(operations: [List<Int>], qubit: Int, start: Int) -> Int {
   claim min(start, operations.size) <= result <= operations.size
   claim every at in max(start, 0)..result { start < 0 or not operations[at].has(qubit) }
+  claim result == operations.size or (result >= 0 and operations[result].has(qubit))
   decreases operations.size - start
 
   if not (0 <= start < operations.size) { return operations.size }
@@ -228,6 +230,10 @@ pub spec fn is_low(layout: Mapping, qubit: Int, low_count: Int) -> Bool {
   0 <= qubit < layout.bit_count() and layout.position_of(qubit) < low_count
 }
 
+pub spec fn are_low(layout: Mapping, qubits: [Int], low_count: Int) -> Bool {
+  every qubit in qubits { is_low(layout, qubit, low_count) }
+}
+
 // The rules for a stage, given the layout before it.
 pub spec fn may_follow(
   before: Mapping,
@@ -241,6 +247,7 @@ pub spec fn may_follow(
     and displaces_furthest(before, stage, operations, low_count)
     and only_trades_places(before, stage.layout, low_count)
     and moves_only_for_need(before, stage, operations, low_count)
+    and takes_all_that_fit(before, stage, operations, low_count)
 }
 
 // All of a stage's qubits are low.
@@ -317,6 +324,25 @@ pub spec fn moves_only_for_need(
         next_use(operations, qubit, stage.start) < stage.end
       }
     }
+}
+
+// A stage only ends at an operation with a qubit that's high. If the stage moved anything, the low
+// positions couldn't hold that operation's qubits along with its own.
+pub spec fn takes_all_that_fit(
+  before: Mapping,
+  stage: Stage,
+  operations: [List<Int>],
+  low_count: Int,
+) -> Bool {
+  next = operations.get(stage.end) else return true
+  not are_low(stage.layout, next, low_count)
+    and (stage.layout == before
+      or count_used(operations, stage.start, stage.end, before.bit_count()) > low_count)
+}
+
+// The number of qubits that are used by the operations from `start` to `last`, inclusive.
+pub spec fn count_used(operations: [List<Int>], start: Int, last: Int, qubit_count: Int) -> Int {
+  range_list(0, qubit_count).count(qubit => next_use(operations, qubit, start) <= last)
 }
 
 // The low positions can hold all of the qubits that are next used by operation `last`, or sooner.

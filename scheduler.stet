@@ -50,10 +50,6 @@ pub spec fn are_below(numbers: [Int], count: Int) -> Bool {
   every number in numbers { 0 <= number < count }
 }
 
-pub spec fn are_low(layout: Mapping, qubits: [Int], low_count: Int) -> Bool {
-  every qubit in qubits { is_low(layout, qubit, low_count) }
-}
-
 // Two operations have to keep their order. Sharing only controls doesn't tie them.
 pub spec fn are_tied(a: Operation, b: Operation) -> Bool {
   a.is_barrier
