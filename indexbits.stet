@@ -7,7 +7,7 @@ part mapping, passes, register, uses, planner, staging, scheduler
 part parity, jobs, slices, tiles, cycles, buffer, pieces, mover, sweeps
 part proofs/bits, proofs/planning, proofs/parities, proofs/slicings, proofs/dividing, proofs/walks
 part proofs/places, proofs/cutting, proofs/trading, proofs/memories, proofs/moving, proofs/lending
-part proofs/stagings
+part proofs/stagings, proofs/scheduling
 
 import parallel
 

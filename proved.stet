@@ -1,5 +1,5 @@
 // Laws about several calls. This file is only here for its proofs, and users can't import it.
-import ./indexbits { Error, Mapping, Register }
+import ./indexbits { Error, Mapping, Operation, Register, reorderings }
 
 // A combined mapping sends each index where its two parts would, one after the other.
 pub proof fn combining_keeps_destinations(first: Mapping, second: Mapping, index: Int) {
@@ -134,4 +134,23 @@ proof fn the_identity_keeps_destinations(mapping: Mapping, index: Int) {
   claim mapping.destination(index) == index
 
   no_higher_bits(u64(index), mapping.bit_count())
+}
+
+// A schedule never takes more reorderings than the plan of the same targets from the same layout.
+pub fn a_schedule_is_no_worse_than_a_plan(
+  layout: Mapping,
+  operations: [Operation],
+  low_count: Size,
+) -> ProofOnly<Bool> fails Error {
+  claim if succeeds { result }
+  claim succeeds
+    == every operation in operations { indexbits.can_schedule(layout, operation, low_count) }
+
+  scheduled = indexbits.schedule(layout, operations, low_count)
+  planned = indexbits.plan(layout, operations.map(operation => operation.targets), low_count)
+  prove indexbits.runs_in_order(planned, operations, low_count)
+  proof_only(
+    reorderings(layout, scheduled.map(stage => stage.layout))
+      <= reorderings(layout, planned.map(stage => stage.layout))
+  )
 }
