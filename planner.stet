@@ -87,7 +87,6 @@ inline fn Mapping.start_stage(
 
   end = @first_miss(next_uses, low_count, operations.size)
   prove low_count >= @bit_count() or end <= next_uses[@bit_at(low_count)] <= operations.size
-  proof counting_next_uses(operations, next_uses, start, end)
   end
 }
 

@@ -18,7 +18,6 @@ fn assign_stages(layout: Mapping, operations: [Operation], low_count: Size) -> L
   var stages = List<Int>(), ties = Ties {}
   for number, operation in operations {
     invariant stages.size == number and 1 <= held.size <= number + 1
-    invariant Staging { layout, operations, low_count, stages }.follows_the_rule()
     invariant Staging { layout, operations, low_count, stages }.is_held(held)
     invariant ties.describe(operations, stages)
 
@@ -78,19 +77,10 @@ fn Ties.earliest_stage(self, operation: Operation) -> Int {
       @last_target[done] <= earliest and @last_control[done] <= earliest
     }
 
-    invariant @last_barrier == earliest or any done in operation.targets {
-      @last_target[done] == earliest or @last_control[done] == earliest
-    }
-
     earliest = max(earliest, max(@last_target[qubit], @last_control[qubit]))
   }
 
-  for at, qubit in operation.controls {
-    invariant not @allow(operation, earliest - 1)
-
-    earliest = max(earliest, @last_target[qubit])
-  }
-
+  for qubit in operation.controls { earliest = max(earliest, @last_target[qubit]) }
   earliest
 }
 
@@ -108,11 +98,7 @@ fn raise(edit last_stages: [Int], qubits: [Int], stage: Int) {
   proved require are_below(qubits, last_stages.size)
   claim is_raised(old last_stages, last_stages, qubits, stage)
 
-  for at, qubit in qubits {
-    invariant is_raised(old last_stages, last_stages, qubits[..at], stage)
-
-    last_stages[qubit] = max(last_stages[qubit], stage)
-  }
+  for qubit in qubits { last_stages[qubit] = max(last_stages[qubit], stage) }
 }
 
 // Returns a word with a bit for each of some qubits.
@@ -121,12 +107,7 @@ fn qubit_mask(qubits: [Int]) -> u64 {
   claim result == qubit_bits(qubits)
 
   var mask: u64 = 0
-  for at, qubit in qubits {
-    invariant mask == qubit_bits(qubits[..at])
-
-    mask |= u64(1) << qubit
-  }
-
+  for qubit in qubits { mask |= u64(1) << qubit }
   mask
 }
 

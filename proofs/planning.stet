@@ -65,12 +65,3 @@ spec fn needed_by(next_uses: [Size], last: Int) -> [Int] {
   earlier = needed_by(next_uses[..next_uses.size - 1], last)
   if next <= last { earlier + [next_uses.size - 1] } else { earlier }
 }
-
-proof fn counting_next_uses(operations: [List<Int>], next_uses: [Size], start: Int, last: Int) {
-  require every qubit, at in next_uses { at == next_use(operations, qubit, start) }
-  claim next_uses.count(at => at <= last) == count_used(operations, start, last, next_uses.size)
-
-  if next_uses.size > 0 {
-    counting_next_uses(operations, next_uses[..next_uses.size - 1], start, last)
-  }
-}

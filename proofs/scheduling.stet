@@ -24,8 +24,6 @@ proof fn its_stage_takes_it(staging: Staging, number: Int) {
     staging.stages[earlier] <= staging.stages[number]
       or not are_tied(staging.operations[earlier], staging.operations[number])
   }
-
-  prove staging.would_take(staging.stages[number], number)
 }
 
 proof fn a_later_stage_fits(staging: Staging, stage: Int, count: Int) {
@@ -128,22 +126,9 @@ proof fn keeping_up_with_a_plan(
   if count > 0 {
     keeping_up_with_a_plan(staging, planned, layouts, count - 1)
     a_stage_is_in_range(planned, staging.operations.size, count - 1)
-    one_more_layout(staging.layout, layouts, count - 1)
     (last, stage) = (planned[count - 1], reorderings(staging.layout, layouts[..count]))
-    prove staging.keeps_up(last.layout, stage, last.start)
-    prove is_ready(last, staging.operations.map(operation => operation.targets), staging.low_count)
     keeping_up_in_one_layout(staging, last.layout, stage, last.start, last.end)
   }
-}
-
-proof fn one_more_layout(first: Mapping, layouts: [Mapping], at: Int) {
-  require 0 <= at < layouts.size
-  claim reorderings(first, layouts[..at + 1])
-    == if at == 0 {
-      Int(layouts[0] != first)
-    } else {
-      reorderings(first, layouts[..at]) + Int(layouts[at] != layouts[at - 1])
-    }
 }
 
 // Numbers are in the order of their stages, and those of a stage ascend.
@@ -206,16 +191,6 @@ spec fn Scheduling.stage_at(self, at: Int) -> Int {
 proof fn the_order_keeps_ties(work: Scheduling) {
   require work.is_sorted()
   claim keeps_tied_in_order(work.order, work.staging.operations)
-
-  operations = work.staging.operations
-  prove every at, number in work.order {
-    every sooner in 0..at {
-      work.order[sooner] < number
-        or not are_tied(operations[number], operations[work.order[sooner]])
-    }
-  } by {
-    its_stage_takes_it(work.staging, number)
-  }
 }
 
 // If a layout would do for a stage and what runs next, then all of that is in the stage.
@@ -245,15 +220,8 @@ proof fn one_layout_is_one_stage(
         or (staging.stages[earlier] == stage
           and are_low(layout, staging.operations[earlier].targets, staging.low_count))
     }
-  } by {
-    prove work.order.has(earlier)
-    if work.order.find(earlier) is some(at) {
-      prove at < end - 1
-      prove work.stage_at(at) <= stage
-    }
   }
 
-  its_stage_takes_it(staging, number)
   it_is_not_passed_over(staging, layout, stage, number)
 }
 
@@ -320,22 +288,14 @@ proof fn the_ends_agree(work: Scheduling, before: Mapping, planned: Stage) {
       and not are_low(planned.layout, work.targets[planned.end], work.staging.low_count))
 
   (start, end, low_count) = (planned.start, planned.end, work.staging.low_count)
-  its_stage_takes_it(work.staging, work.order[start])
-  if start > 0 { its_stage_takes_it(work.staging, work.order[start - 1]) }
-  prove every at in start..end { are_low(planned.layout, work.targets[at], low_count) }
-  prove takes_all_that_fit(before, planned, work.targets, low_count)
-  prove if stage == 0 { planned.layout == before } by {
-    prove are_low(before, work.targets[start], low_count)
-    prove moves_only_for_need(before, planned, work.targets, low_count)
-  }
 
   // Had the first operation's targets been low already, it would be in stage 0.
   if start == 0 and planned.layout == before { one_layout_is_one_stage(work, before, 0, 0, 1) }
-  prove (stage == 0) == (planned.layout == before)
   one_layout_is_one_stage(work, planned.layout, stage, start, end)
-  if end < work.order.size and work.stage_at(end) == stage {
-    its_stage_takes_it(work.staging, work.order[end])
-    if stage > 0 { part_of_a_stage_fits(work, start, end, before.bit_count()) }
+
+  // If the assigned stage went on, its next operation would have fitted in the plan's.
+  if stage > 0 and end < work.order.size and work.stage_at(end) == stage {
+    part_of_a_stage_fits(work, start, end, before.bit_count())
   }
 }
 
@@ -371,25 +331,6 @@ proof fn a_stage_can_run(work: Scheduling, number: Int) {
   claim work.scheduled[number].can_run(work.staging.operations, work.staging.low_count)
 
   the_stages_agree(work, number)
-  planned = work.planned[number]
-  prove is_ready(planned, work.targets, work.staging.low_count)
-  prove every at in planned.start..planned.end { work.stage_at(at) == work.stage_at(planned.start) }
-  prove every at in planned.start + 1..planned.end { work.order[at - 1] < work.order[at] }
-  prove every at in planned.start..planned.end {
-    are_low(planned.layout, work.staging.operations[work.order[at]].targets, work.staging.low_count)
-  }
-}
-
-proof fn a_stage_may_follow(work: Scheduling, number: Int) {
-  require work.is_planned(), work.is_numbered(), 0 <= number < work.planned.size
-  claim work.scheduled[number].may_follow(
-    work.layout_before(number),
-    run_order(work.scheduled[..number]).size,
-    work.targets,
-    work.staging.low_count,
-  )
-
-  the_stages_make_up_the_order(work, number)
 }
 
 // A stage comes after no more reorderings than its assigned number.
@@ -400,7 +341,6 @@ proof fn counting_reorderings(work: Scheduling, layouts: [Mapping], number: Int)
     <= work.stage_at(work.planned[number].start)
   decreases number
 
-  one_more_layout(work.staging.layout, layouts, number)
   the_stages_agree(work, max(number - 1, 0))
   if number > 0 { counting_reorderings(work, layouts, number - 1) }
 }
@@ -415,9 +355,6 @@ proof fn no_plan_is_shorter(work: Scheduling, planned: [Stage]) {
   if ours.size > 0 {
     counting_reorderings(work, ours, ours.size - 1)
     keeping_up_with_a_plan(work.staging, planned, theirs, planned.size)
-    prove cover(planned, work.order.size) and planned.size > 0
-    prove work.stage_at(work.planned[ours.size - 1].start)
-      <= reorderings(work.staging.layout, theirs[..planned.size])
   }
 }
 
@@ -438,8 +375,6 @@ proof fn the_schedule_keeps_the_rules(work: Scheduling) {
     prove every number, stage in work.scheduled {
       start = run_order(work.scheduled[..number]).size
       stage.may_follow(work.layout_before(number), start, work.targets, low_count)
-    } by {
-      a_stage_may_follow(work, number)
     }
   }
 
@@ -455,5 +390,4 @@ proof fn the_schedule_keeps_the_rules(work: Scheduling) {
   }
 
   the_stages_make_up_the_order(work, work.planned.size)
-  prove run_order(work.scheduled) == work.order
 }

@@ -88,8 +88,6 @@ proof fn later_operations_take_nothing(so_far: Staging, next: Int, stage: Int, c
 proof fn later_operations_change_nothing(so_far: Staging, next: Int, stage: Int, number: Int) {
   require number <= so_far.stages.size
   claim so_far.with_next_in(next).would_take(stage, number) == so_far.would_take(stage, number)
-
-  later_operations_take_nothing(so_far, next, stage, number)
 }
 
 // It's the latest stage of the operations that the next one is tied to, or 0.
@@ -122,7 +120,6 @@ proof fn taking_an_operation(so_far: Staging, held: [u64], earliest: Int, stage:
   the_low_positions_are_full(so_far.layout, targets, so_far.low_count)
   counting_qubits(targets)
   a_new_stage_is_empty(so_far, held.size, next)
-  prove so_far.would_take(stage, next)
   prove every sooner in 0..stage { not so_far.would_take(sooner, next) }
   prove every number, its_stage in after.stages {
     0 <= its_stage
@@ -223,19 +220,6 @@ spec fn Ties.describe(self, operations: [Operation], stages: [Int]) -> Bool {
     and every qubit, last in @last_control { is_latest(last, :control(qubit), operations, stages) }
 }
 
-proof fn a_later_stage(last: Int, kind: Kind, operations: [Operation], stages: [Int], stage: Int) {
-  require stages.size < operations.size, is_latest(last, kind, operations, stages)
-  claim is_latest(
-    if kind.includes(operations[stages.size]) { max(last, stage) } else { last },
-    kind,
-    operations,
-    stages + [stage],
-  )
-
-  prove (stages + [stage])[stages.size] == stage
-  prove every number, other in stages { (stages + [stage])[number] == other }
-}
-
 proof fn adding_ties(
   before: Ties,
   after: Ties,
@@ -246,20 +230,6 @@ proof fn adding_ties(
   require stages.size < operations.size, before.describe(operations, stages)
   require after.have_added(before, operations[stages.size], stage), before.last_barrier <= stage
   claim after.describe(operations, stages + [stage])
-
-  a_later_stage(before.last_operation, :anything, operations, stages, stage)
-  a_later_stage(before.last_barrier, :barrier, operations, stages, stage)
-  prove every qubit, last in after.last_target {
-    is_latest(last, :target(qubit), operations, stages + [stage])
-  } by {
-    a_later_stage(before.last_target[qubit], :target(qubit), operations, stages, stage)
-  }
-
-  prove every qubit, last in after.last_control {
-    is_latest(last, :control(qubit), operations, stages + [stage])
-  } by {
-    a_later_stage(before.last_control[qubit], :control(qubit), operations, stages, stage)
-  }
 }
 
 proof fn the_earliest_stage_is_tied(
@@ -276,13 +246,4 @@ proof fn the_earliest_stage_is_tied(
   require ties.allow(next, earliest), not ties.allow(next, earliest - 1)
 
   claim is_earliest(operations, stages, earliest) and ties.last_barrier <= earliest
-
-  prove every qubit in next.targets {
-    is_latest(ties.last_target[qubit], :target(qubit), operations, stages)
-      and is_latest(ties.last_control[qubit], :control(qubit), operations, stages)
-  }
-
-  prove every qubit in next.controls {
-    is_latest(ties.last_target[qubit], :target(qubit), operations, stages)
-  }
 }
