@@ -10,7 +10,7 @@ stet new "$folder/user" tool empty
 cd "$folder/user"
 stet add "$package" lab/indexbits
 cat > src/main.stet <<'END'
-import lab/indexbits { Error, Mapping, Register, Stage }
+import lab/indexbits { Error, Mapping, Operation, Register, ScheduledStage, Stage }
 
 data Amplitude { re: F32, im: F32 }
 
@@ -37,6 +37,15 @@ fn stages_for(layout: Mapping, operations: [List<Int>]) -> List<Stage> fails Err
   indexbits.plan(layout, operations, low_count: 2)
 }
 
+fn schedule_for(layout: Mapping, operations: [Operation]) -> List<ScheduledStage> fails Error {
+  claim if succeeds {
+    indexbits.keeps_tied_in_order(indexbits.run_order(result), operations)
+      and every stage in result { stage.can_run(operations, 2) }
+  }
+
+  indexbits.schedule(layout, operations, low_count: 2)
+}
+
 fn main() {
   mapping = Mapping.of([2, 1, 0]).then_flip(0).then_swap(0, 1).inverse()
   var chances = List.filled(8, 0.125)
@@ -45,6 +54,10 @@ fn main() {
   var register = Register.new(List.filled(8, Amplitude { re: 0.0, im: 1.0 }))
   reorder_later(edit register, mapping)
   for stage in stages_for(register.layout, [[0, 2]]) { register.move_to(stage.layout) }
+  for stage in schedule_for(register.layout, [Operation { targets: [1], controls: [0] }]) {
+    register.move_to(stage.layout)
+  }
+
   _ = register.into_items()
 }
 END
