@@ -101,6 +101,7 @@ With the default tiles, separate swaps on a large array are shared among the cor
 **Mappings**
 - `Mapping.of` accepts exactly the lists that are reorderings. A mapping sends each bit of an index to the position that was asked for, flipped if that was asked for, and no two indexes collide.
 - Combined mappings send every index where they would one after the other, and a mapping's inverse cancels it.
+- Wherever an item is moved to, `value_of` there gives the bits of the index that it came from.
 - A mapping is broken into at most two passes, which together equal it.
 
 **Moving the array**
@@ -117,10 +118,17 @@ With the default tiles, separate swaps on a large array are shared among the cor
 - A plan is refused only for a qubit that doesn't exist, or an operation with too many. Otherwise it has every operation once, in order, with all of its qubits low.
 - No qubit that stays low is next used later than one that's displaced.
 - A stage flips nothing, and moves nothing unless its first operation has a high qubit. Its only moves are of a low qubit and a high one to each other's position, and it uses every qubit that it brings low.
+- A stage only ends at an operation with a high qubit. If the stage moved anything, that operation wouldn't have fitted in it.
+
+**Schedules**
+- A schedule is refused only for a target or control that doesn't exist, or an operation with too many targets. Otherwise it runs every operation once, with its targets low, and tied operations in their given order. No stage is empty, and each one's numbers ascend.
+- It never takes more reorderings than a plan of the same targets from the same layout.
+- No qubit that stays low is next a target later than one that's displaced, in the order that the schedule runs.
+- A stage flips nothing. Its only moves are of a low qubit and a high one to each other's position, and it brings low only its own targets.
 
 **Panics**
 - No call panics, unless a Mapping's method is given a bit, an index or a second mapping that doesn't fit, a register has made 2^63 passes, or the stack runs out. That's for numbers that fit their types: your own call panics if it passes a negative `low_count`, a `tile_bits` outside 2 to 56, or a bit count outside 0 to 56 to `Mapping.identity`.
-- `permute`, `flush` and `plan` always end.
+- `permute`, `flush`, `plan` and `schedule` always end.
 
 ### Where the proofs stop
 - They don't cover running out of memory or stack, either of which loses the array if it happens during a pass. Dividing a pass into jobs is a recursion, which is proved to go at most a dozen calls deep for each bit of the index.
@@ -135,6 +143,9 @@ The lemmas are in proofs/. To read a file without its proofs, run `stet doc FILE
 - That a pass fits in 512 KB of stack, which test/stack.sh tries on up to 2^28 items. A Stet program has 64 MB, and a library that's called from another language has 1 MB.
 - That tiles have long rows, and that separate swaps, such as a stage's, take one pass and are shared among the cores.
 - That a plan has the fewest reorderings, which is compared with trying every choice. Whole plans, including how ties are broken, are compared with a plain version.
+- That a schedule has exactly the stages and layouts that its rules give, which is compared with a plain version, and the pass counts above. A schedule doesn't always have the fewest reorderings that any order could.
+- That scheduling is fast however many stages there are, which test/long_circuits.stet tries on two million operations.
+- That the demo's gates are right on flipped qubits, and give the same amplitudes in a schedule's order.
 - Which error a refusal gives.
 - The built program, on real threads. test/large.stet checks every value of a 256 MB array, and test/many.stet those of 10,000 small ones.
 
