@@ -93,7 +93,7 @@ These are for 2^30 complex doubles (16 GB) on four cores of a shared AMD EPYC, w
 | Reverse the bits | 1 | 0.51 |
 | Rotate the bits by one | 2 | 1.1 |
 
-bench/simulation.stet times a simulator's whole run on 2^28 items. Its 251 passes take about 28 s there. Planning two million operations takes under 0.1 s, and a plan takes 144 bytes for each stage. Scheduling as many takes from 0.2 s to 1 s, which is with a stage for each.
+bench/simulation.stet times a simulator's whole run on 2^28 items. Its 251 passes take about 28 s there. Planning two million operations takes under 0.1 s, and a plan takes 144 bytes for each stage. On a shared Intel Xeon, scheduling as many takes about 0.3 s with 14 qubits low, and up to 1.5 s if each needs a stage of its own.
 
 With the default tiles, separate swaps on a large array are shared among the cores, though a reversal only makes four jobs at a time. A pass that sends most of the top bits around longer cycles, or swaps them and flips one of each pair, may get fewer cores, or just one.
 
