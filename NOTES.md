@@ -10,15 +10,20 @@ None.
 4. Any reordering takes at most two passes, in place, with only a few tiles of extra memory for each core. Tiles under 4 KB count as 4 KB. A thread's stack doesn't count, so long as the README gives its size.
 5. A plan runs every operation once, in order, with all of its qubits low.
 6. When a low position is needed, the qubit displaced is the one whose next use is furthest away. Uses are counted from the stage's start. In a schedule only targets are uses, in the order that the schedule runs.
-7. A request that's refused changes nothing.
+7. A request or a gate that's refused changes nothing.
 8. A schedule runs every operation once, with its targets low, and tied operations in their given order.
 9. A schedule never takes more reorderings than a plan of the same targets from the same layout.
+10. After a swap gate or a NOT gate, every item reads, bit for bit, as if the gate had been run on the whole array.
+11. A gate itself never touches the array, and takes no longer for a larger one, beyond its number of qubits.
 
 ## Other rules
 - An index has from 0 to 56 bits, so an array of one item is accepted and an empty one isn't.
 - A bit that's listed twice in `flipped` is refused, since it could mean one flip or two.
-- `Mapping.of`, `permute`, `plan`, `schedule` and a register's requests fail on bad input. A Mapping's own methods panic on a bit, an index or a second mapping that doesn't fit, as indexing a list does. A `tile_bits`, `low_count` or bit count that's outside its type panics in the caller.
+- `Mapping.of`, `permute`, `plan`, `schedule` and a register's requests and gates fail on bad input. A Mapping's own methods panic on a bit, an index or a second mapping that doesn't fit, as indexing a list does. A `tile_bits`, `low_count` or bit count that's outside its type panics in the caller.
 - A flip stays with its qubit as that moves. A plan or a schedule keeps earlier flips and makes none, and `restore` undoes flips as well as moves.
+- Gates name qubits, and not positions. In the layout, a swap gate's qubits take each other's position and flip, and a NOT gate's qubit is flipped or unflipped where it is. Neither `restore` nor `move_to` undoes a gate.
+- A gate leaves `pending()` as it was, so requests that cancel out cause no pass even with gates between them.
+- A gate is refused with `no_such_bit` for the first of its qubits that doesn't exist, even if it's a swap of that qubit with itself.
 - A qubit may come low early. In a plan, nothing moves until an operation needs a qubit that's high. That pass then also brings in the qubits of as many of the following operations as fit.
 - A qubit that's never used again counts as furthest away. Of qubits that tie, the one in the highest low position is displaced.
 - A displaced qubit takes the position of the one that displaced it. High qubits come low in the order of their positions, lowest first.
