@@ -2,9 +2,9 @@
 
 part of indexbits
 
-// Qubit `q` is bit `q` of the array's indexes as they were when the register was made. The register
-// owns the array so that nobody can see it in an order that's out of date, and it's unique so that
-// gigabytes are never copied by accident.
+// In the first order, which the array is in when the register is made, qubit `q` is bit `q` of an
+// index. The register owns the array so that nobody can see it in an order that's out of date, and
+// it's unique so that gigabytes are never copied by accident.
 pub unique type Register<T: Plain> {
   values: List<T>,
   tile_bits: TileBits,
@@ -90,6 +90,23 @@ pub fn Register.restore(edit self) {
   claim never panics
 
   @layout = Mapping.identity(@layout.bit_count())
+}
+
+// Runs a swap gate on two qubits, wherever they are, without touching the array. Unlike `swap`, it
+// changes what `get` returns, and `restore` doesn't undo it.
+pub fn Register.swap_gate(edit self, a: Int, b: Int) fails Error {
+  @layout.check_bit(a)
+  @layout.check_bit(b)
+  @renumber(Mapping.identity(@layout.bit_count()).then_swap(a, b))
+}
+
+// Has each index of the first order read the item that `gate.destination(index)` did. Both mappings
+// change alike, so what's pending between them stays the same.
+fn Register.renumber(edit self, gate: Mapping) {
+  require gate.bit_count() == @layout.bit_count()
+
+  @stored = gate.then(@stored)
+  @layout = gate.then(@layout)
 }
 
 // Returns the requests that haven't been carried out yet, as one mapping.

@@ -1,0 +1,60 @@
+import indexbits { Mapping, Register }
+import ./plain { numbered }
+
+// Returns the item at each index of the first order.
+fn reads(register: Register<Int>) -> List<Int> {
+  List.filled_by(1 << register.layout.bit_count(), index => {
+    register.get(index) else panic("there's no item {index}")
+  })
+}
+
+test "a swap gate changes what's read, and the array only moves when it's restored" {
+  var register = Register.new(numbered(3))
+  register.swap_gate(0, 2)
+  expect register.layout == Mapping.of([2, 1, 0])
+  expect reads(register) == [0, 4, 2, 6, 1, 5, 3, 7]
+  expect register.items() == numbered(3) and register.pass_count == 0
+
+  register.restore()
+  expect register.items() == [0, 4, 2, 6, 1, 5, 3, 7] and register.pass_count == 1
+}
+
+test "a second swap gate acts on the state that the first left" {
+  var register = Register.new(numbered(3))
+  register.swap_gate(0, 1)
+  register.swap_gate(1, 2)
+  expect register.layout == Mapping.of([1, 2, 0])
+  expect reads(register) == [0, 2, 4, 6, 1, 3, 5, 7]
+}
+
+test "a swap gate names qubits, and not positions" {
+  var register = Register.new(numbered(3))
+  register.swap(0, 1)
+  expect register.items() == [0, 2, 1, 3, 4, 6, 5, 7] and register.pass_count == 1
+
+  register.swap_gate(0, 2)
+  expect register.layout == Mapping.of([2, 0, 1])
+  expect reads(register) == [0, 4, 2, 6, 1, 5, 3, 7]
+  expect register.items() == [0, 2, 1, 3, 4, 6, 5, 7] and register.pass_count == 1
+}
+
+fn is_as_new(register: Register<Int>) -> Bool {
+  register.layout.is_identity()
+    and register.pending().is_identity()
+    and register.pass_count == 0
+    and reads(register) == numbered(register.layout.bit_count())
+}
+
+test "a swap gate of a qubit with itself changes nothing" {
+  var register = Register.new(numbered(3))
+  register.swap_gate(1, 1)
+  expect is_as_new(register)
+}
+
+test "a gate is refused for its first missing qubit, and changes nothing" {
+  var register = Register.new(numbered(3))
+  expect register.swap_gate(0, 3) fails :no_such_bit(3)
+  expect register.swap_gate(3, 3) fails :no_such_bit(3)
+  expect register.swap_gate(5, -1) fails :no_such_bit(5)
+  expect is_as_new(register)
+}
