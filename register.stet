@@ -100,6 +100,13 @@ pub fn Register.swap_gate(edit self, a: Int, b: Int) fails Error {
   @renumber(Mapping.identity(@layout.bit_count()).then_swap(a, b))
 }
 
+// Runs a NOT gate on a qubit, wherever it is, without touching the array. Unlike `flip`, it changes
+// what `get` returns, and `restore` doesn't undo it.
+pub fn Register.not_gate(edit self, qubit: Int) fails Error {
+  @layout.check_bit(qubit)
+  @renumber(Mapping.identity(@layout.bit_count()).then_flip(qubit))
+}
+
 // Has each index of the first order read the item that `gate.destination(index)` did. Both mappings
 // change alike, so what's pending between them stays the same.
 fn Register.renumber(edit self, gate: Mapping) {

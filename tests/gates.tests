@@ -51,10 +51,37 @@ test "a swap gate of a qubit with itself changes nothing" {
   expect is_as_new(register)
 }
 
+test "a NOT gate flips its qubit with no pass, and a second one undoes it" {
+  var register = Register.new(numbered(3))
+  register.not_gate(1)
+  expect register.layout == Mapping.of([0, 1, 2], flipped: [1])
+  expect reads(register) == [2, 3, 0, 1, 6, 7, 4, 5]
+  expect register.items() == numbered(3) and register.pass_count == 0
+
+  register.not_gate(1)
+  expect is_as_new(register)
+}
+
+test "a swap gate exchanges its qubits' flips too" {
+  var register = Register.new(numbered(3))
+  register.not_gate(0)
+  register.swap_gate(0, 1)
+  expect register.layout == Mapping.of([1, 0, 2], flipped: [1])
+  expect reads(register) == [1, 3, 0, 2, 5, 7, 4, 6]
+}
+
 test "a gate is refused for its first missing qubit, and changes nothing" {
   var register = Register.new(numbered(3))
   expect register.swap_gate(0, 3) fails :no_such_bit(3)
   expect register.swap_gate(3, 3) fails :no_such_bit(3)
   expect register.swap_gate(5, -1) fails :no_such_bit(5)
+  expect register.not_gate(-1) fails :no_such_bit(-1)
+  expect register.not_gate(3) fails :no_such_bit(3)
   expect is_as_new(register)
+}
+
+test "a register of one item has no qubit for a gate" {
+  var register = Register.new(numbered(0))
+  expect register.swap_gate(0, 0) fails :no_such_bit(0)
+  expect register.not_gate(0) fails :no_such_bit(0)
 }
