@@ -1,5 +1,6 @@
 import indexbits { Mapping, Register }
-import ./plain { numbered }
+import random
+import ./plain { Request, numbered, random_request }
 
 // Returns the item at each index of the first order.
 fn reads(register: Register<Int>) -> List<Int> {
@@ -84,4 +85,87 @@ test "a register of one item has no qubit for a gate" {
   var register = Register.new(numbered(0))
   expect register.swap_gate(0, 0) fails :no_such_bit(0)
   expect register.not_gate(0) fails :no_such_bit(0)
+}
+
+test "requests that cancel out cause no pass, even with gates between them" {
+  var register = Register.new(numbered(3))
+  register.swap(0, 1)
+  register.flip(2)
+  register.swap_gate(0, 2)
+  register.not_gate(1)
+  register.flip(2)
+  register.swap(0, 1)
+  expect register.items() == numbered(3) and register.pass_count == 0
+}
+
+// A register that keeps its items in the first order, and runs each gate on all of them.
+data PlainRegister { state: List<Int>, layout: Request }
+
+fn PlainRegister.swap_gate(edit self, a: Int, b: Int) {
+  for index in 0..@state.size {
+    if (index >> a) & 1 == 1 and (index >> b) & 1 == 0 {
+      @state.swap(index, index - 2.pow(a) + 2.pow(b))
+    }
+  }
+
+  @layout.positions.swap(a, b)
+  for edit qubit in @layout.flipped {
+    if qubit == a { qubit = b } else if qubit == b { qubit = a }
+  }
+}
+
+fn PlainRegister.not_gate(edit self, qubit: Int) {
+  for index in 0..@state.size {
+    if (index >> qubit) & 1 == 0 { @state.swap(index, index + 2.pow(qubit)) }
+  }
+
+  if @layout.flipped.has(qubit) {
+    @layout.flipped.retain(other => other != qubit)
+  } else {
+    @layout.flipped.push(qubit)
+  }
+}
+
+const qubit_count = 5
+
+type Qubit = Int where 0 <= it < qubit_count
+type Index = Int where 0 <= it < 1 << qubit_count
+type Step = swap_gate(Qubit, Qubit) | not_gate(Qubit) | move_to(u8) | restore | write(Index, Int)
+
+test "gates among moves and writes act as if they were run on every item" (steps: List<Step>) {
+  first = Request { positions: List.filled_by(qubit_count, qubit => qubit), flipped: [] }
+  var register = Register.new(numbered(qubit_count), tile_bits: 3)
+  var expected = PlainRegister { state: numbered(qubit_count), layout: first }
+  for step in steps {
+    before = (register.pending(), register.pass_count)
+    match step {
+      :swap_gate(a, b) => {
+        register.swap_gate(a, b)
+        expected.swap_gate(a, b)
+        expect (register.pending(), register.pass_count) == before
+      }
+      :not_gate(qubit) => {
+        register.not_gate(qubit)
+        expected.not_gate(qubit)
+        expect (register.pending(), register.pass_count) == before
+      }
+      :move_to(seed) => {
+        var rng = random.new(seed)
+        expected.layout = random_request(edit rng, qubit_count)
+        register.move_to(expected.layout.mapping())
+      }
+      :restore => {
+        register.restore()
+        expected.layout = first
+      }
+      :write(index, value) => {
+        register.items()[expected.layout.destination(index)] = value
+        expected.state[index] = value
+      }
+    }
+
+    expect register.layout == expected.layout.mapping() and reads(register) == expected.state
+  }
+
+  expect register.into_items() == expected.layout.permuted(expected.state)
 }
