@@ -57,3 +57,27 @@ test "scheduled gates on flipped qubits give the same amplitudes as plain ones i
     expect (found.re - expected[index].re).abs() + (found.im - expected[index].im).abs() < 1e-12
   }
 }
+
+test "a register's own gates can come before and after a schedule" {
+  last = low_count
+  var amplitudes = List.filled(2 << last, Complex { re: 0.0, im: 0.0 })
+  amplitudes[0].re = 1.0
+  var register = Register.new(amplitudes)
+  first = register.layout
+
+  // That leaves only the last qubit as 1.
+  register.not_gate(0)
+  register.swap_gate(0, last)
+
+  // A schedule from the layout before those gates doesn't undo them.
+  gates: List<Gate> = [:controlled_not(last, 0), :controlled_not(0, 1)]
+  layout = each(register.layout, first)
+  for stage in indexbits.schedule(layout, gates.map(Gate.operation), low_count) {
+    run_stage(edit register, gates, stage)
+  }
+
+  register.swap_gate(1, 2)
+  register.not_gate(last)
+  register.restore()
+  expect register.items()[0b101].re == 1.0
+}
