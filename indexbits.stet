@@ -7,8 +7,9 @@ part mapping, passes, register, uses, planner, staging, scheduler
 part parity, jobs, slices, tiles, cycles, buffer, pieces, mover, sweeps
 part proofs/bits, proofs/planning, proofs/parities, proofs/slicings, proofs/dividing, proofs/walks
 part proofs/places, proofs/cutting, proofs/trading, proofs/memories, proofs/moving, proofs/lending
-part proofs/stagings, proofs/scheduling
+part proofs/stagings, proofs/scheduling, proofs/gates
 
+import cost
 import parallel
 
 // Why a request was refused.

@@ -122,6 +122,42 @@ pub fn a_change_stays_with_its_item(edit register: Register<Int>, index: Int, va
   register.items()[at] = value
 }
 
+// Moving to another layout doesn't undo gates, whatever was pending when they ran.
+pub fn gates_outlast_a_move(
+  edit register: Register<Int>,
+  a: Int,
+  b: Int,
+  qubit: Int,
+  layout: Mapping,
+) -> List<Int> fails Error {
+  require layout.bit_count() == register.layout.bit_count()
+  require 0 <= a < layout.bit_count(), 0 <= b < layout.bit_count(), 0 <= qubit < layout.bit_count()
+  claim succeeds and every index in 0..1 << layout.bit_count() {
+    result[layout.destination(index)]
+      == (old register).get(indexbits.with_bits_exchanged(index, a, b) ^ (1 << qubit))
+  }
+
+  register.not_gate(qubit)
+  spec inverted = register.in_first_order()
+  register.swap_gate(a, b)
+  spec swapped = register.in_first_order()
+  register.move_to(layout)
+  items = reading_the_items(edit register)
+
+  // Follow each item back through the move and the two gates.
+  prove every index in 0..1 << layout.bit_count() {
+    items[layout.destination(index)]
+      == (old register).get(indexbits.with_bits_exchanged(index, a, b) ^ (1 << qubit))
+  } by {
+    earlier = indexbits.with_bits_exchanged(index, a, b)
+    prove items[layout.destination(index)] == swapped[index]
+    prove swapped[index] == inverted[earlier]
+    prove inverted[earlier] == (old register).in_first_order()[earlier ^ (1 << qubit)]
+  }
+
+  items
+}
+
 proof fn every_index_is_reached(mapping: Mapping, index: Int) {
   require 0 <= index < 1 << mapping.bit_count()
   claim mapping.destination(mapping.inverse().destination(index)) == index

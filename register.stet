@@ -95,15 +95,58 @@ pub fn Register.restore(edit self) {
 // Runs a swap gate on two qubits, wherever they are, without touching the array. Unlike `swap`, it
 // changes what `get` returns, and `restore` doesn't undo it.
 pub fn Register.swap_gate(edit self, a: Int, b: Int) fails Error {
+  claim succeeds == (0 <= a < @layout.bit_count() and 0 <= b < @layout.bit_count())
+  claim if fails { identical(self, old self) }
+  claim if succeeds {
+    every index, item in @in_first_order() {
+      identical(item, (old self).in_first_order()[with_bits_exchanged(index, a, b)])
+    }
+  }
+
+  claim if succeeds {
+    every qubit in 0..@layout.bit_count() {
+      other = exchanged(qubit, a, b)
+      @layout.position_of(qubit) == (old @layout).position_of(other)
+        and @layout.is_flipped(qubit) == (old @layout).is_flipped(other)
+    }
+  }
+
+  claim @pending() == (old self).pending()
+  claim identical(self, Register { ..old self, stored: @stored, layout: @layout })
+  claim cost.steps() <= 100 + 2 * @layout.bit_count()
+  claim never panics
+
   @layout.check_bit(a)
   @layout.check_bit(b)
+  proof a_swap_exchanges_bits(@layout.bit_count(), a, b)
   @renumber(Mapping.identity(@layout.bit_count()).then_swap(a, b))
 }
 
 // Runs a NOT gate on a qubit, wherever it is, without touching the array. Unlike `flip`, it changes
 // what `get` returns, and `restore` doesn't undo it.
 pub fn Register.not_gate(edit self, qubit: Int) fails Error {
+  claim succeeds == (0 <= qubit < @layout.bit_count())
+  claim if fails { identical(self, old self) }
+  claim if succeeds {
+    every index, item in @in_first_order() {
+      identical(item, (old self).in_first_order()[index ^ (1 << qubit)])
+    }
+  }
+
+  claim if succeeds {
+    every other in 0..@layout.bit_count() {
+      @layout.position_of(other) == (old @layout).position_of(other)
+        and @layout.is_flipped(other) == ((old @layout).is_flipped(other) != (other == qubit))
+    }
+  }
+
+  claim @pending() == (old self).pending()
+  claim identical(self, Register { ..old self, stored: @stored, layout: @layout })
+  claim cost.steps() <= 100 + 2 * @layout.bit_count()
+  claim never panics
+
   @layout.check_bit(qubit)
+  proof a_flip_inverts_a_bit(@layout.bit_count(), qubit)
   @renumber(Mapping.identity(@layout.bit_count()).then_flip(qubit))
 }
 
@@ -111,7 +154,11 @@ pub fn Register.not_gate(edit self, qubit: Int) fails Error {
 // change alike, so what's pending between them stays the same.
 fn Register.renumber(edit self, gate: Mapping) {
   require gate.bit_count() == @layout.bit_count()
+  claim gate.reorders(@in_first_order(), (old self).in_first_order())
+  claim @layout == gate.then(old @layout) and @pending() == (old self).pending()
 
+  proof a_gate_keeps_the_rest(gate, @stored, @layout)
+  proof a_gate_comes_first(gate, @stored)
   @stored = gate.then(@stored)
   @layout = gate.then(@layout)
 }
@@ -190,4 +237,17 @@ fn Mapping.check_bit(self, bit: Int) fails Error {
 // The items as they'd be after `restore`. It's only for claims, and is never compiled.
 pub spec fn Register.in_first_order(self) -> [T] {
   range_list(0, @values.size).map(index => @values[@stored.destination(index)])
+}
+
+// Exchanging two bits inverts them both if they differ, and otherwise changes nothing.
+pub spec fn with_bits_exchanged(index: Size, a: Bit, b: Bit) -> Bits {
+  claim every bit in 0..64 {
+    has_bit(u64(result), bit) == has_bit(u64(index), exchanged(bit, a, b))
+  }
+
+  if has_bit(u64(index), a) == has_bit(u64(index), b) { index } else { index ^ (1 << a) ^ (1 << b) }
+}
+
+spec fn exchanged(bit: Int, a: Int, b: Int) -> Int {
+  if bit == a { b } else if bit == b { a } else { bit }
 }
