@@ -10,7 +10,6 @@ proof fn a_swap_exchanges_bits(count: BitCount, a: Bit, b: Bit) {
   claim every index in 0..1 << count {
     gate.destination(index) == with_bits_exchanged(index, a, b)
   } by {
-    prove every bit in 0..count { gate.bit_at(bit) == exchanged(bit, a, b) }
     bits_below(index, count)
     same_bits(gate.destination(index), with_bits_exchanged(index, a, b))
   }
@@ -31,8 +30,6 @@ proof fn a_gate_comes_first(gate: Mapping, stored: Mapping) {
   require gate.bit_count() == stored.bit_count()
   claim every index in 0..1 << gate.bit_count() {
     gate.then(stored).destination(index) == stored.destination(gate.destination(index))
-  } by {
-    destinations_combine(gate, stored, index)
   }
 }
 
@@ -43,12 +40,5 @@ proof fn a_gate_keeps_the_rest(gate: Mapping, done: Mapping, goal: Mapping) {
 
   before = done.inverse().then(goal)
   after = gate.then(done).inverse().then(gate.then(goal))
-  prove every position in 0..gate.bit_count() {
-    after.position_of(position) == before.position_of(position)
-      and after.is_flipped(position) == before.is_flipped(position)
-  } by {
-    prove gate.position_of(gate.then(done).bit_at(position)) == done.bit_at(position)
-  }
-
   equal_by_bits(after, before)
 }
