@@ -28,6 +28,22 @@ fn reorder_later(edit register: Register<Amplitude>, mapping: Mapping) fails Err
   register.flush()
 }
 
+fn run_a_swap(edit register: Register<Amplitude>, a: Int, b: Int) fails Error {
+  claim if succeeds {
+    every index, item in register.in_first_order() {
+      identical(item, (old register).in_first_order()[indexbits.with_bits_exchanged(index, a, b)])
+    }
+  }
+
+  register.swap_gate(a, b)
+}
+
+fn run_a_not(edit register: Register<Amplitude>, qubit: Int) fails Error {
+  claim register.pending() == (old register).pending()
+
+  register.not_gate(qubit)
+}
+
 fn stages_for(layout: Mapping, operations: [List<Int>]) -> List<Stage> fails Error {
   claim if succeeds {
     indexbits.cover(result, operations.size)
@@ -58,6 +74,8 @@ fn main() {
     register.move_to(stage.layout)
   }
 
+  run_a_swap(edit register, 0, 2)
+  run_a_not(edit register, 1)
   _ = register.into_items()
 }
 END
