@@ -49,6 +49,12 @@ fn main() {
       }
     }
   }
+
+  // Swap gates and NOT gates need no pass at all.
+  var state = Register<Int>.new([0, 1, 2, 3, 4, 5, 6, 7])
+  state.not_gate(0)
+  state.swap_gate(0, 1)
+  if state.get(1) is some(item) { Console.print("{item} {state.pass_count}") }  // 3 0
 }
 ```
 
@@ -62,13 +68,31 @@ The items can be of any plain type, such as your own record of two F64s. demo/ma
 | `value_of(qubit, index)` | Gives a qubit's value, 0 or 1, at an index of the reordered array. That's the bit at its position, inverted if it's flipped. |
 | `permute(edit items, mapping)` | Reorders any slice now, and returns the number of passes. `mapping.passes()` lists them beforehand. |
 | `Register.new(items)` | Takes over a list. Qubit `q` is bit `q` of its indexes at that time. |
-| `request(mapping)`, `swap(a, b)`, `flip(position)`, `move_to(layout)`, `restore()` | Ask for a reordering, without touching the array. `layout` is all that's been asked for, and `pending()` what's still to do. |
+| `request(mapping)`, `swap(a, b)`, `flip(position)`, `move_to(layout)`, `restore()` | Ask for a reordering, without touching the array. `layout` says where each qubit will be, and `pending()` what's still to do. |
+| `swap_gate(a, b)`, `not_gate(qubit)` | Run a gate on the simulated state, without touching the array. See [Gates](#gates). |
 | `items()`, `into_items()`, `flush()` | Carry out what's pending. The first lends the array, and the second gives it back. |
 | `get(index)` | Reads an item by its index in the first order, with no pass. |
 | `plan(layout, operations, low_count)` | Divides operations into stages, each with a layout in which its qubits are low. |
 | `schedule(layout, operations, low_count)` | Does the same for `Operation`s, which may run out of order and only need their targets low. A `ScheduledStage` has a layout and its operations' numbers, ascending. |
 
 A stage's layout is the whole layout, so moving to it undoes any swap or flip that you requested after planning or scheduling. Plan again if you make one. It keeps the flips that you requested before, so have your operations read their targets and controls with `value_of`, as the demo's do.
+
+## Gates
+A register's gates are easy to confuse with its `swap` and `flip`. A gate changes the simulated state, and is part of your circuit. `swap` and `flip` only change how that state is stored.
+
+| | `swap_gate(a, b)`, `not_gate(qubit)` | `swap(a, b)`, `flip(position)` |
+|-|-|-|
+| The numbers are | Qubits | Positions |
+| `get(index)` gives | What it gave for that index with bits `a` and `b` exchanged, or bit `qubit` inverted | The same item as before |
+| `items()` gives | The same array as before, with no extra pass | The reordered array |
+| In `layout`, two swapped qubits | Take each other's position and flip | Take each other's position, and keep their own flips |
+| `restore()` and `move_to(layout)` | Don't undo it | Undo it |
+
+A gate does change `layout`, which is how the same array comes to mean another state. A NOT gate flips its qubit there, or unflips it, so read the array with `value_of`. To have the array in the first order, call `restore`, which takes at most two passes however many gates you ran. With 14 of 28 qubits low, a Fourier transform and its closing swap gates take 1 pass before that.
+
+Run gates before you plan or schedule from `register.layout`, or after the last stage. If you run one in between, moving to a stage's layout still gives the right items, but may take up to two passes. Until that move, it's `register.layout` that describes the array, and not the stage's.
+
+A gate fails with `no_such_bit(qubit)` for the first of its qubits that doesn't exist.
 
 ## Schedules
 An `Operation` has `targets`, which have to be low, and `controls`, which may be anywhere. A diagonal gate has only controls. Set `is_barrier` on one that nothing may move past, such as a measurement.
@@ -93,7 +117,7 @@ These are for 2^30 complex doubles (16 GB) on four cores of a shared AMD EPYC, w
 | Reverse the bits | 1 | 0.51 |
 | Rotate the bits by one | 2 | 1.1 |
 
-bench/simulation.stet times a simulator's whole run on 2^28 items. Its 251 passes take about 28 s there. Planning two million operations takes under 0.1 s, and a plan takes 144 bytes for each stage. On a shared Intel Xeon, scheduling as many takes about 0.3 s with 14 qubits low, and up to 1.5 s if each needs a stage of its own.
+bench/simulation.stet times a simulator's whole run on 2^28 items. Its 251 passes take about 28 s there. Planning two million operations takes under 0.1 s, and a plan takes 144 bytes for each stage. On a shared Intel Xeon, scheduling as many takes about 0.3 s with 14 qubits low, and up to 1.5 s if each needs a stage of its own. A million swap and NOT gates on 28 qubits take about 0.15 s.
 
 With the default tiles, separate swaps on a large array are shared among the cores, though a reversal only makes four jobs at a time. A pass that sends most of the top bits around longer cycles, or swaps them and flips one of each pair, may get fewer cores, or just one.
 
@@ -110,9 +134,15 @@ With the default tiles, separate swaps on a large array are shared among the cor
 - It refuses an array only if its size is wrong, and then leaves it as it was.
 
 **Registers**
-- `get` returns the item that had that index when the register was made, whatever has been requested or flushed since. `items` and `into_items` have each item where `layout` says. Writing one item through `items` changes what `get` returns for it, and for no other.
+- `get` returns the item that had that index when the register was made, whatever has been requested or flushed since, until a gate or a write changes it. `items` and `into_items` have each item where `layout` says. Writing one item through `items` changes what `get` returns for it, and for no other.
 - Combined requests give the same array as making them one at a time.
 - A request doesn't touch the array, and one that's refused changes nothing. If the pending requests cancel out, `flush`, `items` and `into_items` make no pass. `pass_count` goes up by the number of passes that `pending()` is broken into.
+
+**Gates**
+- After a swap gate or a NOT gate, every item reads, unchanged, as if the gate had been run on the whole array, whatever was pending. Restoring or moving to another layout doesn't undo it.
+- In the layout, a swap gate's qubits take each other's position and flip, a NOT gate's qubit is flipped or unflipped where it is, and the other qubits stay as they were.
+- A gate leaves the array, `pending()` and `pass_count` as they were. It takes at most 100 steps plus two for each qubit, by Stet's count, in which a step is about one turn of a loop.
+- A gate is refused only for a qubit that doesn't exist, and then changes nothing.
 
 **Plans**
 - A plan is refused only for a qubit that doesn't exist, or an operation with too many. Otherwise it has every operation once, in order, with all of its qubits low.
@@ -132,7 +162,7 @@ With the default tiles, separate swaps on a large array are shared among the cor
 
 ### Where the proofs stop
 - They don't cover running out of memory or stack, either of which loses the array if it happens during a pass. Dividing a pass into jobs is a recursion, which is proved to go at most a dozen calls deep for each bit of the index.
-- Generic code is proved for the item types that this project uses: Int, u8, and records of two u64s or two F64s. If a claim of yours relies on these, your own release proves them for your type, which takes a few minutes the first time. slow/users_claim.sh tries that with two more types. The gate doesn't run it, so run it after you change or prune a proof.
+- Generic code is proved for the item types that this project uses: Int, u8, and records of two u64s or two F64s. The gates are proved for Int and u8. If a claim of yours relies on these, your own release proves them for your type, which takes a few minutes the first time. slow/users_claim.sh tries that with two more types. The gate doesn't run it, so run it after you change or prune a proof.
 - Stet has no way to tell one NaN from another, so "unchanged" only says that a NaN stays a NaN.
 - They take Stet's own library as given, including that jobs which run together act as they would one after the other.
 
@@ -145,6 +175,7 @@ The lemmas are in proofs/. To read a file without its proofs, run `stet doc FILE
 - That a plan has the fewest reorderings, which is compared with trying every choice. Whole plans, including how ties are broken, are compared with a plain version.
 - That a schedule has exactly the stages and layouts that its rules give, which is compared with a plain version, and the pass counts above. A schedule doesn't always have the fewest reorderings that any order could.
 - That scheduling is fast however many stages there are, which test/long_circuits.stet tries on two million operations.
+- A gate's real time, and that a Fourier transform with its swap gates takes one pass, which test/large_gates.stet tries on 28 qubits.
 - That the demo's gates are right on flipped qubits, and give the same amplitudes in a schedule's order.
 - Which error a refusal gives.
 - The built program, on real threads. test/large.stet checks every value of a 256 MB array, and test/many.stet those of 10,000 small ones.
