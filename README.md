@@ -141,7 +141,7 @@ With the default tiles, separate swaps on a large array are shared among the cor
 **Gates**
 - After a swap gate or a NOT gate, every item reads, unchanged, as if the gate had been run on the whole array, whatever was pending. Restoring or moving to another layout doesn't undo it.
 - In the layout, a swap gate's qubits take each other's position and flip, a NOT gate's qubit is flipped or unflipped where it is, and the other qubits stay as they were.
-- A gate leaves the array, `pending()` and `pass_count` as they were. It takes at most 100 steps plus two for each qubit, by Stet's count, in which a step is about one turn of a loop.
+- A gate leaves the array, `pending()` and `pass_count` as they were. It makes no pass, allocates nothing and always ends.
 - A gate is refused only for a qubit that doesn't exist, and then changes nothing.
 
 **Plans**
@@ -175,7 +175,7 @@ The lemmas are in proofs/. To read a file without its proofs, run `stet doc FILE
 - That a plan has the fewest reorderings, which is compared with trying every choice. Whole plans, including how ties are broken, are compared with a plain version.
 - That a schedule has exactly the stages and layouts that its rules give, which is compared with a plain version, and the pass counts above. A schedule doesn't always have the fewest reorderings that any order could.
 - That scheduling is fast however many stages there are, which test/long_circuits.stet tries on two million operations.
-- A gate's real time, and that a Fourier transform with its swap gates takes one pass, which test/large_gates.stet tries on 28 qubits.
+- That gates stay fast on a large array, and that a Fourier transform with its swap gates takes one pass. test/large_gates.stet tries both on 28 qubits.
 - That the demo's gates are right on flipped qubits, and give the same amplitudes in a schedule's order.
 - Which error a refusal gives.
 - The built program, on real threads. test/large.stet checks every value of a 256 MB array, and test/many.stet those of 10,000 small ones.

@@ -9,7 +9,6 @@ part proofs/bits, proofs/planning, proofs/parities, proofs/slicings, proofs/divi
 part proofs/places, proofs/cutting, proofs/trading, proofs/memories, proofs/moving, proofs/lending
 part proofs/stagings, proofs/scheduling, proofs/gates
 
-import cost
 import parallel
 
 // Why a request was refused.

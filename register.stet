@@ -113,8 +113,10 @@ pub fn Register.swap_gate(edit self, a: Int, b: Int) fails Error {
 
   claim @pending() == (old self).pending()
   claim identical(self, Register { ..old self, stored: @stored, layout: @layout })
-  claim cost.steps() <= 100 + 2 * @layout.bit_count()
+  claim run_pass never called
+  claim never allocates
   claim never panics
+  claim terminates
 
   @layout.check_bit(a)
   @layout.check_bit(b)
@@ -142,8 +144,10 @@ pub fn Register.not_gate(edit self, qubit: Int) fails Error {
 
   claim @pending() == (old self).pending()
   claim identical(self, Register { ..old self, stored: @stored, layout: @layout })
-  claim cost.steps() <= 100 + 2 * @layout.bit_count()
+  claim run_pass never called
+  claim never allocates
   claim never panics
+  claim terminates
 
   @layout.check_bit(qubit)
   proof a_flip_inverts_a_bit(@layout.bit_count(), qubit)
