@@ -90,7 +90,9 @@ A register's gates are easy to confuse with its `swap` and `flip`. A gate change
 
 A gate does change `layout`, which is how the same array comes to mean another state. A NOT gate flips its qubit there, or unflips it, so read the array with `value_of`. To have the array in the first order, call `restore`, which takes at most two passes however many gates you ran. With 14 of 28 qubits low, a Fourier transform and its closing swap gates take 1 pass before that.
 
-Run gates before you plan or schedule from `register.layout`, or after the last stage. If you run one in between, moving to a stage's layout still gives the right items, but may take up to two passes. Until that move, it's `register.layout` that describes the array, and not the stage's.
+Run gates before you plan or schedule from `register.layout`, or after the last stage. A schedule doesn't know of these gates, and may move an operation past one, which gives a wrong state. So for a gate in the middle of a circuit, schedule the operations on each side of it separately.
+
+If you do run a gate between stages, moving to the next stage's layout doesn't undo it, but may take up to two passes. Until that move, it's `register.layout` that describes the array, and not the stage's.
 
 A gate fails with `no_such_bit(qubit)` for the first of its qubits that doesn't exist.
 
@@ -129,8 +131,9 @@ With the default tiles, separate swaps on a large array are shared among the cor
 - A mapping is broken into at most two passes, which together equal it.
 
 **Moving the array**
-- `permute` puts every value, unchanged, at its destination, for any mapping and any `tile_bits`. That covers the whole pass: each tile is in exactly one job, however the jobs are divided and take turns, and each job moves its own tiles once and leaves the others as they were.
-- It makes at most two passes, and none if the mapping moves nothing. A tile has at most 2^`tile_bits` items.
+- `permute` puts every value, unchanged, at its destination, for any mapping and any `tile_bits`. That includes how the work is divided into jobs for the cores.
+- It makes at most two passes, and none if the mapping moves nothing.
+- A tile has at most 2^`tile_bits` items. That's proved of the code that chooses the tiles, but not that `permute` and a register hand it your `tile_bits`.
 - It refuses an array only if its size is wrong, and then leaves it as it was.
 
 **Registers**
@@ -146,14 +149,14 @@ With the default tiles, separate swaps on a large array are shared among the cor
 
 **Plans**
 - A plan is refused only for a qubit that doesn't exist, or an operation with too many. Otherwise it has every operation once, in order, with all of its qubits low.
-- No qubit that stays low is next used later than one that's displaced.
+- The qubits that are displaced are those whose next uses are furthest away.
 - A stage flips nothing, and moves nothing unless its first operation has a high qubit. Its only moves are of a low qubit and a high one to each other's position, and it uses every qubit that it brings low.
-- A stage only ends at an operation with a high qubit. If the stage moved anything, that operation wouldn't have fitted in it.
+- A stage only ends at an operation with a high qubit. If the stage moved anything, the low positions couldn't have held that operation's qubits as well as the stage's own.
 
 **Schedules**
 - A schedule is refused only for a target or control that doesn't exist, or an operation with too many targets. Otherwise it runs every operation once, with its targets low, and tied operations in their given order. No stage is empty, and each one's numbers ascend.
-- It never takes more reorderings than a plan of the same targets from the same layout.
-- No qubit that stays low is next a target later than one that's displaced, in the order that the schedule runs.
+- It never takes more reorderings than a plan of the same targets from the same layout. That each reordering is one pass is only tested.
+- The qubits that are displaced are those whose next uses as targets are furthest away, in the order that the schedule runs.
 - A stage flips nothing. Its only moves are of a low qubit and a high one to each other's position, and it brings low only its own targets.
 
 **Panics**
@@ -170,7 +173,7 @@ The lemmas are in proofs/. To read a file without its proofs, run `stet doc FILE
 
 ## What's only tested
 - That a pass takes only a few tiles of extra memory for each core. tiles.tests adds up the buffer and the tables of random passes, and test/memory.stet measures the real peak beside a 256 MB array of single bytes.
-- That a pass fits in 512 KB of stack, which test/stack.sh tries on up to 2^28 items. A Stet program has 64 MB, and a library that's called from another language has 1 MB.
+- That a pass fits in 512 KB of stack, which test/stack.sh tries on up to 2^28 single bytes. Large items need more, and ones of 64 KB don't fit in that. A Stet program has 64 MB, and a library that's called from another language has 1 MB.
 - That tiles have long rows, and that separate swaps, such as a stage's, take one pass and are shared among the cores.
 - That a plan has the fewest reorderings, which is compared with trying every choice. Whole plans, including how ties are broken, are compared with a plain version.
 - That a schedule has exactly the stages and layouts that its rules give, which is compared with a plain version, and the pass counts above. A schedule doesn't always have the fewest reorderings that any order could.
