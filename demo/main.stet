@@ -3,7 +3,7 @@
 import indexbits { Mapping, Operation, Register, ScheduledStage }
 
 const qubit_count = 14
-const low_count = 6
+const low_qubit_count = 6
 
 data Complex { re: F64, im: F64 }
 
@@ -41,8 +41,13 @@ fn Gate.run(self, layout: Mapping, start: Int, edit block: [Complex]) {
   }
 }
 
-fn run_stage(edit register: Register<Complex>, gates: [Gate], stage: ScheduledStage) {
-  register.move_to(stage.layout)
+// Runs the gates of a stage that the register has moved to.
+fn run_stage(
+  edit register: Register<Complex>,
+  gates: [Gate],
+  stage: ScheduledStage,
+  low_count: Size,
+) {
   register.items().parallel_chunks(1 << low_count, (start, edit block) => {
     for number in stage.operations { gates[number].run(stage.layout, start, edit block) }
   })
@@ -57,10 +62,11 @@ fn main() {
   var register = Register.new(amplitudes)
 
   // Each stage after the first begins with a gate whose control is high.
-  for stage in indexbits.schedule(register.layout, gates.map(Gate.operation), low_count) {
-    low = List.filled_by(low_count, position => stage.layout.bit_at(position))
+  for stage in indexbits.schedule(register.layout, gates.map(Gate.operation), low_qubit_count) {
+    low = List.filled_by(low_qubit_count, position => stage.layout.bit_at(position))
     Console.print("gates {stage.operations} run with qubits {low} low")
-    run_stage(edit register, gates, stage)
+    register.move_to(stage.layout)
+    run_stage(edit register, gates, stage, low_qubit_count)
   }
 
   register.restore()

@@ -32,7 +32,7 @@ test "scheduled gates on flipped qubits give the same amplitudes as plain ones i
   seed: u32,
 ) {
   var rng = random.new(seed)
-  count = low_count + 3
+  count = low_qubit_count + 3
   gates: List<Gate> = List.filled_by(rng.below(30), _ => {
     target = rng.below(count)
     control = (target + 1 + rng.below(count - 1)) % count
@@ -47,8 +47,9 @@ test "scheduled gates on flipped qubits give the same amplitudes as plain ones i
   }
 
   for gate in gates { expected = gate.run_plainly(expected) }
-  for stage in indexbits.schedule(register.layout, gates.map(Gate.operation), low_count) {
-    run_stage(edit register, gates, stage)
+  for stage in indexbits.schedule(register.layout, gates.map(Gate.operation), low_qubit_count) {
+    register.move_to(stage.layout)
+    run_stage(edit register, gates, stage, low_qubit_count)
   }
 
   // Gates that run in another order round differently.
@@ -59,7 +60,7 @@ test "scheduled gates on flipped qubits give the same amplitudes as plain ones i
 }
 
 test "a register's own gates can come before and after a schedule" {
-  last = low_count
+  last = low_qubit_count
   var amplitudes = List.filled(2 << last, Complex { re: 0.0, im: 0.0 })
   amplitudes[0].re = 1.0
   var register = Register.new(amplitudes)
@@ -72,8 +73,9 @@ test "a register's own gates can come before and after a schedule" {
   // A schedule from the layout before those gates doesn't undo them.
   gates: List<Gate> = [:controlled_not(last, 0), :controlled_not(0, 1)]
   layout = each(register.layout, first)
-  for stage in indexbits.schedule(layout, gates.map(Gate.operation), low_count) {
-    run_stage(edit register, gates, stage)
+  for stage in indexbits.schedule(layout, gates.map(Gate.operation), low_qubit_count) {
+    register.move_to(stage.layout)
+    run_stage(edit register, gates, stage, low_qubit_count)
   }
 
   register.swap_gate(1, 2)
