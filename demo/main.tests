@@ -83,3 +83,82 @@ test "a register's own gates can come before and after a schedule" {
   register.restore()
   expect register.items()[0b101].re == 1.0
 }
+
+type Step = scheduled(Gate) | swap_gate(Int, Int) | not_gate(Int)
+
+// The demo has no way to run a register's gates, so this does what its users do. It schedules the
+// others together, and gives the register each gate once those before it have run.
+fn run_circuit(edit register: Register<Complex>, circuit: [Step], low_count: Size) {
+  var gates = List<Gate>(), waiting = List<(Int, Step)>()
+  for step in circuit {
+    if step is :scheduled(gate) { gates.push(gate) } else { waiting.push((gates.size, step)) }
+  }
+
+  var stages = indexbits.schedule(register.layout, gates.map(Gate.operation), low_count)
+  var done = List<Int>()
+  loop {
+    while waiting.first() is some((count, step)) and count.all_below(number => done.has(number)) {
+      if step is :swap_gate(a, b) { register.swap_gate(a, b) }
+      if step is :not_gate(qubit) { register.not_gate(qubit) }
+      _ = waiting.remove(0)
+    }
+
+    if stages.is_empty() { return }
+    stage = stages.remove(0)
+    register.move_to(stage.layout)
+    run_stage(edit register, gates, stage, low_count)
+    done.extend(stage.operations)
+  }
+}
+
+fn register_of(reals: [Int]) -> Register<Complex> {
+  Register.new(reals.map(re => Complex { re: F64(re), im: 0.0 }))
+}
+
+// Restores the first order, and compares it with a state that's worked out with unscaled Hadamards.
+fn expect_state(edit register: Register<Complex>, unscaled: [Int], hadamard_count: Int) {
+  register.restore()
+  scale = (2.0).sqrt().powi(hadamard_count)
+  found = register.items().map(amplitude => (amplitude.re * scale).to_fixed(9))
+  expect found == unscaled.map(re => F64(re).to_fixed(9))
+}
+
+test "a Hadamard doesn't run ahead of a NOT gate on its qubit" {
+  var register = register_of([1, 0, 0, 0])
+  circuit: List<Step> = [:scheduled(:hadamard(1)), :not_gate(0), :scheduled(:hadamard(0))]
+  run_circuit(edit register, circuit, low_count: 1)
+  expect_state(edit register, [1, -1, 1, -1], hadamard_count: 2)
+}
+
+test "a NOT gate at the start of a circuit makes no pass" {
+  var register = register_of([1, 0])
+  run_circuit(edit register, [:not_gate(0), :scheduled(:hadamard(0))], low_count: 1)
+  expect register.pass_count == 0
+  expect_state(edit register, [1, -1], hadamard_count: 1)
+}
+
+test "a swap gate and a NOT gate can come together in the middle of a circuit" {
+  var register = register_of([1, 2, 3, 4, 5, 6, 7, 8])
+  circuit: List<Step> = [
+    :scheduled(:hadamard(2)),
+    :swap_gate(0, 2),
+    :not_gate(0),
+    :scheduled(:controlled_not(0, 1)),
+    :scheduled(:hadamard(0)),
+  ]
+  run_circuit(edit register, circuit, low_count: 1)
+  expect_state(edit register, [6, -14, 2, -10, 8, -16, 4, -12], hadamard_count: 2)
+}
+
+test "a swap gate can move a qubit that an earlier NOT gate flipped" {
+  var register = register_of([1, 0, 0, 0, 0, 0, 0, 0])
+  circuit: List<Step> = [
+    :not_gate(0),
+    :scheduled(:hadamard(2)),
+    :swap_gate(0, 1),
+    :scheduled(:controlled_not(2, 0)),
+    :scheduled(:hadamard(1)),
+  ]
+  run_circuit(edit register, circuit, low_count: 1)
+  expect_state(edit register, [1, 0, -1, 0, 0, 1, 0, -1], hadamard_count: 2)
+}
