@@ -28,18 +28,31 @@ fn Gate.run_plainly(self, amplitudes: [Complex]) -> List<Complex> {
   })
 }
 
+fn random_gate(edit rng: random.Rng, count: Size) -> Gate {
+  target = rng.below(count)
+  control = (target + 1 + rng.below(count - 1)) % count
+  if rng.below(2) == 0 { :hadamard(target) } else { :controlled_not(control, target) }
+}
+
+fn random_amplitudes(edit rng: random.Rng, count: Size) -> List<Complex> {
+  List.filled_by(1 << count, _ => Complex { re: rng.float(), im: rng.float() })
+}
+
+// Restores the first order. Gates that run in another order round differently.
+fn expect_amplitudes(edit register: Register<Complex>, expected: [Complex]) {
+  register.restore()
+  for index, found in register.items() {
+    expect (found.re - expected[index].re).abs() + (found.im - expected[index].im).abs() < 1e-12
+  }
+}
+
 test "scheduled gates on flipped qubits give the same amplitudes as plain ones in order" (
   seed: u32,
 ) {
   var rng = random.new(seed)
   count = low_qubit_count + 3
-  gates: List<Gate> = List.filled_by(rng.below(30), _ => {
-    target = rng.below(count)
-    control = (target + 1 + rng.below(count - 1)) % count
-    if rng.below(2) == 0 { :hadamard(target) } else { :controlled_not(control, target) }
-  })
-
-  var expected = List.filled_by(1 << count, _ => Complex { re: rng.float(), im: rng.float() })
+  gates = List.filled_by(rng.below(30), _ => random_gate(edit rng, count))
+  var expected = random_amplitudes(edit rng, count)
   var register = Register.new(expected)
   for _ in 0..count {
     register.flip(rng.below(count))
@@ -52,11 +65,7 @@ test "scheduled gates on flipped qubits give the same amplitudes as plain ones i
     run_stage(edit register, gates, stage, low_qubit_count)
   }
 
-  // Gates that run in another order round differently.
-  register.restore()
-  for index, found in register.items() {
-    expect (found.re - expected[index].re).abs() + (found.im - expected[index].im).abs() < 1e-12
-  }
+  expect_amplitudes(edit register, expected)
 }
 
 test "a register's own gates can come before and after a schedule" {
@@ -161,4 +170,53 @@ test "a swap gate can move a qubit that an earlier NOT gate flipped" {
   ]
   run_circuit(edit register, circuit, low_count: 1)
   expect_state(edit register, [1, 0, -1, 0, 0, 1, 0, -1], hadamard_count: 2)
+}
+
+fn Step.run_plainly(self, amplitudes: [Complex]) -> List<Complex> {
+  match self {
+    :scheduled(gate) => gate.run_plainly(amplitudes)
+    :swap_gate(a, b) => List.filled_by(amplitudes.size, index => {
+      others = index & ~(1 << a) & ~(1 << b)
+      amplitudes[others | (((index >> a) & 1) << b) | (((index >> b) & 1) << a)]
+    })
+    :not_gate(qubit) => List.filled_by(amplitudes.size, index => amplitudes[index ^ (1 << qubit)])
+  }
+}
+
+fn random_step(edit rng: random.Rng, count: Size) -> Step {
+  match rng.below(6) {
+    0 => :swap_gate(rng.below(count), rng.below(count))
+    1 => :not_gate(rng.below(count))
+    else => :scheduled(random_gate(edit rng, count))
+  }
+}
+
+test "any circuit ends in the same state as running it in order on a plain array" (seed: u32) {
+  var rng = random.new(seed)
+  count = 2 + rng.below(5)
+  circuit = List.filled_by(rng.below(30), _ => random_step(edit rng, count))
+  var expected = random_amplitudes(edit rng, count)
+  var register = Register.new(expected)
+  for step in circuit { expected = step.run_plainly(expected) }
+  run_circuit(edit register, circuit, low_count: 1 + rng.below(count + 1))
+  expect_amplitudes(edit register, expected)
+}
+
+test "swap and NOT gates bring no qubit low, and make no pass" (seed: u32) {
+  var rng = random.new(seed), circuit = List<Step>()
+  (count, low_count) = (5, 2)
+
+  // Each Hadamard is on a qubit that the swap gates before it have left low.
+  var by_position = List.filled_by(count, qubit => qubit)
+  for _ in 0..rng.below(10) {
+    (a, b) = (rng.below(count), rng.below(count))
+    circuit.push(:swap_gate(by_position[a], by_position[b]))
+    by_position.swap(a, b)
+    circuit.push(:not_gate(rng.below(count)))
+    circuit.push(:scheduled(:hadamard(by_position[rng.below(low_count)])))
+  }
+
+  var register = Register.new(random_amplitudes(edit rng, count))
+  run_circuit(edit register, circuit, low_count)
+  expect register.pass_count == 0 and register.pending().is_identity()
 }
