@@ -15,6 +15,7 @@ None.
 9. A schedule never takes more reorderings than a plan of the same targets from the same layout.
 10. After a swap gate or a NOT gate, every item reads, bit for bit, as if the gate had been run on the whole array.
 11. A gate itself never touches the array, and takes no longer for a larger one, beyond its number of qubits.
+12. With swap and NOT gates anywhere in a circuit, the demo ends in the state that running every gate in order on a plain array gives. It schedules the operations on each side of such a gate separately, and neither brings the gate's qubits low nor makes a pass for it.
 
 ## Other rules
 - An index has from 0 to 56 bits, so an array of one item is accepted and an empty one isn't.

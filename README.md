@@ -90,7 +90,7 @@ A register's gates are easy to confuse with its `swap` and `flip`. A gate change
 
 A gate does change `layout`, which is how the same array comes to mean another state. A NOT gate flips its qubit there, or unflips it, so read the array with `value_of`. To have the array in the first order, call `restore`, which takes at most two passes however many gates you ran. With 14 of 28 qubits low, a Fourier transform and its closing swap gates take 1 pass before that.
 
-Run gates before you plan or schedule from `register.layout`, or after the last stage. A schedule doesn't know of these gates, and may move an operation past one, which gives a wrong state. So for a gate in the middle of a circuit, schedule the operations on each side of it separately.
+Keep to one rule: **schedule the operations on each side of a swap or NOT gate separately.** Run the stages before the gate, give the register the gate, and then schedule the rest from `register.layout`. A schedule doesn't know of these gates, and may move an operation past one, which gives a wrong state with no warning. The demo's `run_circuit` follows the rule for you, and takes these gates anywhere in a circuit.
 
 If you do run a gate between stages, moving to the next stage's layout doesn't undo it, but may take up to two passes. Until that move, it's `register.layout` that describes the array, and not the stage's.
 
@@ -179,7 +179,7 @@ The lemmas are in proofs/. To read a file without its proofs, run `stet doc FILE
 - That a schedule has exactly the stages and layouts that its rules give, which is compared with a plain version, and the pass counts above. A schedule doesn't always have the fewest reorderings that any order could.
 - That scheduling is fast however many stages there are, which test/long_circuits.stet tries on two million operations.
 - That gates stay fast on a large array, and that a Fourier transform with its swap gates takes one pass. test/large_gates.stet tries both on 28 qubits.
-- That the demo's gates are right on flipped qubits, and give the same amplitudes in a schedule's order.
+- That the demo ends in the state that running its circuit in order on a plain array gives, with flipped qubits, and with swap and NOT gates anywhere. It makes no pass for those gates.
 - Which error a refusal gives.
 - The built program, on real threads. test/large.stet checks every value of a 256 MB array, and test/many.stet those of 10,000 small ones.
 

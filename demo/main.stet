@@ -9,6 +9,10 @@ data Complex { re: F64, im: F64 }
 
 type Gate = hadamard(Int) | controlled_not(Int, Int)
 
+// A step of a circuit. The register runs swap gates and NOT gates itself, wherever their qubits
+// are.
+type Step = scheduled(Gate) | swap_gate(Int, Int) | not_gate(Int)
+
 fn Gate.operation(self) -> Operation {
   match self {
     :hadamard(qubit) => Operation { targets: [qubit] }
@@ -53,21 +57,48 @@ fn run_stage(
   })
 }
 
+// Schedules some gates from the register's layout, and runs them. `first` is the first one's number
+// in the circuit.
+fn run_scheduled(edit register: Register<Complex>, gates: [Gate], first: Int, low_count: Size) {
+  for stage in indexbits.schedule(register.layout, gates.map(Gate.operation), low_count) {
+    numbers = stage.operations.map(number => first + number)
+    low = List.filled_by(min(low_count, stage.layout.bit_count()), at => stage.layout.bit_at(at))
+    Console.print("gates {numbers} run with qubits {low} low")
+    register.move_to(stage.layout)
+    run_stage(edit register, gates, stage, low_count)
+  }
+}
+
+// A schedule doesn't know of the register's gates, and could move another gate past one. So those
+// on each side of one are scheduled separately.
+fn run_circuit(edit register: Register<Complex>, circuit: [Step], low_count: Size) {
+  var waiting = List<Gate>()
+  for number, step in circuit {
+    if step is not :scheduled(_) {
+      run_scheduled(edit register, waiting, number - waiting.size, low_count)
+      waiting.clear()
+    }
+
+    match step {
+      :scheduled(gate) => waiting.push(gate)
+      :swap_gate(a, b) => register.swap_gate(a, b)
+      :not_gate(qubit) => register.not_gate(qubit)
+    }
+  }
+
+  run_scheduled(edit register, waiting, circuit.size - waiting.size, low_count)
+}
+
 fn main() {
-  var gates: List<Gate> = [:hadamard(0)]
-  for qubit in 1..qubit_count { gates.push(:controlled_not(qubit - 1, qubit)) }
+  var circuit: List<Step> = [:scheduled(:hadamard(0))]
+  for qubit in 1..qubit_count { circuit.push(:scheduled(:controlled_not(qubit - 1, qubit))) }
 
   var amplitudes = List.filled(1 << qubit_count, Complex { re: 0.0, im: 0.0 })
   amplitudes[0].re = 1.0
   var register = Register.new(amplitudes)
 
   // Each stage after the first begins with a gate whose control is high.
-  for stage in indexbits.schedule(register.layout, gates.map(Gate.operation), low_qubit_count) {
-    low = List.filled_by(low_qubit_count, position => stage.layout.bit_at(position))
-    Console.print("gates {stage.operations} run with qubits {low} low")
-    register.move_to(stage.layout)
-    run_stage(edit register, gates, stage, low_qubit_count)
-  }
+  run_circuit(edit register, circuit, low_qubit_count)
 
   register.restore()
   for index, amplitude in register.items() {

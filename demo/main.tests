@@ -93,33 +93,6 @@ test "a register's own gates can come before and after a schedule" {
   expect register.items()[0b101].re == 1.0
 }
 
-type Step = scheduled(Gate) | swap_gate(Int, Int) | not_gate(Int)
-
-// The demo has no way to run a register's gates, so this does what its users do. It schedules the
-// others together, and gives the register each gate once those before it have run.
-fn run_circuit(edit register: Register<Complex>, circuit: [Step], low_count: Size) {
-  var gates = List<Gate>(), waiting = List<(Int, Step)>()
-  for step in circuit {
-    if step is :scheduled(gate) { gates.push(gate) } else { waiting.push((gates.size, step)) }
-  }
-
-  var stages = indexbits.schedule(register.layout, gates.map(Gate.operation), low_count)
-  var done = List<Int>()
-  loop {
-    while waiting.first() is some((count, step)) and count.all_below(number => done.has(number)) {
-      if step is :swap_gate(a, b) { register.swap_gate(a, b) }
-      if step is :not_gate(qubit) { register.not_gate(qubit) }
-      _ = waiting.remove(0)
-    }
-
-    if stages.is_empty() { return }
-    stage = stages.remove(0)
-    register.move_to(stage.layout)
-    run_stage(edit register, gates, stage, low_count)
-    done.extend(stage.operations)
-  }
-}
-
 fn register_of(reals: [Int]) -> Register<Complex> {
   Register.new(reals.map(re => Complex { re: F64(re), im: 0.0 }))
 }
@@ -219,4 +192,12 @@ test "swap and NOT gates bring no qubit low, and make no pass" (seed: u32) {
   var register = Register.new(random_amplitudes(edit rng, count))
   run_circuit(edit register, circuit, low_count)
   expect register.pass_count == 0 and register.pending().is_identity()
+}
+
+test "the demo numbers the gates that it prints by their place in the circuit" {
+  var stdout = FakeStdout.new(), register = register_of([1, 0, 0, 0])
+  circuit: List<Step> = [:scheduled(:hadamard(1)), :not_gate(0), :scheduled(:hadamard(0))]
+  with Console = edit stdout { run_circuit(edit register, circuit, low_count: 1) }
+  expect stdout.out.utf8_lossy()
+    == "gates [0] run with qubits [1] low\ngates [2] run with qubits [0] low\n"
 }
