@@ -201,3 +201,12 @@ test "the demo numbers the gates that it prints by their place in the circuit" {
   expect stdout.out.utf8_lossy()
     == "gates [0] run with qubits [1] low\ngates [2] run with qubits [0] low\n"
 }
+
+test "a stage reads the array rightly after a NOT gate" {
+  var register = register_of([1, 0])
+  stage = ScheduledStage { operations: [0], layout: register.layout }
+  register.move_to(stage.layout)
+  register.not_gate(0)
+  run_stage(edit register, [:hadamard(0)], stage, low_count: 1)
+  expect_state(edit register, [1, -1], hadamard_count: 1)
+}
