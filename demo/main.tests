@@ -210,3 +210,31 @@ test "a stage reads the array rightly after a NOT gate" {
   run_stage(edit register, [:hadamard(0)], stage, low_count: 1)
   expect_state(edit register, [1, -1], hadamard_count: 1)
 }
+
+test "a stage reads the array rightly whatever the register was given since its move" (seed: u32) {
+  var rng = random.new(seed)
+  (count, low_count) = (4, 1 + rng.below(4))
+  var expected = random_amplitudes(edit rng, count)
+  var register = Register.new(expected)
+  gate = random_gate(edit rng, count)
+  stage = indexbits.schedule(register.layout, [gate.operation()], low_count)[0]
+  register.move_to(stage.layout)
+  for _ in 0..rng.below(4) {
+    (a, b) = (rng.below(count), rng.below(count))
+    match rng.below(4) {
+      0 => {
+        register.swap_gate(a, b)
+        expected = Step.swap_gate(a, b).run_plainly(expected)
+      }
+      1 => {
+        register.not_gate(a)
+        expected = Step.not_gate(a).run_plainly(expected)
+      }
+      2 => register.swap(a, b)
+      else => register.flip(a)
+    }
+  }
+
+  run_stage(edit register, [gate], stage, low_count)
+  expect_amplitudes(edit register, gate.run_plainly(expected))
+}
