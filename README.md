@@ -24,9 +24,12 @@ fn main() {
   operations: List<List<Int>> = [[0, 1], [2], [0, 2]]
   for stage in indexbits.plan(register.layout, operations, low_count: 2) {
     register.move_to(stage.layout)
+
+    // Read the array by the register's layout. A stage's is out of date after a swap or NOT gate.
+    layout = register.layout
     edit items = register.items()
     for qubits in operations[stage.start..stage.end] {
-      positions = qubits.map(qubit => stage.layout.position_of(qubit))
+      positions = qubits.map(qubit => layout.position_of(qubit))
       Console.print("run {qubits} on bits {positions} of {items.size} items")
     }
   }
@@ -37,14 +40,15 @@ fn main() {
   for stage in indexbits.schedule(register.layout, nots, low_count: 1) {
     Console.print("{stage.operations}")  // [1], and then [0]
     register.move_to(stage.layout)
+    layout = register.layout
     edit items = register.items()
     for number in stage.operations {
       (target, control) = (nots[number].targets[0], nots[number].controls[0])
       for index in 0..items.size {
         // The layout knows a qubit's value, even if that qubit is high or flipped.
-        if stage.layout.value_of(control, index) == 0 { continue }
-        if stage.layout.value_of(target, index) == 0 {
-          items.swap(index, index ^ (1 << stage.layout.position_of(target)))
+        if layout.value_of(control, index) == 0 { continue }
+        if layout.value_of(target, index) == 0 {
+          items.swap(index, index ^ (1 << layout.position_of(target)))
         }
       }
     }
@@ -92,7 +96,7 @@ A gate does change `layout`, which is how the same array comes to mean another s
 
 Keep to one rule: **schedule the operations on each side of a swap or NOT gate separately.** Run the stages before the gate, give the register the gate, and then schedule the rest from `register.layout`. A schedule doesn't know of these gates, and may move an operation past one, which gives a wrong state with no warning. The demo's `run_circuit` follows the rule for you, and takes these gates anywhere in a circuit.
 
-If you do run a gate between stages, moving to the next stage's layout doesn't undo it, but may take up to two passes. Until that move, it's `register.layout` that describes the array, and not the stage's.
+A stage's layout is only for moving to. Read the array by `register.layout`, taken each time that you call `items()`, since a gate changes it and leaves the stage's as it was. Moving to a layout from before a gate doesn't undo the gate, but may take up to two passes.
 
 A gate fails with `no_such_bit(qubit)` for the first of its qubits that doesn't exist.
 
@@ -180,6 +184,7 @@ The lemmas are in proofs/. To read a file without its proofs, run `stet doc FILE
 - That scheduling is fast however many stages there are, which test/long_circuits.stet tries on two million operations.
 - That gates stay fast on a large array, and that a Fourier transform with its swap gates takes one pass. test/large_gates.stet tries both on 28 qubits.
 - That the demo ends in the state that running its circuit in order on a plain array gives, with flipped qubits, and with swap and NOT gates anywhere. It makes no pass for those gates.
+- That the demo and the example above read the array rightly after a gate. test/readme.sh runs the example.
 - Which error a refusal gives.
 - The built program, on real threads. test/large.stet checks every value of a 256 MB array, and test/many.stet those of 10,000 small ones.
 

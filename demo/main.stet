@@ -45,15 +45,24 @@ fn Gate.run(self, layout: Mapping, start: Int, edit block: [Complex]) {
   }
 }
 
-// Runs the gates of a stage that the register has moved to.
+// Runs the gates of a stage that the register has moved to. It reads the array by the register's
+// layout, since a swap gate or a NOT gate makes the stage's out of date.
 fn run_stage(
   edit register: Register<Complex>,
   gates: [Gate],
   stage: ScheduledStage,
   low_count: Size,
 ) {
-  register.items().parallel_chunks(1 << low_count, (start, edit block) => {
-    for number in stage.operations { gates[number].run(stage.layout, start, edit block) }
+  layout = register.layout
+
+  // A block has to hold every target, even one that a swap gate has taken high.
+  var block_bits = low_count
+  for qubit in stage.operations.flat_map(number => gates[number].operation().targets) {
+    block_bits = max(block_bits, layout.position_of(qubit) + 1)
+  }
+
+  register.items().parallel_chunks(1 << block_bits, (start, edit block) => {
+    for number in stage.operations { gates[number].run(layout, start, edit block) }
   })
 }
 
