@@ -23,6 +23,13 @@ test "a reversal is divided, though its tiles reach across the whole array" {
   expect divisions_of(Mapping.of(List.filled_by(30, bit => 29 - bit))) == 2
 }
 
+test "a reversal with flips is shared among four cores" {
+  bits = List.filled_by(28, bit => bit)
+  flipped: List<Int> =
+    each(bits[..14], [2, 4, 5, 6, 9, 15, 16, 17, 23], bits.filter(bit => bit % 2 == 0), bits[14..])
+  for pass in Mapping.of(bits.reversed(), flipped).passes() { expect divisions_of(pass) >= 2 }
+}
+
 test "any swaps of low bits with high ones are shared among the cores" (seed: u32) {
   var rng = random.new(seed), pass = Mapping.identity(28)
   var highs = List.filled_by(14, bit => 14 + bit)

@@ -23,6 +23,8 @@ fn cases(qubits: Qubits) -> List<(Text, Mapping)> {
     ("bring eight low, with the highest", six_swaps.then_swap(2, top).then_swap(5, top - 9)),
     ("flip every bit", Mapping.of(bits, flipped: bits)),
     ("reverse the bits", Mapping.of(bits.reversed())),
+    ("flip the low half", Mapping.of(bits, flipped: bits[..qubits / 2])),
+    ("reverse, and flip the low half", Mapping.of(bits.reversed(), flipped: bits[..qubits / 2])),
     ("rotate the bits by one", Mapping.of(bits.map(bit => (bit + 1) % qubits))),
   ]
 }
