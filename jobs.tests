@@ -1,5 +1,5 @@
 import random
-import ./tests/plain { random_request }
+import ./tests/plain { random_request, random_swaps_and_flips }
 
 fn divisions_of(pass: Mapping) -> Int {
   Job.whole(pass, pass.working_tile(default_tile_bits), default_tile_bits).divisions(pass, 6)
@@ -39,6 +39,29 @@ test "any swaps of low bits with high ones are shared among the cores" (seed: u3
   }
 
   expect divisions_of(pass) >= 2
+}
+
+// The most time that a mapping could take on four cores, if a pass takes 4 on one.
+fn time_of(mapping: Mapping) -> Int {
+  mapping.passes().sum(pass => 4 >> min(divisions_of(pass), 2))
+}
+
+type LargeBitCount = Int where 24 <= it <= max_bits
+
+test "separate swaps and flips take no longer together than one after the other" (
+  bit_count: LargeBitCount,
+  seed: u32,
+) {
+  var rng = random.new(seed)
+  request = random_swaps_and_flips(edit rng, bit_count)
+  swaps = Mapping.of(request.positions)
+  flips = Mapping.of(List.filled_by(bit_count, bit => bit), request.flipped)
+  both = request.mapping()
+  expect time_of(both) <= time_of(swaps) + time_of(flips)
+
+  // A second pass can only be faster if one pass would leave some cores idle.
+  expect both.passes().size <= 1 or divisions_of(both) < 2
+  expect swaps.passes().size <= 1 and flips.passes().size <= 1
 }
 
 test "a small array is one job" { expect divisions_of(Mapping.identity(18).then_flip(0)) == 0 }

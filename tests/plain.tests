@@ -34,6 +34,24 @@ pub fn random_request(edit rng: random.Rng, bit_count: Size) -> Request {
   Request { positions, flipped }
 }
 
+// Returns separate swaps, with any share of the bits flipped. They often pair the lowest bits with
+// the highest, since those are the hardest to share among the cores.
+pub fn random_swaps_and_flips(edit rng: random.Rng, bit_count: Size) -> Request {
+  var positions = List.filled_by(bit_count, bit => bit)
+  ends = rng.below(min(bit_count / 2, 6) + 1)
+  var highs = copy positions[bit_count - ends..], middle = copy positions[ends..bit_count - ends]
+  rng.shuffle(edit highs)
+  rng.shuffle(edit middle)
+  for low, high in highs { positions.swap(low, high) }
+  pairs = middle.size / 2
+  for pair in 0..max(rng.below(pairs + 1), rng.below(2) * pairs) {
+    positions.swap(middle[2 * pair], middle[2 * pair + 1])
+  }
+
+  flips_in_four = 1 + rng.below(3)
+  Request { positions, flipped: positions.filter(_ => rng.below(4) < flips_in_four) }
+}
+
 // Sends each bit of a cycle to the position of the next one.
 pub fn around_cycles(bit_count: Size, cycles: [List<Int>], flipped: [Int]) -> Request {
   var positions = List.filled_by(bit_count, bit => bit)
