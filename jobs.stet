@@ -69,6 +69,15 @@ type Division {
   start_steps: [Bits; max_held_bits + 1],
 }
 
+// What one core is left with when a job is divided.
+type Share {
+  // The fewest times that any of its turns was divided.
+  divisions: Size,
+
+  // The items that it has to move, in all of its turns.
+  items: F64,
+}
+
 fn Job.whole(pass: Mapping, tile_mask: Bits, tile_bits: TileBits) -> Job {
   proved require pass.keeps_together(tile_mask)
   claim result.is_sound(pass) and result.tile_mask == tile_mask
@@ -252,22 +261,58 @@ fn Job.parts(self, pass: Mapping, division: Division) -> List<Job> {
 // Returns how many times, up to a limit, a job is sure to be divided.
 fn Job.divisions(self, pass: Mapping, limit: Size) -> Size {
   proved require @is_sound(pass)
-  claim result <= limit
-  claim never panics except ["deep recursion"]
+
+  @share(pass, limit).divisions
+}
+
+// Follows one core through a job's turns and divisions, until it has been divided `limit` times.
+fn Job.share(self, pass: Mapping, limit: Size) -> Share {
+  proved require @is_sound(pass)
+  claim result.divisions <= limit
+  claim never panics
   claim terminates
-  decreases @slice_bits
 
-  var fewest = limit
-  for turn in @turns(pass) {
-    if fewest == 0 { break }
-    parts = turn.parts(pass, turn.division(pass) else return 0)
-    gained = parts.size - 1
+  var share = Share { divisions: limit, items: 0.0 }, jobs: List<(Job, Size)> = [(self, 0)]
 
-    // allow(deep-input): each call halves the slices.
-    fewest = gained + parts[0].divisions(pass, fewest - gained)
+  // Each round halves the slices, until no job is left to divide.
+  for _ in 0..=@slice_bits {
+    invariant share.divisions <= limit
+      and every entry in jobs { entry.0.is_sound(pass) and entry.1 <= limit }
+
+    var smaller = List<(Job, Size)>()
+    for (job, divisions) in jobs {
+      invariant share.divisions <= limit
+        and every entry in smaller { entry.0.is_sound(pass) and entry.1 <= limit }
+
+      if divisions == limit {
+        share.add(job, divisions)
+        continue
+      }
+
+      for turn in job.turns(pass) {
+        invariant share.divisions <= limit
+          and every entry in smaller { entry.0.is_sound(pass) and entry.1 <= limit }
+
+        if turn.division(pass) is some(division) {
+          parts = turn.parts(pass, division)
+          smaller.push((parts[0], divisions + parts.size - 1))
+        } else {
+          share.add(turn, divisions)
+        }
+      }
+    }
+
+    jobs = smaller
   }
 
-  fewest
+  share
+}
+
+fn Share.add(edit self, job: Job, divisions: Size) {
+  @divisions = min(@divisions, divisions)
+  if job.tiles is some(tiles) {
+    @items += (2.0).powi(tiles.steps.size + job.tile_mask.count_ones())
+  }
 }
 
 // Returns the slice that an index is in.

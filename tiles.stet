@@ -57,7 +57,7 @@ fn Tiling.new(pass: Mapping, tile_bits: TileBits) -> Tiling {
 // while the tile is well under its limit.
 fn Mapping.working_tile(self, tile_bits: TileBits) -> Bits {
   claim @keeps_together(result) and result.count_ones() <= tile_bits
-  claim never panics except ["deep recursion"]
+  claim never panics
 
   needed_row_bits = tile_bits / 3
   wanted_row_bits = max(needed_row_bits, tile_bits / 2 - 1)
