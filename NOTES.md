@@ -1,7 +1,7 @@
 # Notes
 
 ## Open questions about the spec
-None.
+- Swaps with flips may only take two passes where that's faster, but on how many cores? A package can't ask how many there are, so it chooses for four. A reversal with its low half flipped then takes 2.3 times as long as one pass would on one core, and 1.3 times on two. That's still no longer than its swaps and its flips one after the other.
 
 ## Rules that must always hold
 1. Every value lands, bit for bit, at the index that the requested mapping gives.
@@ -16,11 +16,14 @@ None.
 10. After a swap gate or a NOT gate, every item reads, bit for bit, as if the gate had been run on the whole array.
 11. A gate itself never touches the array, and takes no longer for a larger one, beyond its number of qubits.
 12. With swap and NOT gates anywhere in a circuit, the demo ends in the state that running every gate in order on a plain array gives. It schedules the operations on each side of such a gate separately, and neither brings the gate's qubits low nor makes a pass for it.
+13. With the default tiles, separate swaps and flips take about as long together as one after the other, or less. They only take two passes where that's faster on four cores.
+14. Separate swaps alone, flips alone, and each stage of a plan or a schedule take one pass. The passes that are listed and counted are those that are made.
 
 ## Other rules
 - An index has from 0 to 56 bits, so an array of one item is accepted and an empty one isn't.
 - A bit that's listed twice in `flipped` is refused, since it could mean one flip or two.
 - `Mapping.of`, `permute`, `plan`, `schedule` and a register's requests and gates fail on bad input. A Mapping's own methods panic on a bit, an index or a second mapping that doesn't fit, as indexing a list does. A `tile_bits`, `low_count` or bit count that's outside its type panics in the caller.
+- Separate swaps with flips take two passes, the swaps and then the flips, if one pass would leave a core with over 1.5 times the items that the swaps alone would. That's only with the default tiles, on 2^21 items or more. Flips that are still pending when a register moves to a stage count as combined with its swaps.
 - A flip stays with its qubit as that moves. A plan or a schedule keeps earlier flips and makes none, and `restore` undoes flips as well as moves.
 - Gates name qubits, and not positions. In the layout, a swap gate's qubits take each other's position and flip, and a NOT gate's qubit is flipped or unflipped where it is. Neither `restore` nor `move_to` undoes a gate.
 - A gate leaves `pending()` as it was, so requests that cancel out cause no pass even with gates between them.

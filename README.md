@@ -110,22 +110,26 @@ With 14 of 28 qubits low, a Fourier transform takes 1 pass where a plan takes 23
 A schedule fails with `no_such_bit(qubit)` for a target or control that doesn't exist, and with `too_many_qubits(number)` for an operation that has more targets than there are low positions.
 
 ## Speed
-Any reordering takes one or two passes. Separate swaps and flips, however many, take one, and so does each stage of a plan or a schedule. A pass works on tiles of up to 2^14 items, and usually 2^11 or 2^12, with one buffer of about that size for each core. For another cache or item size, pass `tile_bits`, from 2 to 56, to `permute` or `Register.new`. A tile that's as large as the array doubles the memory used.
+Any reordering takes one or two passes. Separate swaps take one, however many there are, and so do flips, and each stage of a plan or a schedule. A pass works on tiles of up to 2^14 items, and usually 2^11 or 2^12, with one buffer of about that size for each core. For another cache or item size, pass `tile_bits`, from 2 to 56, to `permute` or `Register.new`. A tile that's as large as the array doubles the memory used.
 
-These are for 2^30 complex doubles (16 GB) on four cores of a shared AMD EPYC, where the program used about 4 MB beyond the array. To time your own machine, run `stet build bench/main.stet -o tmp/bench && tmp/bench 30`.
+These are for 2^30 complex doubles (16 GB) on four cores of a shared AMD EPYC, where the program used about 4 MB beyond the array, and of a shared Intel Xeon. To time your own machine, run `stet build bench/main.stet -o tmp/bench && tmp/bench 30`.
 
-| Reordering | Passes | Seconds |
-|-|-:|-:|
-| A plain loop over the array on one core, for comparison | 1 | 0.79 |
-| Swap the lowest bit and the highest | 1 | 0.29 |
-| Bring six bits low | 1 | 0.37 |
-| Bring eight bits low, including three of the top four | 1 | 0.39 |
-| Reverse the bits | 1 | 0.51 |
-| Rotate the bits by one | 2 | 1.1 |
+| Reordering | Passes | Seconds on the EPYC | On the Xeon |
+|-|-:|-:|-:|
+| A plain loop over the array on one core, for comparison | 1 | 0.79 | 1.9 |
+| Swap the lowest bit and the highest | 1 | 0.29 | 0.75 |
+| Bring six bits low | 1 | 0.37 | 1.3 |
+| Bring eight bits low, including three of the top four | 1 | 0.39 | 1.9 |
+| Reverse the bits | 1 | 0.51 | 2.7 |
+| Flip the low half of the bits | 1 | | 0.70 |
+| Reverse the bits, and flip the low half | 2 | | 3.4 |
+| Rotate the bits by one | 2 | 1.1 | 5.5 |
 
-bench/simulation.stet times a simulator's whole run on 2^28 items. Its 251 passes take about 28 s there. Planning two million operations takes under 0.1 s, and a plan takes 144 bytes for each stage. On a shared Intel Xeon, scheduling as many takes about 0.3 s with 14 qubits low, and up to 1.5 s if each needs a stage of its own. A million swap and NOT gates on 28 qubits take about 0.15 s.
+bench/simulation.stet times a simulator's whole run on 2^28 items. Its 251 passes take about 28 s on the EPYC. Planning two million operations takes under 0.1 s, and a plan takes 144 bytes for each stage. On the Xeon, scheduling as many takes about 0.3 s with 14 qubits low, and up to 1.5 s if each needs a stage of its own. A million swap and NOT gates on 28 qubits take about 0.15 s.
 
-With the default tiles, separate swaps on a large array are shared among the cores, though a reversal only makes four jobs at a time. A pass that sends most of the top bits around longer cycles, or swaps them and flips one of each pair, may get fewer cores, or just one.
+With the default tiles, separate swaps on a large array are shared among the cores, though a reversal only makes four jobs at a time. A pass that sends most of the top bits around longer cycles may get fewer cores, or just one.
+
+With the default tiles, separate swaps with any flips take about as long as the swaps and the flips one after the other, or less. They usually take one pass. But swapping the top bits and flipping one of a pair can leave cores idle, and then the flips get a second pass. That choice is made for four cores, however many you have. With other tiles they always take one pass, which may get just one core.
 
 ## What's proved
 **Mappings**
@@ -136,7 +140,7 @@ With the default tiles, separate swaps on a large array are shared among the cor
 
 **Moving the array**
 - `permute` puts every value, unchanged, at its destination, for any mapping and any `tile_bits`. That includes how the work is divided into jobs for the cores.
-- It makes at most two passes, and none if the mapping moves nothing.
+- It makes at most two passes, and none if the mapping moves nothing. It makes as many as `passes` lists, and returns that number.
 - A tile has at most 2^`tile_bits` items. That's proved of the code that chooses the tiles, but not that `permute` and a register hand it your `tile_bits`.
 - It refuses an array only if its size is wrong, and then leaves it as it was.
 
@@ -179,6 +183,7 @@ The lemmas are in proofs/. To read a file without its proofs, run `stet doc FILE
 - That a pass takes only a few tiles of extra memory for each core. tiles.tests adds up the buffer and the tables of random passes, and test/memory.stet measures the real peak beside a 256 MB array of single bytes.
 - That a pass fits in 512 KB of stack, which test/stack.sh tries on up to 2^28 single bytes. Large items need more, and ones of 64 KB don't fit in that. A Stet program has 64 MB, and a library that's called from another language has 1 MB.
 - That tiles have long rows, and that separate swaps, such as a stage's, take one pass and are shared among the cores.
+- That separate swaps and flips take about as long together as one after the other. jobs.tests compares how their passes are divided, and slow/flips.stet times them. The gate doesn't run that, so run it after you change how passes are chosen or divided.
 - That a plan has the fewest reorderings, which is compared with trying every choice. Whole plans, including how ties are broken, are compared with a plain version.
 - That a schedule has exactly the stages and layouts that its rules give, which is compared with a plain version, and the pass counts above. A schedule doesn't always have the fewest reorderings that any order could.
 - That scheduling is fast however many stages there are, which test/long_circuits.stet tries on two million operations.
@@ -186,6 +191,6 @@ The lemmas are in proofs/. To read a file without its proofs, run `stet doc FILE
 - That the demo ends in the state that running its circuit in order on a plain array gives, with flipped qubits, and with swap and NOT gates anywhere. It makes no pass for those gates.
 - That the demo and the example above read the array rightly after a gate. test/readme.sh runs the example.
 - Which error a refusal gives.
-- The built program, on real threads. test/large.stet checks every value of a 256 MB array, and test/many.stet those of 10,000 small ones.
+- The built program, on real threads. test/large.stet checks every value of a 256 MB array, test/large_flips.stet those of a reversal with flips on 28 qubits, and test/many.stet those of 10,000 small ones.
 
 No rule depends on a check at run time.

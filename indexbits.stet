@@ -49,6 +49,7 @@ pub fn permute<T: Plain>(
   claim fails == (items.size != 1 << mapping.bit_count())
   claim if fails or mapping.is_identity() { run_pass never called }
   claim run_pass.calls.size <= 2
+  claim if succeeds { run_pass.calls.size == result }
   claim if fails or mapping.is_identity() { identical(items, old items) }
   claim if succeeds { result == mapping.passes(tile_bits).size }
   claim if succeeds { mapping.reorders(old items, items) }

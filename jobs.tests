@@ -67,9 +67,8 @@ test "separate swaps and flips take no longer together than one after the other"
 test "a core's share counts its items in every turn" {
   bits = List.filled_by(28, bit => bit)
   (flipped, sixteenths) = each((bits[..0], 4), (bits[6..7], 7), (bits[..14], 16))
-  pass = Mapping.of(bits.reversed(), flipped)
-  share = Job.whole(pass, pass.working_tile(default_tile_bits), default_tile_bits).share(pass, 2)
-  expect share.items == F64(sixteenths << 24)
+  expect Mapping.of(bits.reversed(), flipped).core_share(default_tile_bits).items
+    == F64(sixteenths << 24)
 }
 
 test "a small array is one job" { expect divisions_of(Mapping.identity(18).then_flip(0)) == 0 }

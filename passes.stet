@@ -17,6 +17,9 @@ type Bits = Int where 0 <= it < 1 << (max_bits + max_held_bits)
 // That's 256 KB of complex doubles, so a tile and its buffer fit in a level 2 cache.
 pub const default_tile_bits = 14
 
+// A smaller array is so quick to reorder that sharing it better doesn't pay for a second pass.
+const min_bits_to_flip_apart = 21
+
 // Returns the mappings that `permute` would make a pass over the array for, in order.
 pub fn Mapping.passes(self, tile_bits: TileBits = default_tile_bits) -> List<Mapping> {
   claim result.is_empty() == @is_identity()
@@ -28,14 +31,41 @@ pub fn Mapping.passes(self, tile_bits: TileBits = default_tile_bits) -> List<Map
   claim terminates
 
   if @is_identity() { return [] }
-  if @fits_one_pass(tile_bits) { return [self] }
+  first = if not @fits_one_pass(tile_bits) {
+    // Turning a cycle by one step is the same as reflecting it twice, about two neighboring axes. A
+    // reflection only swaps bits in pairs, so it always fits.
+    @reflect_cycles()
+  } else if @should_flip_apart(tile_bits) {
+    @without_flips()
+  } else {
+    return [self]
+  }
 
-  // Turning a cycle by one step is the same as reflecting it twice, about two neighboring axes. A
-  // reflection only swaps bits in pairs, so it always fits.
-  reflection = @reflect_cycles()
-  proof the_rest_leads_there(reflection, self)
-  [reflection, reflection.inverse().then(self)]
+  proof the_rest_leads_there(first, self)
+  [first, first.inverse().then(self)]
 }
+
+// Whether separate swaps are faster with their flips in a second pass. A swap that flips one of its
+// two bits keeps no parity to divide the jobs by, so near the top it can leave cores idle.
+//
+// A pass of flips takes about half as long as one of swaps. That was timed for the default tiles,
+// and doesn't hold for larger ones.
+fn Mapping.should_flip_apart(self, tile_bits: TileBits) -> Bool {
+  if tile_bits != default_tile_bits or @bit_count() < min_bits_to_flip_apart { return false }
+  are_separate_swaps = @positions == @sources and @positions != unmoved
+  if not are_separate_swaps or @flips == 0 { return false }
+  together = @core_share(tile_bits)
+  together.divisions < wanted_divisions
+    and together.items > 1.5 * @without_flips().core_share(tile_bits).items
+}
+
+// Returns one core's share of a pass. It assumes four, since a package can't ask how many there
+// are.
+fn Mapping.core_share(self, tile_bits: TileBits) -> Share {
+  Job.whole(self, @working_tile(tile_bits), tile_bits).share(self, wanted_divisions)
+}
+
+fn Mapping.without_flips(self) -> Mapping { Mapping { ..self, flips: 0 } }
 
 // Whether a tile would have long enough rows, and enough items, for one pass to beat two.
 fn Mapping.fits_one_pass(self, tile_bits: TileBits) -> Bool {

@@ -5,9 +5,29 @@ fn rotation(bit_count: BitCount) -> Mapping {
   Mapping.of(List.filled_by(bit_count, bit => (bit + 1) % bit_count))
 }
 
-test "any number of separate swaps, with any flips, take one pass" {
+test "any number of separate swaps, with flips that leave no core idle, take one pass" {
   reversal = Mapping.of(List.filled_by(30, bit => 29 - bit), flipped: [0, 7, 29])
   expect reversal.passes(each(2..=max_bits)) == [reversal]
+}
+
+test "a reversal and its flips take one pass each, alone or together" {
+  bits = List.filled_by(28, bit => bit)
+  (reversal, flips) = (Mapping.of(bits.reversed()), Mapping.of(bits, flipped: bits[..14]))
+  expect reversal.passes() == [reversal] and flips.passes() == [flips]
+  expect reversal.then(flips).passes() == [reversal, flips]
+}
+
+test "flips get no pass of their own on a small array, or with other tiles" {
+  (bit_count, tile_bits) = each((each(2..=20), default_tile_bits), (28, each(2, 13, 15, max_bits)))
+  bits = List.filled_by(bit_count, bit => bit)
+  mapping = Mapping.of(bits.reversed(), flipped: bits[..bit_count / 2])
+  expect mapping.passes(tile_bits) == [mapping]
+}
+
+test "flips get no pass of their own beside a longer cycle" {
+  bits = List.filled_by(28, bit => bit)
+  mapping = Mapping.of(bits.reversed(), flipped: bits[..14]).then_swap(12, 13)
+  expect mapping.passes() == [mapping]
 }
 
 test "a long cycle takes one pass if a tile can hold it, or doesn't need it" {
