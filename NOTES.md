@@ -4,7 +4,7 @@
 - Swaps with flips may only take two passes where that's faster, but on how many cores? A package can't ask how many there are, so it chooses for four. A reversal with its low half flipped then takes 2.3 times as long as one pass would on one core, and 1.3 times on two. That's still no longer than its swaps and its flips one after the other.
 
 ## Rules that must always hold
-1. Every value lands, bit for bit, at the index that the requested mapping gives.
+1. A reordering that returns has put every value, bit for bit, at the index that the requested mapping gives. If a pass is stopped for any reason, including a cancel or a lack of memory or stack, values may be lost, and the array has to be loaded again.
 2. Several requests that are combined give the same array as making them one at a time.
 3. Requests that cancel out cause no pass over the array.
 4. Any reordering takes at most two passes, in place, with only a few tiles of extra memory for each core. Tiles under 4 KB count as 4 KB. A thread's stack doesn't count, so long as the README gives its size.

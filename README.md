@@ -64,6 +64,8 @@ fn main() {
 
 The items can be of any plain type, such as your own record of two F64s. demo/main.stet is a tiny simulator to start from: `stet build demo/main.stet -o tmp/demo && tmp/demo`.
 
+**If a pass is stopped for any reason, including a cancel or a lack of memory or stack, values may be lost, and the array has to be loaded again.** That goes for `permute`, and for a register's `items`, `into_items` and `flush`. Only a reordering that returns has put every value at its index.
+
 | Call | What it does |
 |-|-|
 | `Mapping.of(positions, flipped)` | Moves bit `b` to `positions[b]`, and inverts the bits in `flipped`, numbered as before the move. |
@@ -172,7 +174,7 @@ With the default tiles, separate swaps with any flips take about as long as the 
 - `permute`, `flush`, `plan` and `schedule` always end.
 
 ### Where the proofs stop
-- They don't cover running out of memory or stack, either of which loses the array if it happens during a pass. Dividing a pass into jobs is a recursion, which is proved to go at most a dozen calls deep for each bit of the index.
+- They don't cover a call that's canceled, or that runs out of memory or stack. Dividing a pass into jobs is a recursion, which is proved to go at most a dozen calls deep for each bit of the index.
 - Generic code is proved for the item types that this project uses: Int, u8, and records of two u64s or two F64s. The gates are proved for Int and u8. If a claim of yours relies on these, your own release proves them for your type, which takes a few minutes the first time. slow/users_claim.sh tries that with two more types. The gate doesn't run it, so run it after you change or prune a proof.
 - Stet has no way to tell one NaN from another, so "unchanged" only says that a NaN stays a NaN.
 - They take Stet's own library as given, including that jobs which run together act as they would one after the other.

@@ -40,7 +40,8 @@ Error is Shown {
 }
 
 // Moves the item at each index `i` to `mapping.destination(i)`, and returns the number of passes
-// that it made over the array.
+// that it made over the array. If a pass is stopped for any reason, values may be lost, and the
+// array has to be loaded again.
 pub fn permute<T: Plain>(
   edit items: [T],
   mapping: Mapping,
