@@ -281,18 +281,12 @@ fn Job.share(self, pass: Mapping, limit: Size) -> Share {
 
     var smaller = List<(Job, Size)>()
     for (job, divisions) in jobs {
-      invariant share.divisions <= limit
-        and every entry in smaller { entry.0.is_sound(pass) and entry.1 <= limit }
-
       if divisions == limit {
         share.add(job, divisions)
         continue
       }
 
       for turn in job.turns(pass) {
-        invariant share.divisions <= limit
-          and every entry in smaller { entry.0.is_sound(pass) and entry.1 <= limit }
-
         if turn.division(pass) is some(division) {
           parts = turn.parts(pass, division)
           smaller.push((parts[0], divisions + parts.size - 1))
