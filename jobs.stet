@@ -261,6 +261,9 @@ fn Job.parts(self, pass: Mapping, division: Division) -> List<Job> {
 // Returns how many times, up to a limit, a job is sure to be divided.
 fn Job.divisions(self, pass: Mapping, limit: Size) -> Size {
   proved require @is_sound(pass)
+  claim result <= limit
+  claim never panics
+  claim terminates
 
   @share(pass, limit).divisions
 }
