@@ -131,7 +131,7 @@ bench/simulation.stet times a simulator's whole run on 2^28 items. Its 251 passe
 
 With the default tiles, separate swaps on a large array are shared among the cores, though a reversal only makes four jobs at a time. A pass that sends most of the top bits around longer cycles may get fewer cores, or just one.
 
-With the default tiles, separate swaps with any flips take about as long as the swaps and the flips one after the other, or less. They usually take one pass. But swapping the top bits and flipping one of a pair can leave cores idle, and then the flips get a second pass. That choice is made for four cores, however many you have. With other tiles they always take one pass, which may get just one core.
+With the default tiles, separate swaps with any flips take about as long as the swaps and the flips one after the other, or less. They usually take one pass. But swapping the top bits and flipping one of a pair can leave cores idle, and then the flips get a second pass. That choice is made for four cores, however many you have. So a reversal with its low half flipped takes 2.3 times as long as one pass would on one core, and 1.3 times as long on two. With other tiles they always take one pass, which may get just one core.
 
 ## What's proved
 **Mappings**
