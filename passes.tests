@@ -17,6 +17,15 @@ test "a reversal and its flips take one pass each, alone or together" {
   expect reversal.then(flips).passes() == [reversal, flips]
 }
 
+test "flips get a pass of their own from 21 bits on" {
+  bits = List.filled_by(21, bit => bit)
+  expect Mapping.of(bits.reversed(), flipped: bits[..10]).passes()
+    == [Mapping.of(bits.reversed()), Mapping.of(bits, flipped: bits[11..])]
+
+  smaller = Mapping.of(bits[..20].reversed(), flipped: bits[..10])
+  expect smaller.passes() == [smaller]
+}
+
 test "flips get no pass of their own on a small array, or with other tiles" {
   (bit_count, tile_bits) = each((each(2..=20), default_tile_bits), (28, each(2, 13, 15, max_bits)))
   bits = List.filled_by(bit_count, bit => bit)

@@ -25,6 +25,12 @@ test "an item moves to its destination, and not from it" {
   expect items == [1, 5, 0, 4, 3, 7, 2, 6]
 }
 
+test "a slice is reordered, and the rest of its list stays put" {
+  var items = List.filled_by(12, index => index)
+  expect permute(edit items[3..=10], Mapping.of([1, 2, 0], flipped: [2])) == 1
+  expect items == [0, 1, 2, 7, 3, 8, 4, 9, 5, 10, 6, 11]
+}
+
 test "every mapping of up to four bits matches the plain version" {
   bit_count = each(0..=4)
   var unused = List.filled_by(bit_count, bit => bit), positions = List<Int>()

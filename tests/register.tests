@@ -28,6 +28,24 @@ test "requests that cancel out cause no pass" {
   expect register.pass_count == 1
 }
 
+test "a register's tile_bits changes its passes, and not its items" {
+  (tile_bits, passes) = each((3, 2), (indexbits.default_tile_bits, 1))
+  var register = Register.new(numbered(6), tile_bits)
+  register.request(Mapping.of([1, 2, 3, 4, 5, 0]))
+  expect register.items()[..6] == [0, 32, 1, 33, 2, 34]
+  expect register.pass_count == passes
+}
+
+test "what's pending starts from the last flush, and the layout from the first order" {
+  var register = Register.new(numbered(3))
+  register.swap(0, 1)
+  register.flush()
+  register.swap(1, 2)
+  register.flip(0)
+  expect register.pending() == Mapping.of([0, 2, 1], flipped: [0])
+  expect register.layout == Mapping.of([2, 0, 1], flipped: [1])
+}
+
 test "a change to an item follows it back to the first order" {
   var register = Register.new(numbered(2))
   register.swap(0, 1)

@@ -1,4 +1,4 @@
-import indexbits { Mapping, Operation, Register, plan, schedule }
+import indexbits { Mapping, Operation, Register, ScheduledStage, plan, schedule }
 import random
 import ./plain { random_request }
 
@@ -63,9 +63,8 @@ test "next uses are of targets, in the order that the schedule runs" {
 }
 
 test "a schedule keeps flips" {
-  expect schedule(Mapping.identity(4).then_flip(1), [gate([3], [0, 1, 2])], 2) == [
-    indexbits.ScheduledStage { operations: [0], layout: Mapping.of([0, 3, 2, 1], flipped: [1]) },
-  ]
+  expect schedule(Mapping.identity(4).then_flip(1), [gate([3], [0, 1, 2])], 2)
+    == [ScheduledStage { operations: [0], layout: Mapping.of([0, 3, 2, 1], flipped: [1]) }]
 }
 
 test "an operation that can't be run is refused" {
@@ -105,6 +104,18 @@ fn count_reorderings(first: Mapping, layouts: [Mapping]) -> Int {
   }
 
   count
+}
+
+test "a stage takes operations by number, even where another order would save a pass" {
+  operations = [gate([2]), gate([4]), gate([2, 3]), gate([4, 5])]
+  stages = schedule(Mapping.identity(6), operations, low_count: 2)
+  expect stages == [
+    ScheduledStage { operations: [0, 1], layout: Mapping.of([4, 2, 1, 3, 0, 5]) },
+    ScheduledStage { operations: [2], layout: Mapping.of([4, 2, 1, 0, 3, 5]) },
+    ScheduledStage { operations: [3], layout: Mapping.of([4, 2, 3, 5, 1, 0]) },
+  ]
+
+  expect count_reorderings(Mapping.identity(6), stages.map(stage => stage.layout)) == 3
 }
 
 // Returns the reorderings of a schedule, and of a plan that brings controls low too.
