@@ -3,7 +3,7 @@
 
 pub module
 
-part mapping, passes, register, uses, planner, staging, scheduler
+part bits, mapping, passes, register, uses, planner, staging, scheduler
 part parity, jobs, slices, tiles, cycles, buffer, pieces, mover, sweeps
 part proofs/bits, proofs/planning, proofs/parities, proofs/slicings, proofs/dividing, proofs/walks
 part proofs/places, proofs/cutting, proofs/trading, proofs/memories, proofs/moving, proofs/lending
@@ -80,9 +80,4 @@ pub spec fn Mapping.reorders<T: Exact>(self, before: [T], after: [T]) -> Bool {
   before.size == 1 << @bit_count()
     and after.size == before.size
     and every index, item in before { identical(after[@destination(index)], item) }
-}
-
-fn Mapping.check_size(self, size: Size) fails Error {
-  expected = 1 << @bit_count()
-  if size != expected { fail :wrong_size(SizeMismatch { expected, found: size }) }
 }

@@ -2,11 +2,6 @@
 
 part of indexbits
 
-// No array has more than 2^56 items.
-pub const max_bits = 56
-
-pub type BitCount = Int where 0 <= it <= max_bits
-
 // A bit's number for each bit. It has a fixed size, so that a plan's many layouts need no memory of
 // their own.
 type BitTable = [u8; max_bits]
@@ -82,22 +77,6 @@ pub fn Mapping.of(positions: [Int], flipped: [Int] = []) -> Mapping fails Error 
   }
 
   Mapping { count, positions: targets, sources, flips }
-}
-
-fn is_set(bits: u64, bit: Int) -> Bool {
-  require 0 <= bit < 64
-  claim result == has_bit(bits, bit)
-
-  (bits >> bit) & 1 == 1
-}
-
-fn inverted_if(condition: Bool, bits: u64, bit: Int) -> u64 {
-  require 0 <= bit < 64
-  claim every k in 0..64 {
-    has_bit(result, k) == (has_bit(bits, k) != (condition and k == bit))
-  }
-
-  bits ^ if condition { u64(1) << bit } else { 0 }
 }
 
 spec fn are_different_bits(bits: [Int], bit_count: Int) -> Bool {
@@ -263,6 +242,15 @@ pub fn Mapping.then_flip(self, position: Int) -> Mapping {
   claim never panics
 
   Mapping { ..self, flips: inverted_if(true, @flips, @sources[position]) }
+}
+
+fn Mapping.check_bit(self, bit: Int) fails Error {
+  if not (0 <= bit < @bit_count()) { fail :no_such_bit(bit) }
+}
+
+fn Mapping.check_size(self, size: Size) fails Error {
+  expected = 1 << @bit_count()
+  if size != expected { fail :wrong_size(SizeMismatch { expected, found: size }) }
 }
 
 // Mappings that treat every bit alike are equal.

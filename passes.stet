@@ -9,11 +9,6 @@ part of indexbits
 // A tile has at most 2^tile_bits items. It takes two bits to hold a swap.
 pub type TileBits = Int where 2 <= it <= max_bits
 
-type Bit = Int where 0 <= it < max_bits
-
-// An index, or some of its bits. jobs.stet uses five more than any array has.
-type Bits = Int where 0 <= it < 1 << (max_bits + max_held_bits)
-
 // That's 256 KB of complex doubles, so a tile and its buffer fit in a level 2 cache.
 pub const default_tile_bits = 14
 
@@ -159,25 +154,6 @@ fn Mapping.cycle_mask(self, start: Int) -> Bits {
 
   prove every bit in cycle { cycle.has(@position_of(bit)) and cycle.has(@bit_at(bit)) }
   mask
-}
-
-// Returns a mask's bits, in rising order.
-fn bits_of(mask: Bits) -> List<Bit> {
-  require mask < 1 << max_bits
-  claim are_bits_of(result, mask) and are_rising(result) and result.size <= max_bits
-  claim every at, bit in result { at <= bit }
-  claim every at in 0..(~mask).trailing_zeros() { result.get(at) == at }
-
-  var bits = List<Bit>()
-  for bit in 0..max_bits {
-    invariant every at in 0..min(bit, (~mask).trailing_zeros()) { bits.get(at) == at }
-    invariant bit > (~mask).trailing_zeros() or bits.size == bit
-    invariant every each in bits { each < bit and is_one(mask, each) }
-
-    if is_set(u64(mask), bit) { bits.push(bit) }
-  }
-
-  bits
 }
 
 // The mapping only rearranges a mask's bits among themselves, so they can make a tile.

@@ -234,10 +234,6 @@ fn Register.check_fits(self, mapping: Mapping) fails Error {
   mapping.check_size(1 << @layout.bit_count())
 }
 
-fn Mapping.check_bit(self, bit: Int) fails Error {
-  if not (0 <= bit < @bit_count()) { fail :no_such_bit(bit) }
-}
-
 // The items as they'd be after `restore`. It's only for claims, and is never compiled.
 pub spec fn Register.in_first_order(self) -> [T] {
   range_list(0, @values.size).map(index => @values[@stored.destination(index)])
