@@ -58,7 +58,7 @@ fn Sweeps.next(edit self, tiling: Tiling, job: Job) -> Sweep? {
   // The sweep that saves the next leader fills the last one, if it can reach both. If there's none
   // to fill, the leader gets stale items until its cycle ends.
   unfilled = @cycle?.leader
-  if @next_leader is some(leader) and job.share_slices(unfilled else leader, leader) {
+  if @next_leader is some(leader) and job.in_same_slices(unfilled else leader, leader) {
     @next_leader = tiling.next_leader(edit @rest)
     cycle = Cycle { leader, tile: leader, twin: @next_leader else leader }
     return @save(tiling, job, cycle, filled: unfilled else leader)
@@ -96,13 +96,14 @@ inline fn Sweeps.save(edit self, tiling: Tiling, job: Job, cycle: Cycle, filled:
   proof walking_on(tiling, @unsaved, cycle.leader, cycle.tile)
   target = tiling.target(cycle.tile)
   following = if target == cycle.leader { @next_leader else target } else { target }
-  upcoming = if job.share_slices(cycle.tile, following) { following } else { cycle.twin }
+  upcoming = if job.in_same_slices(cycle.tile, following) { following } else { cycle.twin }
   @cycle = Cycle { leader: cycle.leader, tile: target, twin: tiling.target(cycle.twin) }
   @unsaved = proof_only(@unsaved.without(cycle.tile))
   Sweep { saved: cycle.tile, filled, upcoming }
 }
 
-fn Job.share_slices(self, tile: Bits, other: Bits) -> Bool { (tile ^ other) >> @slice_bits == 0 }
+// Whether two of a job's tiles lie in the same slices.
+fn Job.in_same_slices(self, tile: Bits, other: Bits) -> Bool { (tile ^ other) >> @slice_bits == 0 }
 
 fn Tiling.next_leader(self, edit tiles: Indexes) -> Bits? {
   proved require every tile: Bits { tiles.times_left(tile) == 0 or @is_tile(tile) }
@@ -163,7 +164,7 @@ spec fn Progress.leads_to(self, after: Progress, sweep: Sweep, tiling: Tiling, j
   (saved, filled) = (Bits(sweep.saved), Bits(sweep.filled))
   job.times(saved) > 0
     and job.times(filled) > 0
-    and job.share_slices(filled, saved)
+    and job.in_same_slices(filled, saved)
     and (every tile: Bits {
       after.unsaved.has(tile) == (@unsaved.has(tile) and tile != saved)
     })

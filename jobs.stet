@@ -177,7 +177,7 @@ fn Job.division(self, pass: Mapping) -> Division? {
 fn Job.kept_parity(self, pass: Mapping, tiles: IndexSet) -> Bits? {
   require @choices() < 1 << pass.bit_count(), tiles.first < 1 << pass.bit_count()
   claim if result is some(mask) {
-    is_part_of(mask, @choices()) and pass.never_changes(tiles, mask)
+    is_nonempty_subset(mask, @choices()) and pass.never_changes(tiles, mask)
   }
 
   claim never panics
@@ -411,7 +411,7 @@ spec fn Job.can_divide(self, pass: Mapping, division: Division) -> Bool {
 
   @is_sound(pass)
     and (~@tile_mask).trailing_zeros() < @slice_bits
-    and is_part_of(division.mask, @held | @next_bit())
+    and is_nonempty_subset(division.mask, @held | @next_bit())
     and @keeps_parity(pass, division.mask)
     and @halves(division).is_tidy()
     and every index: Bits { not @has(index) or @halves(division).holds(index) }

@@ -12,11 +12,7 @@ pub data Stage { start: Int, end: Int, layout: Mapping }
 // Nothing moves until an operation needs it. Then a stage brings in the qubits for as many
 // operations as fit, since they all come for the price of one pass.
 pub fn plan(layout: Mapping, operations: [List<Int>], low_count: Size) -> List<Stage> fails Error {
-  claim succeeds == every qubits in operations {
-    qubit_set(qubits).size() <= low_count
-      and every qubit in qubits { 0 <= qubit < layout.bit_count() }
-  }
-
+  claim succeeds == every qubits in operations { can_plan(qubits, layout.bit_count(), low_count) }
   claim if succeeds { cover(result, operations.size) }
   claim if succeeds {
     every number, stage in result {
@@ -70,11 +66,8 @@ inline fn Mapping.start_stage(
 ) -> Int {
   require next_uses.size == @bit_count()
   proved require 0 <= start < operations.size
-    and can_run(operations[start], next_uses.size, low_count)
-  proved require every qubits in operations {
-    every qubit in qubits { 0 <= qubit < next_uses.size }
-  }
-
+    and can_plan(operations[start], next_uses.size, low_count)
+  proved require every qubits in operations { are_below(qubits, next_uses.size) }
   proved require every qubit, at in next_uses { at == next_use(operations, qubit, start) }
   claim start < result <= operations.size and @bit_count() == next_uses.size
   claim every qubit, at in next_uses { is_low(self, qubit, low_count) or result <= at }
@@ -206,6 +199,15 @@ fn Mapping.furthest_low(self, next_uses: [Size], low_count: Size) -> Int {
 
 // The claims above are written in these terms, which are never compiled.
 
+// An operation's qubits exist, and the low positions can hold them.
+pub spec fn can_plan(qubits: [Int], qubit_count: Int, low_count: Int) -> Bool {
+  are_below(qubits, qubit_count) and qubit_set(qubits).size() <= low_count
+}
+
+pub spec fn are_below(numbers: [Int], count: Int) -> Bool {
+  every number in numbers { 0 <= number < count }
+}
+
 // The number of the first operation from `start` on that uses a qubit. If none does, it's past them
 // all.
 pub spec fn next_use(operations: [List<Int>], qubit: Int, start: Int) -> Int {
@@ -252,9 +254,7 @@ pub spec fn may_follow(
 // All of a stage's qubits are low.
 pub spec fn is_ready(stage: Stage, operations: [List<Int>], low_count: Int) -> Bool {
   every at, qubits in operations {
-    if stage.start <= at < stage.end {
-      every qubit in qubits { is_low(stage.layout, qubit, low_count) }
-    }
+    if stage.start <= at < stage.end { are_low(stage.layout, qubits, low_count) }
   }
 }
 

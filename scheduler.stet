@@ -70,13 +70,8 @@ fn Mapping.check_operation(self, operation: Operation, number: Int, low_count: S
 // The claims above are written in these terms, which are never compiled.
 
 pub spec fn can_schedule(layout: Mapping, operation: Operation, low_count: Int) -> Bool {
-  are_below(operation.targets, layout.bit_count())
+  can_plan(operation.targets, layout.bit_count(), low_count)
     and are_below(operation.controls, layout.bit_count())
-    and qubit_set(operation.targets).size() <= low_count
-}
-
-pub spec fn are_below(numbers: [Int], count: Int) -> Bool {
-  every number in numbers { 0 <= number < count }
 }
 
 // Two operations have to keep their order. Sharing only controls doesn't tie them.

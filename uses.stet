@@ -11,7 +11,7 @@ type Uses { qubit_count: BitCount, operation_count: Size, words: List<u64> }
 
 // Fails for the first operation that can't be run.
 fn Uses.of(operations: [List<Int>], qubit_count: BitCount, low_count: Size) -> Uses fails Error {
-  claim succeeds == every qubits in operations { can_run(qubits, qubit_count, low_count) }
+  claim succeeds == every qubits in operations { can_plan(qubits, qubit_count, low_count) }
   claim if succeeds {
     result.qubit_count == qubit_count and result.describes(operations)
   }
@@ -30,7 +30,7 @@ fn Uses.of(operations: [List<Int>], qubit_count: BitCount, low_count: Size) -> U
 
     invariant every done in 0..block {
       (refusals[done] is none)
-        == can_run_block(operations, done * block_size, qubit_count, low_count)
+        == can_plan_block(operations, done * block_size, qubit_count, low_count)
     }
 
     refusals[block] =
@@ -41,8 +41,8 @@ fn Uses.of(operations: [List<Int>], qubit_count: BitCount, low_count: Size) -> U
     if refusal is some(error) { fail error }
   }
 
-  prove every at, qubits in operations { can_run(qubits, qubit_count, low_count) } by {
-    prove can_run_block(operations, at / block_size * block_size, qubit_count, low_count)
+  prove every at, qubits in operations { can_plan(qubits, qubit_count, low_count) } by {
+    prove can_plan_block(operations, at / block_size * block_size, qubit_count, low_count)
   }
 
   prove every qubit in 0..qubit_count {
@@ -59,7 +59,7 @@ fn Uses.of(operations: [List<Int>], qubit_count: BitCount, low_count: Size) -> U
 // operations can't be run, if so.
 fn mark_uses(edit words: [u64], operations: [List<Int>], start: Size, low_count: Size) -> Error? {
   require start <= operations.size
-  claim (result is none) == can_run_block(operations, start, words.size, low_count)
+  claim (result is none) == can_plan_block(operations, start, words.size, low_count)
   claim if result is none {
     every qubit, word in words { marks(word, operations, qubit, start) }
   }
@@ -130,18 +130,14 @@ pub spec fn qubit_set(qubits: [Int]) -> SpecSet<Int> {
   if Int.min_value() <= last <= Int.max_value() { rest.with_key(last) } else { rest }
 }
 
-spec fn can_run(qubits: [Int], qubit_count: Int, low_count: Int) -> Bool {
-  qubit_set(qubits).size() <= low_count and every qubit in qubits { 0 <= qubit < qubit_count }
-}
-
-spec fn can_run_block(
+spec fn can_plan_block(
   operations: [List<Int>],
   start: Size,
   qubit_count: Int,
   low_count: Int,
 ) -> Bool {
   every at in start..min(start + block_size, operations.size) {
-    can_run(operations[at], qubit_count, low_count)
+    can_plan(operations[at], qubit_count, low_count)
   }
 }
 

@@ -5,7 +5,7 @@ part of indexbits
 spec fn is_one(bits: Bits, bit: Int) -> Bool { has_bit(u64(bits), bit) }
 
 // It has one or more of a mask's bits, and no others.
-spec fn is_part_of(bits: Bits, mask: Bits) -> Bool { bits != 0 and bits & mask == bits }
+spec fn is_nonempty_subset(bits: Bits, mask: Bits) -> Bool { bits != 0 and bits & mask == bits }
 
 // A list has each of a mask's bits once.
 spec fn are_bits_of(bits: [Bit], mask: Bits) -> Bool {

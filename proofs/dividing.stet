@@ -54,7 +54,9 @@ proof fn the_whole_slicing_is_tidy(bit_count: BitCount) {
 
   prove every number in 0..slice_count { slicing.start(number) == number << max_bits }
 
-  prove every mask: Bits { not is_part_of(mask, unused_bits) or slicing.varies_in(mask) } by {
+  prove every mask: Bits {
+    not is_nonempty_subset(mask, unused_bits) or slicing.varies_in(mask)
+  } by {
     bit = mask.trailing_zeros()
     prove max_bits <= bit < max_bits + max_held_bits and is_one(mask, bit)
     parity_of_one_bit(mask, bit)
@@ -101,8 +103,9 @@ proof fn a_job_can_be_halved(job: Job, pass: Mapping, division: Division) {
   require job.is_sound(pass), (~job.tile_mask).trailing_zeros() < job.slice_bits
   require job.halves(division) == job.slicing().halved()
   require job.tiles is some(tiles)
-    and (is_part_of(division.mask, job.held & unused_bits)
-      or is_part_of(division.mask, job.choices()) and pass.never_changes(tiles, division.mask))
+    and (is_nonempty_subset(division.mask, job.held & unused_bits)
+      or is_nonempty_subset(division.mask, job.choices())
+        and pass.never_changes(tiles, division.mask))
   claim job.can_divide(pass, division)
 
   halving_keeps_slices_tidy(job.slicing())
@@ -111,7 +114,7 @@ proof fn a_job_can_be_halved(job: Job, pass: Mapping, division: Division) {
   }
 
   // No index has an unused bit.
-  if is_part_of(division.mask, job.held & unused_bits) {
+  if is_nonempty_subset(division.mask, job.held & unused_bits) {
     prove every index: Bits {
       index >= 1 << pass.bit_count() or not parity(index, division.mask)
     } by {

@@ -60,7 +60,7 @@ spec fn Mover.is_sweeping(self, sweep: Sweep) -> Bool {
     and @history.progress.leads_to(@sweeps.progress(), sweep, tiling, job)
     and tiling.is_tile(sweep.saved)
     and tiling.is_tile(sweep.filled)
-    and job.share_slices(sweep.filled, sweep.saved)
+    and job.in_same_slices(sweep.filled, sweep.saved)
     and job.slicing().is_in(@first_slice, sweep.saved)
 }
 
@@ -202,7 +202,7 @@ proof fn nothing_is_swept_yet<T: Exact>(scene: Scene, now: Snapshot<T>) {
 proof fn a_sweep_has_two_tiles(task: Task, before: Progress, after: Progress, sweep: Sweep) {
   require before.leads_to(after, sweep, task.tiling, task.job)
   claim task.tiling.is_tile(sweep.saved) and task.tiling.is_tile(sweep.filled)
-  claim task.job.share_slices(sweep.filled, sweep.saved) and task.job.slicing().holds(sweep.saved)
+  claim task.job.in_same_slices(sweep.filled, sweep.saved) and task.job.slicing().holds(sweep.saved)
 
   a_piece_is_in_a_slice(task.tiling, task.job, sweep.saved, 0)
 }
@@ -272,7 +272,7 @@ spec fn Scene.has_traded<T: Exact>(
   buffer: [T],
 ) -> Bool {
   @has_piece_in(last.memory, piece, number)
-    and @job.share_slices(@sweep.filled, @sweep.saved)
+    and @job.in_same_slices(@sweep.filled, @sweep.saved)
     and @is_swept(before, last, piece)
     and @piece(piece)
       .is_traded(last.memory.slices[number], last.buffer, items, buffer, @cut.rows.size, 0)
@@ -370,8 +370,8 @@ proof fn parts_of_an_index(mask: Bits, within: Bits, piece: Bits, tile: Bits, in
   claim if is_in_piece { (piece | offset) & mask == index & mask }
 }
 
-proof fn tiles_that_share_slices(job: Job, a: Bits, b: Bits) {
-  require job.share_slices(a, b)
+proof fn tiles_in_same_slices(job: Job, a: Bits, b: Bits) {
+  require job.in_same_slices(a, b)
   claim a & ~job.slicing().within() == b & ~job.slicing().within()
 }
 
@@ -430,7 +430,7 @@ proof fn filling_an_item<T: Exact>(
   )
   reading_a_slice(last.memory, number, index)
   changing_a_slice(last.memory, number, items, index)
-  tiles_that_share_slices(scene.job, scene.sweep.filled, scene.sweep.saved)
+  tiles_in_same_slices(scene.job, scene.sweep.filled, scene.sweep.saved)
   an_index_of_a_piece(scene, piece, scene.sweep.filled, index)
   a_twin_in_the_saved_tile(scene, index)
   prove scene.has_filled(before, last, piece, index)

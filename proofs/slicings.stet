@@ -44,7 +44,7 @@ spec fn Slicing.is_tidy(self) -> Bool {
   (@first | @held) & @within() == 0
     and (every step in @steps { step & @within() == 0 })
     and @are_apart()
-    and every mask: Bits { not is_part_of(mask, @held) or @varies_in(mask) }
+    and every mask: Bits { not is_nonempty_subset(mask, @held) or @varies_in(mask) }
 }
 
 spec fn Slicing.are_apart(self) -> Bool {
@@ -169,7 +169,9 @@ proof fn halving_keeps_slices_tidy(slicing: Slicing) {
     prove slicing.start(b % slice_count) + middle != slicing.start(a % slice_count)
   }
 
-  prove every mask: Bits { not is_part_of(mask, halves.held) or halves.varies_in(mask) } by {
+  prove every mask: Bits {
+    not is_nonempty_subset(mask, halves.held) or halves.varies_in(mask)
+  } by {
     parity_of_one_bit(mask, slicing.bits - 1)
   }
 
@@ -273,7 +275,7 @@ proof fn starts_of_a_part(halves: Slicing, mask: Bits, part: Int, number: SliceN
 spec fn Slicing.is_sorted_by(self, mask: Bits) -> Bool {
   @steps.size == max_held_bits + 1
     and @is_tidy()
-    and is_part_of(mask, @held)
+    and is_nonempty_subset(mask, @held)
     and every at in 0..max_held_bits { not parity(@steps[at], mask) }
 }
 
@@ -290,9 +292,9 @@ proof fn a_part_has_tidy_slices(halves: Slicing, mask: Bits, part: Int) {
 
   // If a second parity were the same for a whole part, its sum with the first would be for both.
   prove every other: Bits {
-    not is_part_of(other, slicing.held) or slicing.varies_in(other)
+    not is_nonempty_subset(other, slicing.held) or slicing.varies_in(other)
   } by {
-    prove is_part_of(other, halves.held) and is_part_of(other ^ mask, halves.held)
+    prove is_nonempty_subset(other, halves.held) and is_nonempty_subset(other ^ mask, halves.held)
     prove halves.varies_in(mask) and halves.varies_in(other) and halves.varies_in(other ^ mask)
     prove every at in 0..max_held_bits {
       not parity(slicing.steps[at], other) and slicing.steps[at] == halves.steps[at]
