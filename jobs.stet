@@ -146,7 +146,7 @@ fn Job.turn(self, _pass: Mapping, mask: Bits, odd: Bool) -> Job {
 fn Job.useful_division(self, pass: Mapping) -> Division? {
   proved require @is_sound(pass)
 
-  if @divisions(pass, 1) == 0 { none } else { @division(pass) }
+  if @core_share(pass, limit: 1).divisions == 0 { none } else { @division(pass) }
 }
 
 // Returns none if the job is too small to divide, or would need more slices.
@@ -258,18 +258,9 @@ fn Job.parts(self, pass: Mapping, division: Division) -> List<Job> {
   }
 }
 
-// Returns how many times, up to a limit, a job is sure to be divided.
-fn Job.divisions(self, pass: Mapping, limit: Size) -> Size {
-  proved require @is_sound(pass)
-  claim result <= limit
-  claim never panics
-  claim terminates
-
-  @share(pass, limit).divisions
-}
-
 // Follows one core through a job's turns and divisions, until it has been divided `limit` times.
-fn Job.share(self, pass: Mapping, limit: Size) -> Share {
+// It's how passes.stet judges a pass or a tile, and how a job tells whether dividing is of any use.
+fn Job.core_share(self, pass: Mapping, limit: Size) -> Share {
   proved require @is_sound(pass)
   claim result.divisions <= limit
   claim never panics

@@ -1,8 +1,9 @@
 import random
 import ./tests/plain { random_request, random_swaps_and_flips }
 
-fn divisions_of(pass: Mapping) -> Int {
-  Job.whole(pass, pass.working_tile(default_tile_bits), default_tile_bits).divisions(pass, 6)
+// Returns a core's share of a pass with the default tiles. Six divisions are enough for 64 cores.
+fn share_of(pass: Mapping, limit: Size = 6) -> Share {
+  Job.whole(pass, pass.working_tile(default_tile_bits), default_tile_bits).core_share(pass, limit)
 }
 
 test "jobs are divided at bits that stay put, and at ones that are swapped or flipped" {
@@ -16,18 +17,18 @@ test "jobs are divided at bits that stay put, and at ones that are swapped or fl
     same.then_swap(29, 28).then_swap(28, 27),
     Mapping.of(bits, flipped: bits),
   )
-  expect divisions_of(pass) == 6
+  expect share_of(pass).divisions == 6
 }
 
 test "a reversal is divided, though its tiles reach across the whole array" {
-  expect divisions_of(Mapping.of(List.filled_by(30, bit => 29 - bit))) == 2
+  expect share_of(Mapping.of(List.filled_by(30, bit => 29 - bit))).divisions == 2
 }
 
 test "a reversal with flips is shared among four cores" {
   bits = List.filled_by(28, bit => bit)
   flipped: List<Int> =
     each(bits[..14], [2, 4, 5, 6, 9, 15, 16, 17, 23], bits.filter(bit => bit % 2 == 0), bits[14..])
-  for pass in Mapping.of(bits.reversed(), flipped).passes() { expect divisions_of(pass) >= 2 }
+  for pass in Mapping.of(bits.reversed(), flipped).passes() { expect share_of(pass).divisions >= 2 }
 }
 
 test "any swaps of low bits with high ones are shared among the cores" (seed: u32) {
@@ -38,12 +39,12 @@ test "any swaps of low bits with high ones are shared among the cores" (seed: u3
     if rng.below(8) > 0 { pass = pass.then_swap(low, high) }
   }
 
-  expect divisions_of(pass) >= 2
+  expect share_of(pass).divisions >= 2
 }
 
 // The most time that a mapping could take on four cores, if a pass takes 4 on one.
 fn time_of(mapping: Mapping) -> Int {
-  mapping.passes().sum(pass => 4 >> min(divisions_of(pass), 2))
+  mapping.passes().sum(pass => 4 >> min(share_of(pass).divisions, 2))
 }
 
 type LargeBitCount = Int where 24 <= it <= max_bits
@@ -60,18 +61,20 @@ test "separate swaps and flips take no longer together than one after the other"
   expect time_of(both) <= time_of(swaps) + time_of(flips)
 
   // A second pass can only be faster if one pass would leave some cores idle.
-  expect both.passes().size <= 1 or divisions_of(both) < 2
+  expect both.passes().size <= 1 or share_of(both).divisions < 2
   expect swaps.passes().size <= 1 and flips.passes().size <= 1
 }
 
 test "a core's share counts its items in every turn" {
   bits = List.filled_by(28, bit => bit)
   (flipped, sixteenths) = each((bits[..0], 4), (bits[6..7], 7), (bits[..14], 16))
-  expect Mapping.of(bits.reversed(), flipped).core_share(default_tile_bits).items
+  expect share_of(Mapping.of(bits.reversed(), flipped), wanted_divisions).items
     == F64(sixteenths << 24)
 }
 
-test "a small array is one job" { expect divisions_of(Mapping.identity(18).then_flip(0)) == 0 }
+test "a small array is one job" {
+  expect share_of(Mapping.identity(18).then_flip(0)).divisions == 0
+}
 
 test "a few shuffles sort the halves for any mask" {
   var division = Division { mask: each(1..64), start_steps: [1, 2, 4, 8, 16, 32] }

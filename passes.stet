@@ -1,4 +1,4 @@
-// Breaks a mapping into passes that can be done a tile at a time.
+// Breaks a mapping into passes that can be done a tile at a time, and chooses each pass's tiles.
 //
 // A tile is the set of items whose indexes differ only in some chosen bits. If the mapping only
 // rearranges those bits among themselves, it sends each tile onto one other tile. And if they
@@ -11,6 +11,14 @@ pub type TileBits = Int where 2 <= it <= max_bits
 
 // That's 256 KB of complex doubles, so a tile and its buffer fit in a level 2 cache.
 pub const default_tile_bits = 14
+
+// Passes and tiles are chosen for four cores, which takes two divisions of a pass. A package can't
+// ask how many cores there are.
+const wanted_divisions = 2
+
+// A pass of flips takes about half as long as one of swaps, so the two take this many times as long
+// as the swaps alone. That was timed for the default tiles, and doesn't hold for larger ones.
+const cost_of_flipping_apart = 1.5
 
 // A smaller array is so quick to reorder that sharing it better doesn't pay for a second pass.
 const min_bits_to_flip_apart = 21
@@ -40,38 +48,38 @@ pub fn Mapping.passes(self, tile_bits: TileBits = default_tile_bits) -> List<Map
   [first, first.inverse().then(self)]
 }
 
+// Whether a tile could have long enough rows, and enough items, for one pass to beat two.
+fn Mapping.fits_one_pass(self, tile_bits: TileBits) -> Bool {
+  tile = @largest_tile(tile_bits)
+  (~tile).trailing_zeros() >= min(needed_row_bits(tile_bits), @bit_count())
+    and tile.count_ones() >= min(needed_tile_bits(tile_bits), @bit_count())
+}
+
+// With shorter rows or smaller tiles than these, a pass is slow.
+fn needed_row_bits(tile_bits: TileBits) -> BitCount { tile_bits / 3 }
+
+fn needed_tile_bits(tile_bits: TileBits) -> BitCount { 2 * tile_bits / 3 }
+
 // Whether separate swaps are faster with their flips in a second pass. A swap that flips one of its
 // two bits keeps no parity to divide the jobs by, so near the top it can leave cores idle.
-//
-// A pass of flips takes about half as long as one of swaps. That was timed for the default tiles,
-// and doesn't hold for larger ones.
 fn Mapping.should_flip_apart(self, tile_bits: TileBits) -> Bool {
   if tile_bits != default_tile_bits or @bit_count() < min_bits_to_flip_apart { return false }
   are_separate_swaps = @positions == @sources and @positions != unmoved
   if not are_separate_swaps or @flips == 0 { return false }
-  together = @core_share(tile_bits)
-  together.divisions < wanted_divisions
-    and together.items > 1.5 * @without_flips().core_share(tile_bits).items
-}
 
-// Returns one core's share of a pass. It assumes four, since a package can't ask how many there
-// are.
-fn Mapping.core_share(self, tile_bits: TileBits) -> Share {
-  Job.whole(self, @working_tile(tile_bits), tile_bits).share(self, wanted_divisions)
+  together = @core_share(@working_tile(tile_bits), tile_bits)
+  if together.divisions >= wanted_divisions { return false }
+
+  swaps = @without_flips()
+  alone = swaps.core_share(swaps.working_tile(tile_bits), tile_bits)
+  together.items > cost_of_flipping_apart * alone.items
 }
 
 fn Mapping.without_flips(self) -> Mapping { Mapping { ..self, flips: 0 } }
 
-// Whether a tile would have long enough rows, and enough items, for one pass to beat two.
-fn Mapping.fits_one_pass(self, tile_bits: TileBits) -> Bool {
-  tile = @tile_mask(tile_bits)
-  (~tile).trailing_zeros() >= min(tile_bits / 3, @bit_count())
-    and tile.count_ones() >= min(2 * tile_bits / 3, @bit_count())
-}
-
-// Returns the largest tile's bits. It takes each cycle that still fits, starting from the lowest
-// bit.
-fn Mapping.tile_mask(self, tile_bits: TileBits) -> Int {
+// Returns the bits of the tile that takes each cycle that still fits, starting from the lowest bit.
+// No pass is carried out in it. It only shows how good a tile could be, for `fits_one_pass`.
+fn Mapping.largest_tile(self, tile_bits: TileBits) -> Bits {
   var tile: Bits = 0
   for bit in 0..@bit_count() {
     grown = @with_cycle(tile, bit)
@@ -79,6 +87,39 @@ fn Mapping.tile_mask(self, tile_bits: TileBits) -> Int {
   }
 
   tile
+}
+
+// Returns the bits of the tiles that a pass is carried out in, which are a Tiling's `tile_mask`. It
+// takes the cycles of the lowest bits, which make the rows. But a small tile stays in a nearer
+// cache, so it only takes others while the tile is well under its limit. Past the rows that it
+// needs, it also leaves out any cycle that would cost the pass a core.
+fn Mapping.working_tile(self, tile_bits: TileBits) -> Bits {
+  claim @keeps_together(result) and result.count_ones() <= tile_bits
+  claim never panics
+
+  wanted_row_bits = max(needed_row_bits(tile_bits), tile_bits / 2 - 1)
+  var tile: Bits = 0
+  for bit in 0..@bit_count() {
+    is_too_small = bit < wanted_row_bits or tile.count_ones() < needed_tile_bits(tile_bits)
+    limit = if is_too_small { tile_bits } else { tile_bits - 3 }
+    if tile.count_ones() >= limit { break }
+    if (tile >> bit) & 1 == 1 { continue }
+    grown = @with_cycle(tile, bit)
+    if grown.count_ones() > limit { continue }
+    if bit < needed_row_bits(tile_bits)
+        or @core_share(grown, tile_bits).divisions >= @core_share(tile, tile_bits).divisions {
+      tile = grown
+    }
+  }
+
+  tile
+}
+
+// Returns one core's share of a whole pass, if it's carried out in these tiles.
+fn Mapping.core_share(self, tile_mask: Bits, tile_bits: TileBits) -> Share {
+  proved require @keeps_together(tile_mask)
+
+  Job.whole(self, tile_mask, tile_bits).core_share(self, wanted_divisions)
 }
 
 // Returns the swaps that reverse each cycle about its highest bit, which stays where it is.
@@ -156,19 +197,7 @@ fn Mapping.cycle_mask(self, start: Int) -> Bits {
   mask
 }
 
+// The claims above are written in these terms, which are never compiled.
+
 // The mapping only rearranges a mask's bits among themselves, so they can make a tile.
 spec fn Mapping.keeps_together(self, mask: Bits) -> Bool { @moves_bits(mask, mask) }
-
-// A tile is known by the index of its first item.
-spec fn Mapping.is_tile(self, tile_mask: Bits, index: Bits) -> Bool {
-  index < 1 << @bit_count() and index & tile_mask == 0
-}
-
-// The tile that a tile's items move to.
-spec fn Mapping.next_tile(self, tile_mask: Bits, tile: Bits) -> Bits {
-  opaque
-
-  claim @is_tile(tile_mask, result)
-
-  @image(tile) & ~tile_mask
-}

@@ -58,7 +58,7 @@ test "every pass has tiles that fit, with long rows" (
 ) {
   var rng = random.new(seed)
   for pass in random_request(edit rng, bit_count).mapping().passes(tile_bits) {
-    tile = each(pass.tile_mask(tile_bits), pass.working_tile(tile_bits))
+    tile = each(pass.largest_tile(tile_bits), pass.working_tile(tile_bits))
     expect not pass.is_identity()
     expect tile.count_ones() <= tile_bits
     for bit in 0..bit_count {

@@ -1,9 +1,6 @@
-// Chooses a pass's tiles, and works out the tables that moving them takes.
+// Works out the tables that moving a pass's tiles takes, and where each tile goes.
 
 part of indexbits
-
-// A tile is kept smaller than it could be if that lets a pass be divided this many times.
-const wanted_divisions = 2
 
 // A tile's target is looked up for this many bits of its index at a time.
 const digit_bits = 4
@@ -50,37 +47,6 @@ fn Tiling.new(pass: Mapping, tile_bits: TileBits) -> Tiling {
     rearranges_tiles: not pass.keeps_all(buffer.bits),
     buffer,
   }
-}
-
-// Chooses the bits of the tiles that a pass is carried out in. It takes the cycles of the lowest
-// bits, which make the rows. But a small tile stays in a nearer cache, so it only takes others
-// while the tile is well under its limit.
-fn Mapping.working_tile(self, tile_bits: TileBits) -> Bits {
-  claim @keeps_together(result) and result.count_ones() <= tile_bits
-  claim never panics
-
-  needed_row_bits = tile_bits / 3
-  wanted_row_bits = max(needed_row_bits, tile_bits / 2 - 1)
-  var tile: Bits = 0
-  for bit in 0..@bit_count() {
-    is_too_small = bit < wanted_row_bits or tile.count_ones() < 2 * tile_bits / 3
-    limit = if is_too_small { tile_bits } else { tile_bits - 3 }
-    if tile.count_ones() >= limit { break }
-    if (tile >> bit) & 1 == 1 { continue }
-    grown = @with_cycle(tile, bit)
-    if grown.count_ones() > limit { continue }
-    if bit < needed_row_bits or @divisions(grown, tile_bits) >= @divisions(tile, tile_bits) {
-      tile = grown
-    }
-  }
-
-  tile
-}
-
-fn Mapping.divisions(self, tile_mask: Bits, tile_bits: TileBits) -> Int {
-  proved require @keeps_together(tile_mask)
-
-  Job.whole(self, tile_mask, tile_bits).divisions(self, wanted_divisions)
 }
 
 // Returns the tile that a tile's items move to.
@@ -152,4 +118,18 @@ spec fn Mapping.has_target_terms(self, tile_mask: Bits, terms: [Bits]) -> Bool {
       == @next_tile(tile_mask, (at % digit_values) << (at / digit_values * digit_bits))
         ^ @next_tile(tile_mask, 0)
   }
+}
+
+// A tile is known by the index of its first item.
+spec fn Mapping.is_tile(self, tile_mask: Bits, index: Bits) -> Bool {
+  index < 1 << @bit_count() and index & tile_mask == 0
+}
+
+// The tile that a tile's items move to.
+spec fn Mapping.next_tile(self, tile_mask: Bits, tile: Bits) -> Bits {
+  opaque
+
+  claim @is_tile(tile_mask, result)
+
+  @image(tile) & ~tile_mask
 }
