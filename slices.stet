@@ -57,17 +57,17 @@ fn run_pass<T: Plain>(edit items: [T], pass: Mapping, tile_bits: TileBits) {
 }
 
 // Whether the slices from `first` on have the sizes that the job's should.
-fn Task.fits(self, first: SliceNumber, sizes: [Size; 8]) -> Bool {
-  require first + sizes.size <= slice_count
-  claim result == every at in 0..8 {
-    sizes[at] == @job.slicing().size_of(first + at, @tiling.pass.bit_count())
+fn Task.fits<T: Plain>(self, slices: [[T]; 16], first: SliceNumber) -> Bool {
+  require first + slices.size <= slice_count
+  claim result == every at in 0..16 {
+    slices[at].size == @job.slicing().size_of(first + at, @tiling.pass.bit_count())
   }
 
   claim never panics
 
-  sizes.size.all_below(at => {
+  slices.size.all_below(at => {
     is_used = @job.slice_start(first + at) < 1 << @tiling.pass.bit_count()
-    sizes[at] == if is_used { 1 << @job.slice_bits } else { 0 }
+    slices[at].size == if is_used { 1 << @job.slice_bits } else { 0 }
   })
 }
 
@@ -114,37 +114,11 @@ fn run_job<T: Plain>(
     )
   )
 
-  require task.fits(0, [s0.size, s1.size, s2.size, s3.size, s4.size, s5.size, s6.size, s7.size])
-  require task.fits(8, [
-    s8.size,
-    s9.size,
-    s10.size,
-    s11.size,
-    s12.size,
-    s13.size,
-    s14.size,
-    s15.size,
-  ])
-  require task.fits(16, [
-    s16.size,
-    s17.size,
-    s18.size,
-    s19.size,
-    s20.size,
-    s21.size,
-    s22.size,
-    s23.size,
-  ])
-  require task.fits(24, [
-    s24.size,
-    s25.size,
-    s26.size,
-    s27.size,
-    s28.size,
-    s29.size,
-    s30.size,
-    s31.size,
-  ])
+  require task.fits([s0, s1, s2, s3, s4, s5, s6, s7, s8, s9, s10, s11, s12, s13, s14, s15], 0)
+  require task.fits(
+    [s16, s17, s18, s19, s20, s21, s22, s23, s24, s25, s26, s27, s28, s29, s30, s31],
+    16,
+  )
   claim task.job.has_moved(
     task.tiling.pass,
     first,
@@ -250,15 +224,7 @@ fn run_job<T: Plain>(
       )
       prove every number in 0..slice_count { now.is_joined(halves, number) } by { cases number }
       proof joining_keeps_the_moves(turn, tiling.pass, last, halves, now)
-    } else if Mover<T>.new(
-      Task { tiling, job: turn },
-      proof_only(
-        turn.memory(
-          [s0, s1, s2, s3, s4, s5, s6, s7, s8, s9, s10, s11, s12, s13, s14, s15]
-            + [s16, s17, s18, s19, s20, s21, s22, s23, s24, s25, s26, s27, s28, s29, s30, s31]
-        )
-      ),
-    ) is some(started) {
+    } else if Mover<T>.new(Task { tiling, job: turn }, proof_only(last)) is some(started) {
       var mover = started
       while mover.next_slice() is some(number) {
         invariant mover.is_sound() and identical(mover.history.first, last)
@@ -308,24 +274,9 @@ fn run_job<T: Plain>(
         spec lent = mover.history.now.slices
         mover.trade(edit slice, proof_only(number))
         spec traded = slice
-        prove every at, each in [
-          s0,
-          s1,
-          s2,
-          s3,
-          s4,
-          s5,
-          s6,
-          s7,
-          s8,
-          s9,
-          s10,
-          s11,
-          s12,
-          s13,
-          s14,
-          s15,
-        ] + [s16, s17, s18, s19, s20, s21, s22, s23, s24, s25, s26, s27, s28, s29, s30, s31] {
+        spec slices = [s0, s1, s2, s3, s4, s5, s6, s7, s8, s9, s10, s11, s12, s13, s14, s15]
+          + [s16, s17, s18, s19, s20, s21, s22, s23, s24, s25, s26, s27, s28, s29, s30, s31]
+        prove every at, each in slices {
           identical(each, if at == number { traded } else { lent[at] })
         } by {
           cases number
@@ -439,46 +390,6 @@ fn divide_job<T: Plain>(
     second = Task { tiling, job: job.part(tiling.pass, division, 1) }
     proof a_part_has_its_slices(job, tiling.pass, division, first.job, 0, before)
     proof a_part_has_its_slices(job, tiling.pass, division, second.job, 1, before)
-    prove second.fits(0, [
-      h32.size,
-      h33.size,
-      h34.size,
-      h35.size,
-      h36.size,
-      h37.size,
-      h38.size,
-      h39.size,
-    ])
-    prove second.fits(8, [
-      h40.size,
-      h41.size,
-      h42.size,
-      h43.size,
-      h44.size,
-      h45.size,
-      h46.size,
-      h47.size,
-    ])
-    prove second.fits(16, [
-      h48.size,
-      h49.size,
-      h50.size,
-      h51.size,
-      h52.size,
-      h53.size,
-      h54.size,
-      h55.size,
-    ])
-    prove second.fits(24, [
-      h56.size,
-      h57.size,
-      h58.size,
-      h59.size,
-      h60.size,
-      h61.size,
-      h62.size,
-      h63.size,
-    ])
     _ = parallel.both_complete(
       () => run_job(
         first,

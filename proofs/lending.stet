@@ -500,151 +500,22 @@ proof fn spelling_out_a_shuffle<T: Exact>(job: Job, division: Division, memory: 
 spec fn listed_shuffle<T: Exact>(division: Division, h: [[T]]) -> [[T]] {
   require h.size == 2 * slice_count
 
+  [h0, h1, h2, h3, h4, h5, h6, h7, h8, h9, h10, h11, h12, h13, h14, h15] = h[0..16] else return []
+  [h16, h17, h18, h19, h20, h21, h22, h23, h24, h25, h26, h27, h28, h29, h30, h31] =
+    h[16..32] else return []
+  [h32, h33, h34, h35, h36, h37, h38, h39, h40, h41, h42, h43, h44, h45, h46, h47] =
+    h[32..48] else return []
+  [h48, h49, h50, h51, h52, h53, h54, h55, h56, h57, h58, h59, h60, h61, h62, h63] =
+    h[48..64] else return []
   if division.first_step_crosses() {
-    [
-      h[0],
-      h[2],
-      h[4],
-      h[6],
-      h[8],
-      h[10],
-      h[12],
-      h[14],
-      h[16],
-      h[18],
-      h[20],
-      h[22],
-      h[24],
-      h[26],
-      h[28],
-      h[30],
-    ]
-      + [
-        h[33],
-        h[35],
-        h[37],
-        h[39],
-        h[41],
-        h[43],
-        h[45],
-        h[47],
-        h[49],
-        h[51],
-        h[53],
-        h[55],
-        h[57],
-        h[59],
-        h[61],
-        h[63],
-      ]
-      + [
-        h[1],
-        h[3],
-        h[5],
-        h[7],
-        h[9],
-        h[11],
-        h[13],
-        h[15],
-        h[17],
-        h[19],
-        h[21],
-        h[23],
-        h[25],
-        h[27],
-        h[29],
-        h[31],
-      ]
-      + [
-        h[32],
-        h[34],
-        h[36],
-        h[38],
-        h[40],
-        h[42],
-        h[44],
-        h[46],
-        h[48],
-        h[50],
-        h[52],
-        h[54],
-        h[56],
-        h[58],
-        h[60],
-        h[62],
-      ]
+    [h0, h2, h4, h6, h8, h10, h12, h14, h16, h18, h20, h22, h24, h26, h28, h30]
+      + [h33, h35, h37, h39, h41, h43, h45, h47, h49, h51, h53, h55, h57, h59, h61, h63]
+      + [h1, h3, h5, h7, h9, h11, h13, h15, h17, h19, h21, h23, h25, h27, h29, h31]
+      + [h32, h34, h36, h38, h40, h42, h44, h46, h48, h50, h52, h54, h56, h58, h60, h62]
   } else {
-    [
-      h[0],
-      h[2],
-      h[4],
-      h[6],
-      h[8],
-      h[10],
-      h[12],
-      h[14],
-      h[16],
-      h[18],
-      h[20],
-      h[22],
-      h[24],
-      h[26],
-      h[28],
-      h[30],
-    ]
-      + [
-        h[1],
-        h[3],
-        h[5],
-        h[7],
-        h[9],
-        h[11],
-        h[13],
-        h[15],
-        h[17],
-        h[19],
-        h[21],
-        h[23],
-        h[25],
-        h[27],
-        h[29],
-        h[31],
-      ]
-      + [
-        h[32],
-        h[34],
-        h[36],
-        h[38],
-        h[40],
-        h[42],
-        h[44],
-        h[46],
-        h[48],
-        h[50],
-        h[52],
-        h[54],
-        h[56],
-        h[58],
-        h[60],
-        h[62],
-      ]
-      + [
-        h[33],
-        h[35],
-        h[37],
-        h[39],
-        h[41],
-        h[43],
-        h[45],
-        h[47],
-        h[49],
-        h[51],
-        h[53],
-        h[55],
-        h[57],
-        h[59],
-        h[61],
-        h[63],
-      ]
+    [h0, h2, h4, h6, h8, h10, h12, h14, h16, h18, h20, h22, h24, h26, h28, h30]
+      + [h1, h3, h5, h7, h9, h11, h13, h15, h17, h19, h21, h23, h25, h27, h29, h31]
+      + [h32, h34, h36, h38, h40, h42, h44, h46, h48, h50, h52, h54, h56, h58, h60, h62]
+      + [h33, h35, h37, h39, h41, h43, h45, h47, h49, h51, h53, h55, h57, h59, h61, h63]
   }
 }
