@@ -75,6 +75,18 @@ pub fn permute<T: Plain>(
   passes.size
 }
 
+// Makes one pass over the array. Nothing else in the package moves items, so a claim that this is
+// never called says that there's no pass.
+fn run_pass<T: Plain>(edit items: [T], pass: Mapping, tile_bits: TileBits) {
+  proved require items.size == 1 << pass.bit_count()
+  claim pass.reorders(old items, items)
+  claim never panics except ["deep recursion"]
+  claim terminates
+
+  tiling = Tiling.new(pass, tile_bits)
+  run_whole_job(Task { tiling, job: Job.whole(pass, tiling.tile_mask, tile_bits) }, edit items)
+}
+
 // Each item of `before` is at its destination in `after`.
 pub spec fn Mapping.reorders<T: Exact>(self, before: [T], after: [T]) -> Bool {
   before.size == 1 << @bit_count()

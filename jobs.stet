@@ -80,9 +80,7 @@ type Share {
 
 fn Job.whole(pass: Mapping, tile_mask: Bits, tile_bits: TileBits) -> Job {
   proved require pass.keeps_together(tile_mask)
-  claim result.is_sound(pass) and result.tile_mask == tile_mask
-  claim every tile: Bits { result.times(tile) == Int(pass.is_tile(tile_mask, tile)) }
-  claim result.slicing() == whole_slicing(pass.bit_count())
+  claim result.is_sound(pass) and result.is_whole(pass) and result.tile_mask == tile_mask
   claim never panics
 
   // In this order, tiles that are visited together are close in memory, and so are their targets.
@@ -352,6 +350,12 @@ spec fn times_among(jobs: [Job], tile: Bits) -> Int { jobs.sum(job => job.times(
 
 // Whether an item is in one of a job's tiles.
 spec fn Job.has(self, index: Bits) -> Bool { @times(index & ~@tile_mask) > 0 }
+
+// A job has every tile of a pass once, and its first slice is the whole array.
+spec fn Job.is_whole(self, pass: Mapping) -> Bool {
+  @slicing() == whole_slicing(pass.bit_count())
+    and every tile: Bits { @times(tile) == Int(pass.is_tile(@tile_mask, tile)) }
+}
 
 // A job can move its tiles without touching any other's.
 spec fn Job.is_sound(self, pass: Mapping) -> Bool {

@@ -1,21 +1,48 @@
-// Lends each job its slices, as jobs.stet decides. A list can't hold slices that may be edited, so
-// they're all spelled out in each call.
+// Lends each job its slices, as jobs.stet decides. Between the lists of arguments, that's four
+// steps, whose numbers mark them below.
+//
+// `run_job` has 32 slices. For each of its job's turns, it does one of these:
+//   1. If the turn is worth dividing, it cuts every slice in two, and calls `divide_job`.
+//   2. Otherwise it starts a Mover, and hands that each slice that it asks for.
+//
+// `divide_job` has 64 halves, and does one of these:
+//   3. If each part's halves are together, it calls `run_job` for both parts at once.
+//   4. Otherwise it shuffles the halves, and calls itself.
+//
+// The compiler forces the long lists:
+//
+// - Slices that may be edited have to be separate arguments. A list or a record can't hold them,
+//   they can't have defaults, and a place function can only return a part of its first. So a helper
+//   for one step would need all of them listed twice more.
+// - Each shuffle needs its own call, since arguments that are chosen by an `if` count as
+//   overlapping. Their order has to match `Division.shuffled`, `unshuffled_if` in
+//   proofs/slicings.stet, and `listed_shuffle` in proofs/lending.stet. Step 1's has to match
+//   `listed_halves` there.
+// - The formatter gives each item a line unless they all fit on one, so the lists in claims are cut
+//   at sixteen. Those in proofs/lending.stet have to be cut alike. With pieces of eight, the proof
+//   fails.
+// - `run_job` states its job's rules in a Task's claim, and its slices' sizes in a plain `require`,
+//   by the same sixteens. With a `proved require`, the prover can't show that a recursion which
+//   runs in parallel returns.
+// - `divide_job` returns its halves for the proof of step 1, which has no names for them. That
+//   proof fails if it halves the slices again instead. Step 4 has names, so it drops the value,
+//   which is never compiled.
 
 part of indexbits
 
-// A job of a tiling. It's a type, and not a `proved require` on `run_job`, because the prover can't
-// follow one of those around a recursion that runs in parallel.
+// A job of a tiling.
 type Task { tiling: read Tiling, job: Job }
   claim @tiling.has_job(@job)
 
-fn run_pass<T: Plain>(edit items: [T], pass: Mapping, tile_bits: TileBits) {
-  proved require items.size == 1 << pass.bit_count()
+// Does a job whose first slice is the whole array, and whose others are empty.
+fn run_whole_job<T: Plain>(task: Task, edit items: [T]) {
+  spec pass = task.tiling.pass
+
+  proved require items.size == 1 << pass.bit_count() and task.job.is_whole(pass)
   claim pass.reorders(old items, items)
   claim never panics except ["deep recursion"]
   claim terminates
 
-  tiling = Tiling.new(pass, tile_bits)
-  task = Task { tiling, job: Job.whole(pass, tiling.tile_mask, tile_bits) }
   proof the_whole_slicing_is_tidy(pass.bit_count())
   var empty = List.filled(slice_count, List<T>())
   run_job(
@@ -56,7 +83,7 @@ fn run_pass<T: Plain>(edit items: [T], pass: Mapping, tile_bits: TileBits) {
   proof the_whole_job_reorders(task.job, pass, old items, whole_memory(items, pass.bit_count()))
 }
 
-// Whether the slices from `first` on have the sizes that the job's should.
+// Whether these have the sizes of the job's slices from number `first` on.
 fn Task.fits<T: Plain>(self, slices: [[T]; 16], first: SliceNumber) -> Bool {
   require first + slices.size <= slice_count
   claim result == every at in 0..16 {
@@ -145,6 +172,7 @@ fn run_job<T: Plain>(
 
     spec last = now
     if turn.useful_division(tiling.pass) is some(division) {
+      // 1. Divide the turn, with the low halves of the slices and then the high ones.
       proof halving_keeps_the_items(turn, tiling.pass, last)
       proof spelling_out_halves(last)
 
@@ -225,6 +253,7 @@ fn run_job<T: Plain>(
       prove every number in 0..slice_count { now.is_joined(halves, number) } by { cases number }
       proof joining_keeps_the_moves(turn, tiling.pass, last, halves, now)
     } else if Mover<T>.new(Task { tiling, job: turn }, proof_only(last)) is some(started) {
+      // 2. Move the turn's tiles on this core.
       var mover = started
       while mover.next_slice() is some(number) {
         invariant mover.is_sound() and identical(mover.history.first, last)
@@ -290,8 +319,7 @@ fn run_job<T: Plain>(
   }
 }
 
-// Shuffles the halves of a job's slices until each part's are together, and then runs both parts.
-// The order of the last two calls' arguments has to match `Division.shuffled`.
+// Does a job in two parts, given the halves of its slices in the division's order.
 fn divide_job<T: Plain>(
   tiling: Tiling,
   job: Job,
@@ -386,6 +414,7 @@ fn divide_job<T: Plain>(
   decreases (job.slice_bits, division.shuffles_left())
 
   if division.is_sorted() {
+    // 3. Run both parts at once, on the first 32 halves and on the last 32.
     first = Task { tiling, job: job.part(tiling.pass, division, 0) }
     second = Task { tiling, job: job.part(tiling.pass, division, 1) }
     proof a_part_has_its_slices(job, tiling.pass, division, first.job, 0, before)
@@ -473,6 +502,7 @@ fn divide_job<T: Plain>(
     proof two_parts_make_the_job(job, tiling.pass, division, first.job, second.job, before, after)
     proof_only(after)
   } else {
+    // 4. Shuffle the halves, and try again.
     proof a_division_can_be_shuffled(job, tiling.pass, division)
     proof shuffling_keeps_the_items(job, tiling.pass, division, before)
     if division.first_step_crosses() {
