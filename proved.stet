@@ -1,10 +1,13 @@
-// Laws about several calls. This file is only here for its proofs, and users can't import it.
+// Laws about several calls. This file is only here for its proofs, and users can't import it. A
+// fact that the package's own proofs need too is proved in proofs/bits.stet, and only cited here.
 import ./indexbits { Error, Mapping, Operation, Register, reorderings }
 
 // A combined mapping sends each index where its two parts would, one after the other.
 pub proof fn combining_keeps_destinations(first: Mapping, second: Mapping, index: Int) {
   require second.bit_count() == first.bit_count(), 0 <= index < 1 << first.bit_count()
   claim first.then(second).destination(index) == second.destination(first.destination(index))
+
+  indexbits.destinations_combine(first, second)
 }
 
 pub proof fn an_inverse_cancels(mapping: Mapping) {
@@ -17,27 +20,17 @@ pub proof fn no_two_indexes_collide(mapping: Mapping, a: Int, b: Int) {
   require 0 <= a < 1 << mapping.bit_count(), 0 <= b < 1 << mapping.bit_count()
   claim if mapping.destination(a) == mapping.destination(b) { a == b }
 
-  // The inverse takes their one destination back to each of them.
-  an_inverse_undoes(mapping, a)
-  an_inverse_undoes(mapping, b)
+  // Each of them is the preimage of their one destination.
+  indexbits.preimage_undoes_image(mapping, a)
+  indexbits.preimage_undoes_image(mapping, b)
+  indexbits.image_is_destination(mapping, a)
+  indexbits.image_is_destination(mapping, b)
 }
 
 // Wherever an item is moved to, a qubit's value there is its bit of the item's first index.
 pub proof fn a_value_follows_its_item(layout: Mapping, qubit: Int, index: Int) {
   require 0 <= qubit < layout.bit_count(), 0 <= index < 1 << layout.bit_count()
   claim layout.value_of(qubit, layout.destination(index)) == Int(has_bit(u64(index), qubit))
-}
-
-proof fn an_inverse_undoes(mapping: Mapping, index: Int) {
-  require 0 <= index < 1 << mapping.bit_count()
-  claim mapping.inverse().destination(mapping.destination(index)) == index
-
-  no_higher_bits(u64(index), mapping.bit_count())
-}
-
-proof fn no_higher_bits(word: u64, count: Int) {
-  require 0 <= count <= 56, word < 1 << count
-  claim every k in 0..64 { k < count or not has_bit(word, k) } by bits
 }
 
 // Two requests that a register combines give the same array as making them one at a time.
@@ -59,9 +52,10 @@ pub fn combining_keeps_the_array(items: [Int], first: Mapping, second: Mapping) 
 
   prove every at, item in combined { item == one_at_a_time[at] } by {
     layout = unmoved.then(first).then(second)
-    index = layout.inverse().destination(at)
-    every_index_is_reached(layout, at)
-    the_identity_keeps_destinations(unmoved, index)
+    index = layout.preimage(at)
+    indexbits.preimage_undoes_image(layout, at)
+    indexbits.image_is_destination(layout, index)
+    indexbits.the_identity_moves_nothing(unmoved, items)
     combining_keeps_destinations(unmoved, first, index)
     combining_keeps_destinations(unmoved.then(first), second, index)
     prove item == items[index] and item == between[first.destination(index)]
@@ -156,20 +150,6 @@ pub fn gates_outlast_a_move(
   }
 
   items
-}
-
-proof fn every_index_is_reached(mapping: Mapping, index: Int) {
-  require 0 <= index < 1 << mapping.bit_count()
-  claim mapping.destination(mapping.inverse().destination(index)) == index
-
-  no_higher_bits(u64(index), mapping.bit_count())
-}
-
-proof fn the_identity_keeps_destinations(mapping: Mapping, index: Int) {
-  require mapping.is_identity(), 0 <= index < 1 << mapping.bit_count()
-  claim mapping.destination(index) == index
-
-  no_higher_bits(u64(index), mapping.bit_count())
 }
 
 // A schedule never takes more reorderings than the plan of the same targets from the same layout.

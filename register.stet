@@ -162,7 +162,7 @@ fn Register.renumber(edit self, gate: Mapping) {
   claim @layout == gate.then(old @layout) and @pending() == (old self).pending()
 
   proof a_gate_keeps_the_rest(gate, @stored, @layout)
-  proof a_gate_comes_first(gate, @stored)
+  proof destinations_combine(gate, @stored)
   @stored = gate.then(@stored)
   @layout = gate.then(@layout)
 }
@@ -184,12 +184,8 @@ pub fn Register.flush(edit self) {
   claim identical(@in_first_order(), (old self).in_first_order())
   claim @layout.reorders(@in_first_order(), @values)
   claim if old @layout == old @stored { run_pass never called }
-  claim old @pass_count <= @pass_count <= old @pass_count + 2
   claim @pass_count == old @pass_count + (old self).pending().passes(@tile_bits).size
-  claim if old @layout == old @stored {
-    @pass_count == old @pass_count and identical(@values, old @values)
-  }
-
+  claim if old @layout == old @stored { identical(@values, old @values) }
   claim never panics except ["deep recursion", pass_count_is_full]
   claim terminates
 

@@ -22,7 +22,7 @@ spec fn are_rising(bits: [Bit]) -> Bool {
 }
 
 // An index's destination. It ignores any bits that the mapping doesn't have.
-spec fn Mapping.image(self, index: Bits) -> Bits {
+internal spec fn Mapping.image(self, index: Bits) -> Bits {
   opaque
 
   claim result < 1 << @bit_count()
@@ -31,7 +31,7 @@ spec fn Mapping.image(self, index: Bits) -> Bits {
 }
 
 // The index whose destination this is.
-spec fn Mapping.preimage(self, index: Bits) -> Bits {
+internal spec fn Mapping.preimage(self, index: Bits) -> Bits {
   opaque
 
   claim result < 1 << @bit_count()
@@ -39,7 +39,7 @@ spec fn Mapping.preimage(self, index: Bits) -> Bits {
   @inverse().image(index)
 }
 
-proof fn image_is_destination(mapping: Mapping, index: Bits) {
+internal proof fn image_is_destination(mapping: Mapping, index: Bits) {
   require index < 1 << mapping.bit_count()
   claim mapping.image(index) == mapping.destination(index)
 }
@@ -73,7 +73,7 @@ proof fn inverting_in_any_order(a: Bits, b: Bits, c: Bits) {
   claim (a ^ c) ^ b == (a ^ b) ^ c and a ^ (b ^ c) == (a ^ b) ^ c and (a ^ c) ^ (b ^ c) == a ^ b
 }
 
-proof fn preimage_undoes_image(mapping: Mapping, index: Bits) {
+internal proof fn preimage_undoes_image(mapping: Mapping, index: Bits) {
   require index < 1 << mapping.bit_count()
   claim mapping.preimage(mapping.image(index)) == index by {
     bits_of_image(mapping, index)
@@ -111,7 +111,7 @@ proof fn tiles_move_whole(pass: Mapping, tile_mask: Bits, index: Bits) {
   }
 }
 
-proof fn the_identity_moves_nothing<T: Exact>(mapping: Mapping, items: [T]) {
+internal proof fn the_identity_moves_nothing<T: Exact>(mapping: Mapping, items: [T]) {
   require mapping.is_identity(), items.size == 1 << mapping.bit_count()
   claim mapping.reorders(items, items)
   claim every index in 0..items.size { mapping.destination(index) == index }
@@ -121,9 +121,11 @@ proof fn the_identity_moves_nothing<T: Exact>(mapping: Mapping, items: [T]) {
   }
 }
 
-proof fn destinations_combine(first: Mapping, second: Mapping, index: Int) {
-  require second.bit_count() == first.bit_count(), 0 <= index < 1 << first.bit_count()
-  claim first.then(second).destination(index) == second.destination(first.destination(index))
+internal proof fn destinations_combine(first: Mapping, second: Mapping) {
+  require second.bit_count() == first.bit_count()
+  claim every index in 0..1 << first.bit_count() {
+    first.then(second).destination(index) == second.destination(first.destination(index))
+  }
 }
 
 proof fn reorderings_combine<T: Exact>(
@@ -138,9 +140,5 @@ proof fn reorderings_combine<T: Exact>(
     second.reorders(between, after)
   claim first.then(second).reorders(before, after)
 
-  prove every index, item in before {
-    identical(after[first.then(second).destination(index)], item)
-  } by {
-    destinations_combine(first, second, index)
-  }
+  destinations_combine(first, second)
 }

@@ -26,13 +26,6 @@ proof fn a_flip_inverts_a_bit(count: BitCount, bit: Bit) {
   }
 }
 
-proof fn a_gate_comes_first(gate: Mapping, stored: Mapping) {
-  require gate.bit_count() == stored.bit_count()
-  claim every index in 0..1 << gate.bit_count() {
-    gate.then(stored).destination(index) == stored.destination(gate.destination(index))
-  }
-}
-
 // What's left to do between two mappings doesn't depend on what comes before them both.
 proof fn a_gate_keeps_the_rest(gate: Mapping, done: Mapping, goal: Mapping) {
   require gate.bit_count() == done.bit_count(), done.bit_count() == goal.bit_count()

@@ -28,6 +28,13 @@ fn reorder_later(edit register: Register<Amplitude>, mapping: Mapping) fails Err
   register.flush()
 }
 
+fn count_passes(edit register: Register<Amplitude>) {
+  claim old register.pass_count <= register.pass_count <= old register.pass_count + 2
+  claim if (old register).pending().is_identity() { register.pass_count == old register.pass_count }
+
+  register.flush()
+}
+
 fn run_a_swap(edit register: Register<Amplitude>, a: Int, b: Int) fails Error {
   claim if succeeds {
     every index, item in register.in_first_order() {
@@ -74,6 +81,7 @@ fn main() {
     register.move_to(stage.layout)
   }
 
+  count_passes(edit register)
   run_a_swap(edit register, 0, 2)
   run_a_not(edit register, 1)
   _ = register.into_items()
