@@ -1,5 +1,5 @@
 import random
-import ./tests/plain { random_request }
+import ./support/requests { random_request }
 
 // Returns the sweeps of each job that a pass is divided into.
 fn sweeps_by_job(tiling: Tiling, tile_bits: TileBits) -> List<List<Sweep>> {

@@ -1,5 +1,5 @@
 import random
-import ./tests/plain { random_request, random_swaps_and_flips }
+import ./support/requests { random_low_high_swaps, random_request, random_swaps_and_flips }
 
 // Returns a core's share of a pass with the default tiles. Six divisions are enough for 64 cores.
 fn share_of(pass: Mapping, limit: Size = 6) -> Share {
@@ -33,9 +33,7 @@ test "a reversal with flips is shared among four cores" {
 
 test "any swaps of low bits with high ones are shared among the cores" (seed: u32) {
   var rng = random.new(seed), pass = Mapping.identity(28)
-  var highs = List.filled_by(14, bit => 14 + bit)
-  rng.shuffle(edit highs)
-  for low, high in highs {
+  for low, high in random_low_high_swaps(edit rng, 28, swap_count: 14)[..14] {
     if rng.below(8) > 0 { pass = pass.then_swap(low, high) }
   }
 

@@ -1,5 +1,5 @@
 import random
-import ./tests/plain { random_request }
+import ./support/requests { random_request }
 
 fn rotation(bit_count: BitCount) -> Mapping {
   Mapping.of(List.filled_by(bit_count, bit => (bit + 1) % bit_count))

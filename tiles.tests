@@ -1,5 +1,5 @@
 import random
-import ./tests/plain { around_cycles, numbered, random_request }
+import ./support/requests { around_cycles, numbered, random_request, uneven_cycles }
 
 fn Placement.bytes(self) -> Int { 8 * (@rows.size + @lines.size + @within_line.size) }
 
@@ -19,13 +19,7 @@ fn expect_a_few_tiles(pass: Mapping, tile_bits: TileBits) {
 }
 
 test "cycles of uneven lengths only take a few tiles of memory" {
-  cycles: List<List<Int>> = [
-    [0, 4, 5],
-    [1, 6, 7, 8, 9],
-    [2, 10, 11, 12, 13, 14, 15],
-    [3, 16, 17, 18],
-  ]
-  expect_a_few_tiles(around_cycles(28, cycles, flipped: [3]).mapping(), 19)
+  expect_a_few_tiles(uneven_cycles(28).mapping(), 19)
 }
 
 type ModestTileBits = Int where 2 <= it <= 18

@@ -5,6 +5,7 @@
 import indexbits { Mapping }
 import parallel
 import random
+import ../support/requests { random_low_high_swaps }
 
 const bit_count = 28
 const round_count = 3
@@ -42,9 +43,7 @@ fn cases() -> List<(List<Int>, List<Int>)> {
   for _ in 0..8 {
     all.push((bits.reversed(), bits.filter(_ => rng.below(2) == 0)))
 
-    var positions = copy bits, highs = copy bits[bit_count / 2..]
-    rng.shuffle(edit highs)
-    for low, high in highs { positions.swap(low, high) }
+    positions = random_low_high_swaps(edit rng, bit_count, swap_count: bit_count / 2)
     all.push((positions, bits.filter(_ => rng.below(2) == 0)))
   }
 

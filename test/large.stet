@@ -2,6 +2,7 @@
 import indexbits { Mapping }
 import parallel
 import random
+import ../support/requests { random_low_high_swaps }
 
 const qubits = 24
 
@@ -45,9 +46,7 @@ fn main() {
 
   // A plan's stages swap low bits with high ones, which leaves no bit to divide the jobs at.
   for flip_count in [0, 0, 1, 6] {
-    var positions = copy bits, highs = copy bits[qubits / 2..]
-    rng.shuffle(edit highs)
-    for low, high in highs { positions.swap(low, high) }
-    reorder_and_check(positions, flipped: highs[..flip_count])
+    positions = random_low_high_swaps(edit rng, qubits, swap_count: qubits / 2)
+    reorder_and_check(positions, flipped: positions[..flip_count])
   }
 }

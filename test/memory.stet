@@ -5,6 +5,7 @@ import indexbits { Mapping }
 import parallel
 import random
 import unix { Process }
+import ../support/requests { around_cycles, uneven_cycles }
 
 const bit_count = 28
 
@@ -20,30 +21,14 @@ fn peak_bytes() -> Int {
   peak
 }
 
-fn around_cycles(cycles: [List<Int>], flipped: [Int]) -> Mapping {
-  var positions = List.filled_by(bit_count, bit => bit)
-  for cycle in cycles {
-    for at, bit in cycle { positions[bit] = cycle[(at + 1) % cycle.size] }
-  }
-
-  Mapping.of(positions, flipped)
-}
-
 fn cases() -> List<(Text, Mapping)> {
   var bits = List.filled_by(bit_count, bit => bit), rng = random.new(1)
 
-  // With the flip, it takes 840 of these to bring a tile's items back to where they began.
-  uneven: List<List<Int>> = [
-    [0, 4, 5],
-    [1, 6, 7, 8, 9],
-    [2, 10, 11, 12, 13, 14, 15],
-    [3, 16, 17, 18],
-  ]
   var all: List<(Text, Mapping)> = [
-    ("one swap", around_cycles([[0, 27]], flipped: [])),
-    ("cycles of uneven lengths", around_cycles(uneven, flipped: [3])),
+    ("one swap", around_cycles(bit_count, [[0, 27]], flipped: []).mapping()),
+    ("cycles of uneven lengths", uneven_cycles(bit_count).mapping()),
     ("a reversal", Mapping.of(bits.reversed())),
-    ("a rotation", around_cycles([bits], flipped: [])),
+    ("a rotation", around_cycles(bit_count, [bits], flipped: []).mapping()),
   ]
 
   for number in 1..=4 {

@@ -1,6 +1,6 @@
 import indexbits { Mapping, Register }
 import random
-import ./plain { Request, numbered, random_request }
+import ../support/requests { Request, numbered, random_request }
 
 // Returns the item at each index of the first order.
 fn reads(register: Register<Int>) -> List<Int> {

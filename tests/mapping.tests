@@ -2,7 +2,7 @@ import indexbits { BitCount, Mapping }
 import random
 import sim
 import tasks
-import ./plain { random_request }
+import ../support/requests { random_request }
 
 test "bits move to their positions, and flips are numbered as before the move" {
   expect Mapping.of([1, 2, 0]).destination(0b001) == 0b010

@@ -1,6 +1,6 @@
 import indexbits { Mapping, SizeMismatch, permute }
 import random
-import ./plain { Request, numbered, random_request }
+import ../support/requests { Request, numbered, random_request }
 
 type SmallBitCount = Int where 0 <= it <= 11
 type SmallTileBits = Int where 2 <= it <= 9

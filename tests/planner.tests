@@ -1,6 +1,7 @@
 import indexbits { Mapping, Stage, plan }
 import random
-import ./plain { random_request }
+import ../support/requests { random_request }
+import ./plain
 
 fn low_qubits(layout: Mapping, low_count: Int) -> List<Int> {
   List.filled_by(min(low_count, layout.bit_count()), position => layout.bit_at(position))

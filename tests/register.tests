@@ -1,6 +1,6 @@
 import indexbits { Mapping, Register, SizeMismatch }
 import random
-import ./plain { Request, numbered, random_request }
+import ../support/requests { Request, numbered, random_request }
 
 test "many requests are carried out together, when the items are needed" {
   var register = Register.new(numbered(3))

@@ -1,6 +1,7 @@
 import indexbits { Mapping, Operation, Register, ScheduledStage, plan, schedule }
 import random
-import ./plain { random_request }
+import ../support/requests { random_request }
+import ./plain
 
 fn gate(targets: [Int], controls: [Int] = []) -> Operation { Operation { targets, controls } }
 
