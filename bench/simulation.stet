@@ -4,6 +4,7 @@
 import indexbits { Mapping, Register }
 import parallel
 import random
+import ../support/circuits { fourier_transform, neighboring_pairs, qubits_of }
 
 // With fewer, 20 low positions would hold every qubit.
 type Qubits = Int where 21 <= it <= indexbits.max_bits
@@ -13,26 +14,6 @@ type Circuit = List<List<Int>>
 data Complex { re: F64, im: F64 }
 
 const layer_count = 20
-
-fn fourier_transform(qubits: Qubits) -> Circuit {
-  var operations: Circuit = []
-  for qubit in 0..qubits {
-    operations.push([qubit])
-    for later in qubit + 1..qubits { operations.push([qubit, later]) }
-  }
-
-  operations
-}
-
-fn neighboring_pairs(qubits: Qubits) -> Circuit {
-  var operations: Circuit = []
-  for layer in 0..layer_count {
-    for qubit in 0..qubits { operations.push([qubit]) }
-    for qubit in layer % 2..qubits - 1 by 2 { operations.push([qubit, qubit + 1]) }
-  }
-
-  operations
-}
 
 fn random_pairs(edit rng: random.Rng, qubits: Qubits) -> Circuit {
   var operations: Circuit = []
@@ -103,8 +84,8 @@ fn run_register(edit rng: random.Rng, qubits: Qubits) {
   var register =
     Register.new(parallel.filled_by(1 << qubits, index => Complex { re: F64(index), im: 0.0 }))
   circuits: List<(Text, Circuit)> = [
-    ("Fourier transform", fourier_transform(qubits)),
-    ("neighboring pairs", neighboring_pairs(qubits)),
+    ("Fourier transform", qubits_of(fourier_transform(qubits))),
+    ("neighboring pairs", qubits_of(neighboring_pairs(qubits, layer_count))),
     ("random pairs", random_pairs(edit rng, qubits)),
   ]
 

@@ -1,7 +1,8 @@
 // Runs swap gates and NOT gates on 28 qubits, where touching the array would take far too long.
-import indexbits { Operation, Register }
+import indexbits { Register }
 import parallel
 import random
+import ../support/circuits { fourier_transform }
 
 const qubit_count = 28
 const low_count = 14
@@ -16,14 +17,8 @@ fn item_for(index: Int) -> u8 { u8((u64(index) *% 0x9e37_79b9_7f4a_7c15) >> 56) 
 fn new_register() -> Register<u8> { Register.new(parallel.filled_by(1 << qubit_count, item_for)) }
 
 fn run_a_fourier_transform() {
-  var operations = List<Operation>()
-  for qubit in 0..qubit_count {
-    operations.push(Operation { targets: [qubit] })
-    for later in qubit + 1..qubit_count { operations.push(Operation { controls: [qubit, later] }) }
-  }
-
   var register = new_register()
-  for stage in indexbits.schedule(register.layout, operations, low_count) {
+  for stage in indexbits.schedule(register.layout, fourier_transform(qubit_count), low_count) {
     register.move_to(stage.layout)
     register.flush()
   }

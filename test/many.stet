@@ -1,20 +1,8 @@
 // Reorders thousands of small arrays with small tiles, on real threads, and checks every value.
 // That reaches far more ways of dividing a pass than the tests have time for.
-import indexbits { Mapping }
 import random
-
-fn reorder_and_check(positions: [Int], flipped: [Int], tile_bits: indexbits.TileBits) {
-  var items = List.filled_by(1 << positions.size, index => index)
-  _ = indexbits.permute(edit items, Mapping.of(positions, flipped), tile_bits)
-  flips = flipped.sum(bit => 1 << bit)
-  for at, index in items {
-    var moved = 0
-    for bit, position in positions { moved |= (((index ^ flips) >> bit) & 1) << position }
-    if moved != at {
-      panic("{positions}, flipping {flipped}, is wrong with tile_bits {tile_bits}")
-    }
-  }
-}
+import ../support/checking { reorder_and_check }
+import ../support/requests { Request }
 
 fn main() {
   var rng = random.new(1)
@@ -33,6 +21,7 @@ fn main() {
 
     flips_in_four = rng.below(4)
     flipped = bits.filter(_ => rng.below(4) < flips_in_four)
-    reorder_and_check(positions, flipped, 2 + rng.below(1 + rng.below(12)))
+    tile_bits = 2 + rng.below(1 + rng.below(12))
+    reorder_and_check(Request { positions, flipped }, index => index, tile_bits)
   }
 }

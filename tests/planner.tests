@@ -1,5 +1,6 @@
 import indexbits { Mapping, Stage, plan }
 import random
+import ../support/circuits { fourier_transform, qubits_of }
 import ../support/requests { random_request }
 import ./plain
 
@@ -53,11 +54,9 @@ test "the first operation that can't be run is the one that's reported" {
 }
 
 test "a Fourier transform is planned as the plain version does" {
-  var operations = List<List<Int>>()
-  for qubit in 0..28 {
-    for later in qubit..28 { operations.push([qubit, later]) }
-  }
-
+  // An operation on one qubit lists it twice.
+  operations =
+    qubits_of(fourier_transform(28)).map(qubits => qubits.first_items(1) + qubits.last_items(1))
   (first, low_count) = (Mapping.identity(28), each(2, 14, 20, 28))
   expect plan(first, operations, low_count) == plain.plan(first, operations, low_count)
 }

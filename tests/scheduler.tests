@@ -1,5 +1,6 @@
 import indexbits { Mapping, Operation, Register, ScheduledStage, plan, schedule }
 import random
+import ../support/circuits { fourier_transform, neighboring_pairs, qubits_of }
 import ../support/requests { random_request }
 import ./plain
 
@@ -123,7 +124,7 @@ test "a stage takes operations by number, even where another order would save a 
 fn reorderings_with_14_of_28_low(operations: [Operation]) -> (Int, Int) {
   first = Mapping.identity(28)
   scheduled = schedule(first, operations, 14)
-  planned = plan(first, operations.map(operation => operation.targets + operation.controls), 14)
+  planned = plan(first, qubits_of(operations), 14)
   expect scheduled == plain.schedule(first, operations, 14)
   (
     count_reorderings(first, scheduled.map(stage => stage.layout)),
@@ -132,23 +133,11 @@ fn reorderings_with_14_of_28_low(operations: [Operation]) -> (Int, Int) {
 }
 
 test "a Fourier transform takes one pass" {
-  var operations = List<Operation>()
-  for qubit in 0..28 {
-    operations.push(gate([qubit]))
-    for later in qubit + 1..28 { operations.push(gate([], [qubit, later])) }
-  }
-
-  expect reorderings_with_14_of_28_low(operations) == (1, 23)
+  expect reorderings_with_14_of_28_low(fourier_transform(28)) == (1, 23)
 }
 
 test "twenty layers of gates on neighbors take 11 passes" {
-  var operations = List<Operation>()
-  for layer in 0..20 {
-    for qubit in 0..28 { operations.push(gate([qubit])) }
-    for qubit in layer % 2..27 by 2 { operations.push(gate([qubit, qubit + 1])) }
-  }
-
-  expect reorderings_with_14_of_28_low(operations) == (11, 78)
+  expect reorderings_with_14_of_28_low(neighboring_pairs(28, layer_count: 20)) == (11, 78)
 }
 
 data Circuit { first: Mapping, operations: List<Operation>, low_count: Size }
