@@ -1,10 +1,6 @@
 // Times some reorderings of 2^QUBITS complex doubles. QUBITS is the argument, and 27 by default.
 import indexbits { Mapping }
-
-// With fewer, the cases' high and low bits would overlap.
-type Qubits = Int where 21 <= it <= indexbits.max_bits
-
-data Complex { re: F64, im: F64 }
+import ./timing { Complex, Qubits, read_qubits, time }
 
 fn cases(qubits: Qubits) -> List<(Text, Mapping)> {
   bits = List.filled_by(qubits, bit => bit)
@@ -34,34 +30,22 @@ simd fn stream(edit items: [Complex]) {
   for edit item in items { item = Complex { re: item.im, im: item.re } }
 }
 
-fn time<E>(name: Str, work: fn() -> Int fails E) fails E {
-  start = Clock.monotonic()
-  passes = work()
-  elapsed = Clock.monotonic() - start
-  Console.print("{name.pad_end(36)}{elapsed.ms()} ms, {passes.with_noun("pass", "passes")}")
-}
-
-fn read_qubits() -> Qubits? {
-  match Env.args() {
-    [] => 27
-    [argument] => Qubits.of(try argument.to_int())
-    else => none
-  }
+fn report<E>(name: Str, work: fn() -> Int fails E) fails E {
+  (passes, ms) = time(work)
+  Console.print("{name.pad_end(36)}{ms} ms, {passes.with_noun("pass", "passes")}")
 }
 
 fn main() -> u8 {
-  qubits = read_qubits() else {
-    Log.line("usage: bench [QUBITS], where QUBITS is from 21 to 56")
-    return 2
-  }
-
+  qubits = read_qubits("bench", default: 27) else return 2
   var items = List.filled_by(1 << qubits, index => Complex { re: F64(index), im: 0.0 })
-  time("a plain loop, for comparison", () => {
+  report("a plain loop, for comparison", () => {
     stream(edit items)
     1
   })
 
-  for (name, mapping) in cases(qubits) { time(name, () => indexbits.permute(edit items, mapping)) }
+  for (name, mapping) in cases(qubits) {
+    report(name, () => indexbits.permute(edit items, mapping))
+  }
 
   0
 }

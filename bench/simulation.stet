@@ -5,13 +5,9 @@ import indexbits { Mapping, Register }
 import parallel
 import random
 import ../support/circuits { fourier_transform, neighboring_pairs, qubits_of }
-
-// With fewer, 20 low positions would hold every qubit.
-type Qubits = Int where 21 <= it <= indexbits.max_bits
+import ./timing { Complex, Qubits, read_qubits, time }
 
 type Circuit = List<List<Int>>
-
-data Complex { re: F64, im: F64 }
 
 const layer_count = 20
 
@@ -73,10 +69,9 @@ fn reorder(edit register: Register<Complex>, mapping: Mapping) -> Text {
   "{(register.pass_count - passes_before).with_noun("pass", "passes")}, digest {digest}"
 }
 
-fn time<E>(name: Str, work: fn() -> Text fails E) fails E {
-  start = Clock.monotonic()
-  answer = work()
-  Log.line("{(Clock.monotonic() - start).ms()} ms for {name}")
+fn report<E>(name: Str, work: fn() -> Text fails E) fails E {
+  (answer, ms) = time(work)
+  Log.line("{ms} ms for {name}")
   Console.print("{name}: {answer}")
 }
 
@@ -91,23 +86,23 @@ fn run_register(edit rng: random.Rng, qubits: Qubits) {
 
   for (name, circuit) in circuits {
     for low_count in [14, 20] {
-      time("{name}, {low_count} low", () => run_circuit(edit register, circuit, low_count))
+      report("{name}, {low_count} low", () => run_circuit(edit register, circuit, low_count))
     }
   }
 
   bits = List.filled_by(qubits, bit => bit)
-  time("reversal", () => reorder(edit register, Mapping.of(bits.reversed())))
-  time("rotation", () => reorder(edit register, Mapping.of(bits.map(bit => (bit + 1) % qubits))))
+  report("reversal", () => reorder(edit register, Mapping.of(bits.reversed())))
+  report("rotation", () => reorder(edit register, Mapping.of(bits.map(bit => (bit + 1) % qubits))))
   for number in 1..=4 {
     shuffle = Mapping.of(shuffled_bits(edit rng, qubits), bits.filter(_ => rng.below(2) == 1))
-    time("shuffle {number}", () => reorder(edit register, shuffle))
+    report("shuffle {number}", () => reorder(edit register, shuffle))
   }
 }
 
 fn run_planner(edit rng: random.Rng, qubits: Qubits) {
   operations = random_operations(edit rng, qubits, 2_000_000)
   for low_count in [14, 20] {
-    time("planning alone, {low_count} low", () => {
+    report("planning alone, {low_count} low", () => {
       stages = indexbits.plan(Mapping.identity(qubits), operations, low_count)
       digest = stages.sum(stage => stage.end * stage.layout.bit_at(stage.start % qubits))
       "{stages.size} stages, digest {digest}"
@@ -115,20 +110,8 @@ fn run_planner(edit rng: random.Rng, qubits: Qubits) {
   }
 }
 
-fn read_qubits() -> Qubits? {
-  match Env.args() {
-    [] => 28
-    [argument] => Qubits.of(try argument.to_int())
-    else => none
-  }
-}
-
 fn main() -> u8 {
-  qubits = read_qubits() else {
-    Log.line("usage: simulation [QUBITS], where QUBITS is from 21 to 56")
-    return 2
-  }
-
+  qubits = read_qubits("simulation", default: 28) else return 2
   var rng = random.new(1)
   run_register(edit rng, qubits)
   run_planner(edit rng, qubits)
