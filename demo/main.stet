@@ -7,16 +7,15 @@ const low_qubit_count = 6
 
 data Complex { re: F64, im: F64 }
 
-type Gate = hadamard(Int) | controlled_not(Int, Int)
-
-// A step of a circuit. The register runs swap gates and NOT gates itself, wherever their qubits
-// are.
-type Step = scheduled(Gate) | swap_gate(Int, Int) | not_gate(Int)
+// The register runs swap gates and NOT gates itself, wherever their qubits are. The others are
+// scheduled, and run on the array.
+type Gate = hadamard(Int) | controlled_not(Int, Int) | swap_gate(Int, Int) | not_gate(Int)
 
 fn Gate.operation(self) -> Operation {
   match self {
     :hadamard(qubit) => Operation { targets: [qubit] }
     :controlled_not(control, target) => Operation { targets: [target], controls: [control] }
+    :swap_gate(_, _) | :not_gate(_) => panic("the register runs this gate")
   }
 }
 
@@ -42,6 +41,7 @@ fn Gate.run(self, layout: Mapping, start: Int, edit block: [Complex]) {
         if layout.value_of(target, start + index) == 0 { block.swap(index, index ^ bit) }
       }
     }
+    :swap_gate(_, _) | :not_gate(_) => panic("the register runs this gate")
   }
 }
 
@@ -55,7 +55,9 @@ fn run_stage(
 ) {
   layout = register.layout
 
-  // A block has to hold every target, even one that a swap gate has taken high.
+  // A block has to hold every target. Those are always low when `run_circuit` gets here. The wider
+  // blocks are for a loop of your own that gives the register a swap gate or a request after the
+  // move, which may take a target high.
   var block_bits = low_count
   for qubit in stage.operations.flat_map(number => gates[number].operation().targets) {
     block_bits = max(block_bits, layout.position_of(qubit) + 1)
@@ -80,27 +82,30 @@ fn run_scheduled(edit register: Register<Complex>, gates: [Gate], first: Int, lo
 
 // A schedule doesn't know of the register's gates, and could move another gate past one. So those
 // on each side of one are scheduled separately.
-fn run_circuit(edit register: Register<Complex>, circuit: [Step], low_count: Size) {
-  var waiting = List<Gate>()
-  for number, step in circuit {
-    if step is not :scheduled(_) {
-      run_scheduled(edit register, waiting, number - waiting.size, low_count)
-      waiting.clear()
+fn run_circuit(edit register: Register<Complex>, circuit: [Gate], low_count: Size) {
+  var start = 0
+  for number, gate in circuit {
+    match gate {
+      :hadamard(_) | :controlled_not(_, _) => continue
+      :swap_gate(a, b) => {
+        run_scheduled(edit register, circuit[start..number], start, low_count)
+        register.swap_gate(a, b)
+      }
+      :not_gate(qubit) => {
+        run_scheduled(edit register, circuit[start..number], start, low_count)
+        register.not_gate(qubit)
+      }
     }
 
-    match step {
-      :scheduled(gate) => waiting.push(gate)
-      :swap_gate(a, b) => register.swap_gate(a, b)
-      :not_gate(qubit) => register.not_gate(qubit)
-    }
+    start = number + 1
   }
 
-  run_scheduled(edit register, waiting, circuit.size - waiting.size, low_count)
+  run_scheduled(edit register, circuit[start..], start, low_count)
 }
 
 fn main() {
-  var circuit: List<Step> = [:scheduled(:hadamard(0))]
-  for qubit in 1..qubit_count { circuit.push(:scheduled(:controlled_not(qubit - 1, qubit))) }
+  var circuit: List<Gate> = [:hadamard(0)]
+  for qubit in 1..qubit_count { circuit.push(:controlled_not(qubit - 1, qubit)) }
 
   var amplitudes = List.filled(1 << qubit_count, Complex { re: 0.0, im: 0.0 })
   amplitudes[0].re = 1.0

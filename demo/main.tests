@@ -25,10 +25,15 @@ fn Gate.run_plainly(self, amplitudes: [Complex]) -> List<Complex> {
       Complex { re: (a.re + sign * b.re) * (0.5).sqrt(), im: (a.im + sign * b.im) * (0.5).sqrt() }
     }
     :controlled_not(control, target) => amplitudes[index ^ (((index >> control) & 1) << target)]
+    :swap_gate(a, b) => {
+      others = index & ~(1 << a) & ~(1 << b)
+      amplitudes[others | (((index >> a) & 1) << b) | (((index >> b) & 1) << a)]
+    }
+    :not_gate(qubit) => amplitudes[index ^ (1 << qubit)]
   })
 }
 
-fn random_gate(edit rng: random.Rng, count: Size) -> Gate {
+fn random_scheduled_gate(edit rng: random.Rng, count: Size) -> Gate {
   target = rng.below(count)
   control = (target + 1 + rng.below(count - 1)) % count
   if rng.below(2) == 0 { :hadamard(target) } else { :controlled_not(control, target) }
@@ -51,7 +56,7 @@ test "scheduled gates on flipped qubits give the same amplitudes as plain ones i
 ) {
   var rng = random.new(seed)
   count = low_qubit_count + 3
-  gates = List.filled_by(rng.below(30), _ => random_gate(edit rng, count))
+  gates = List.filled_by(rng.below(30), _ => random_scheduled_gate(edit rng, count))
   var expected = random_amplitudes(edit rng, count)
   var register = Register.new(expected)
   for _ in 0..count {
@@ -60,11 +65,7 @@ test "scheduled gates on flipped qubits give the same amplitudes as plain ones i
   }
 
   for gate in gates { expected = gate.run_plainly(expected) }
-  for stage in indexbits.schedule(register.layout, gates.map(Gate.operation), low_qubit_count) {
-    register.move_to(stage.layout)
-    run_stage(edit register, gates, stage, low_qubit_count)
-  }
-
+  run_scheduled(edit register, gates, first: 0, low_qubit_count)
   expect_amplitudes(edit register, expected)
 }
 
@@ -81,11 +82,8 @@ test "a register's own gates can come before and after a schedule" {
 
   // A schedule from the layout before those gates doesn't undo them.
   gates: List<Gate> = [:controlled_not(last, 0), :controlled_not(0, 1)]
-  layout = each(register.layout, first)
-  for stage in indexbits.schedule(layout, gates.map(Gate.operation), low_qubit_count) {
-    register.move_to(stage.layout)
-    run_stage(edit register, gates, stage, low_qubit_count)
-  }
+  register.move_to(each(register.layout, first))
+  run_scheduled(edit register, gates, first: 0, low_qubit_count)
 
   register.swap_gate(1, 2)
   register.not_gate(last)
@@ -107,26 +105,26 @@ fn expect_state(edit register: Register<Complex>, unscaled: [Int], hadamard_coun
 
 test "a Hadamard doesn't run ahead of a NOT gate on its qubit" {
   var register = register_of([1, 0, 0, 0])
-  circuit: List<Step> = [:scheduled(:hadamard(1)), :not_gate(0), :scheduled(:hadamard(0))]
+  circuit: List<Gate> = [:hadamard(1), :not_gate(0), :hadamard(0)]
   run_circuit(edit register, circuit, low_count: 1)
   expect_state(edit register, [1, -1, 1, -1], hadamard_count: 2)
 }
 
 test "a NOT gate at the start of a circuit makes no pass" {
   var register = register_of([1, 0])
-  run_circuit(edit register, [:not_gate(0), :scheduled(:hadamard(0))], low_count: 1)
+  run_circuit(edit register, [:not_gate(0), :hadamard(0)], low_count: 1)
   expect register.pass_count == 0
   expect_state(edit register, [1, -1], hadamard_count: 1)
 }
 
 test "a swap gate and a NOT gate can come together in the middle of a circuit" {
   var register = register_of([1, 2, 3, 4, 5, 6, 7, 8])
-  circuit: List<Step> = [
-    :scheduled(:hadamard(2)),
+  circuit: List<Gate> = [
+    :hadamard(2),
     :swap_gate(0, 2),
     :not_gate(0),
-    :scheduled(:controlled_not(0, 1)),
-    :scheduled(:hadamard(0)),
+    :controlled_not(0, 1),
+    :hadamard(0),
   ]
   run_circuit(edit register, circuit, low_count: 1)
   expect_state(edit register, [6, -14, 2, -10, 8, -16, 4, -12], hadamard_count: 2)
@@ -134,49 +132,38 @@ test "a swap gate and a NOT gate can come together in the middle of a circuit" {
 
 test "a swap gate can move a qubit that an earlier NOT gate flipped" {
   var register = register_of([1, 0, 0, 0, 0, 0, 0, 0])
-  circuit: List<Step> = [
+  circuit: List<Gate> = [
     :not_gate(0),
-    :scheduled(:hadamard(2)),
+    :hadamard(2),
     :swap_gate(0, 1),
-    :scheduled(:controlled_not(2, 0)),
-    :scheduled(:hadamard(1)),
+    :controlled_not(2, 0),
+    :hadamard(1),
   ]
   run_circuit(edit register, circuit, low_count: 1)
   expect_state(edit register, [1, 0, -1, 0, 0, 1, 0, -1], hadamard_count: 2)
 }
 
-fn Step.run_plainly(self, amplitudes: [Complex]) -> List<Complex> {
-  match self {
-    :scheduled(gate) => gate.run_plainly(amplitudes)
-    :swap_gate(a, b) => List.filled_by(amplitudes.size, index => {
-      others = index & ~(1 << a) & ~(1 << b)
-      amplitudes[others | (((index >> a) & 1) << b) | (((index >> b) & 1) << a)]
-    })
-    :not_gate(qubit) => List.filled_by(amplitudes.size, index => amplitudes[index ^ (1 << qubit)])
-  }
-}
-
-fn random_step(edit rng: random.Rng, count: Size) -> Step {
+fn random_gate(edit rng: random.Rng, count: Size) -> Gate {
   match rng.below(6) {
     0 => :swap_gate(rng.below(count), rng.below(count))
     1 => :not_gate(rng.below(count))
-    else => :scheduled(random_gate(edit rng, count))
+    else => random_scheduled_gate(edit rng, count)
   }
 }
 
 test "any circuit ends in the same state as running it in order on a plain array" (seed: u32) {
   var rng = random.new(seed)
   count = 2 + rng.below(5)
-  circuit = List.filled_by(rng.below(30), _ => random_step(edit rng, count))
+  circuit = List.filled_by(rng.below(30), _ => random_gate(edit rng, count))
   var expected = random_amplitudes(edit rng, count)
   var register = Register.new(expected)
-  for step in circuit { expected = step.run_plainly(expected) }
+  for gate in circuit { expected = gate.run_plainly(expected) }
   run_circuit(edit register, circuit, low_count: 1 + rng.below(count + 1))
   expect_amplitudes(edit register, expected)
 }
 
 test "swap and NOT gates bring no qubit low, and make no pass" (seed: u32) {
-  var rng = random.new(seed), circuit = List<Step>()
+  var rng = random.new(seed), circuit = List<Gate>()
   (count, low_count) = (5, 2)
 
   // Each Hadamard is on a qubit that the swap gates before it have left low.
@@ -186,7 +173,7 @@ test "swap and NOT gates bring no qubit low, and make no pass" (seed: u32) {
     circuit.push(:swap_gate(by_position[a], by_position[b]))
     by_position.swap(a, b)
     circuit.push(:not_gate(rng.below(count)))
-    circuit.push(:scheduled(:hadamard(by_position[rng.below(low_count)])))
+    circuit.push(:hadamard(by_position[rng.below(low_count)]))
   }
 
   var register = Register.new(random_amplitudes(edit rng, count))
@@ -196,7 +183,7 @@ test "swap and NOT gates bring no qubit low, and make no pass" (seed: u32) {
 
 test "the demo numbers the gates that it prints by their place in the circuit" {
   var stdout = FakeStdout.new(), register = register_of([1, 0, 0, 0])
-  circuit: List<Step> = [:scheduled(:hadamard(1)), :not_gate(0), :scheduled(:hadamard(0))]
+  circuit: List<Gate> = [:hadamard(1), :not_gate(0), :hadamard(0)]
   with Console = edit stdout { run_circuit(edit register, circuit, low_count: 1) }
   expect stdout.out.utf8_lossy()
     == "gates [0] run with qubits [1] low\ngates [2] run with qubits [0] low\n"
@@ -216,7 +203,7 @@ test "a stage reads the array rightly whatever the register was given since its 
   (count, low_count) = (4, 1 + rng.below(4))
   var expected = random_amplitudes(edit rng, count)
   var register = Register.new(expected)
-  gate = random_gate(edit rng, count)
+  gate = random_scheduled_gate(edit rng, count)
   stage = indexbits.schedule(register.layout, [gate.operation()], low_count)[0]
   register.move_to(stage.layout)
   for _ in 0..rng.below(4) {
@@ -224,11 +211,11 @@ test "a stage reads the array rightly whatever the register was given since its 
     match rng.below(4) {
       0 => {
         register.swap_gate(a, b)
-        expected = Step.swap_gate(a, b).run_plainly(expected)
+        expected = Gate.swap_gate(a, b).run_plainly(expected)
       }
       1 => {
         register.not_gate(a)
-        expected = Step.not_gate(a).run_plainly(expected)
+        expected = Gate.not_gate(a).run_plainly(expected)
       }
       2 => register.swap(a, b)
       else => register.flip(a)
