@@ -23,7 +23,8 @@
 //   fails.
 // - `run_job` states its job's rules in a Task's claim, and its slices' sizes in a plain `require`,
 //   by the same sixteens. With a `proved require`, the prover can't show that a recursion which
-//   runs in parallel returns.
+//   runs in parallel returns. Keep the sizes in one `require`, since with two the compiler stops
+//   inlining `divide_job` into itself, and a pass takes more stack.
 // - `divide_job` returns its halves for the proof of step 1, which has no names for them. That
 //   proof fails if it halves the slices again instead. Step 4 has names, so it drops the value,
 //   which is never compiled.
@@ -142,10 +143,10 @@ fn run_job<T: Plain>(
   )
 
   require task.fits([s0, s1, s2, s3, s4, s5, s6, s7, s8, s9, s10, s11, s12, s13, s14, s15], 0)
-  require task.fits(
-    [s16, s17, s18, s19, s20, s21, s22, s23, s24, s25, s26, s27, s28, s29, s30, s31],
-    16,
-  )
+    and task.fits(
+      [s16, s17, s18, s19, s20, s21, s22, s23, s24, s25, s26, s27, s28, s29, s30, s31],
+      16,
+    )
   claim task.job.has_moved(
     task.tiling.pass,
     first,
