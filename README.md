@@ -1,89 +1,92 @@
 # indexbits
 
-A Stet package that permutes a huge power-of-two array by rearranging and flipping its index bits, in place and in cache-sized tiles. It's made for quantum simulators, where each qubit is one bit of the index and operations run fastest on the low bits.
+This Stet package reorders a huge power-of-two array by rearranging and flipping its index bits, in place and in cache-sized tiles. It's made for quantum simulators, where each qubit is one bit of the index, and operations run fastest on the lowest bits. You give it the operations that are coming, and it divides them into stages, chooses which qubits to bring low for each one, and moves the array in a few passes.
 
-Add it to a program with `stet add path/to/this/folder lab/indexbits`.
+## Running a circuit
+Add the package to your program with `stet add path/to/this/folder lab/indexbits`. This program schedules three controlled NOTs on a register of three qubits, runs the stages, and reads the result.
 
 ```stet
-import lab/indexbits { Mapping, Operation, Register }
+import lab/indexbits { Operation, Register }
 
 fn main() {
-  // Reorder an array now. Bit 0 moves to position 2, bit 1 stays, and bit 2 moves to position 0.
-  var values: List<Int> = [0, 1, 2, 3, 4, 5, 6, 7]
-  _ = indexbits.permute(edit values, Mapping.of([2, 1, 0]))
-  Console.print("{values}")  // [0, 4, 2, 6, 1, 5, 3, 7]
+  // These numbers stand in for the amplitudes.
+  var register = Register<Int>.new([0, 1, 2, 3, 4, 5, 6, 7])
+  circuit = [
+    Operation { targets: [1], controls: [2] },
+    Operation { targets: [0], controls: [2] },
+    Operation { targets: [2], controls: [0] },
+  ]
 
-  // Or give the array to a register, which combines requests until its items are needed.
-  var register = Register.new(values)
-  register.swap(0, 2)
-  register.swap(2, 0)
-  register.flush()
-  Console.print("{register.pass_count}")  // 0
-
-  // Have the qubits of each operation brought into the two lowest positions.
-  operations: List<List<Int>> = [[0, 1], [2], [0, 2]]
-  for stage in indexbits.plan(register.layout, operations, low_count: 2) {
-    register.move_to(stage.layout)
-
-    // Read the array by the register's layout. A stage's is out of date after a swap or NOT gate.
-    layout = register.layout
-    edit items = register.items()
-    for qubits in operations[stage.start..stage.end] {
-      positions = qubits.map(qubit => layout.position_of(qubit))
-      Console.print("run {qubits} on bits {positions} of {items.size} items")
-    }
-  }
-
-  // Or take fewer passes, by letting operations run out of order and leaving their controls high.
-  nots = [Operation { targets: [1], controls: [2] }, Operation { targets: [0], controls: [2] }]
-  register.restore()
-  for stage in indexbits.schedule(register.layout, nots, low_count: 1) {
-    Console.print("{stage.operations}")  // [1], and then [0]
+  // Only position 0 is low, so each target has to be brought there.
+  for stage in indexbits.schedule(register.layout, circuit, low_count: 1) {
     register.move_to(stage.layout)
     layout = register.layout
     edit items = register.items()
+    Console.print("run {stage.operations} with qubit {layout.bit_at(0)} low")
     for number in stage.operations {
-      (target, control) = (nots[number].targets[0], nots[number].controls[0])
+      (target, control) = (circuit[number].targets[0], circuit[number].controls[0])
       for index in 0..items.size {
-        // The layout knows a qubit's value, even if that qubit is high or flipped.
-        if layout.value_of(control, index) == 0 { continue }
-        if layout.value_of(target, index) == 0 {
+        if layout.value_of(control, index) == 1 and layout.value_of(target, index) == 0 {
           items.swap(index, index ^ (1 << layout.position_of(target)))
         }
       }
     }
   }
 
-  // Swap gates and NOT gates need no pass at all.
-  var state = Register<Int>.new([0, 1, 2, 3, 4, 5, 6, 7])
-  state.not_gate(0)
-  state.swap_gate(0, 1)
-  if state.get(1) is some(item) { Console.print("{item} {state.pass_count}") }  // 3 0
+  // Put the qubits back in their first order, and read the state.
+  register.restore()
+  Console.print("{register.items()}")
 }
 ```
 
-The items can be of any plain type, such as your own record of two F64s. demo/main.stet is a tiny simulator to start from: `stet build demo/main.stet -o tmp/demo && tmp/demo`.
+Put it in src/main.stet, and `stet run` prints this:
 
-**If a pass is stopped for any reason, including a cancel or a lack of memory or stack, values may be lost, and the array has to be loaded again.** That goes for `permute`, and for a register's `items`, `into_items` and `flush`. Only a reordering that returns has put every value at its index.
+```text
+run [1] with qubit 0 low
+run [0] with qubit 1 low
+run [2] with qubit 2 low
+[0, 6, 2, 4, 7, 1, 5, 3]
+```
 
+The *register* owns the array, and its *layout* says at which *position* of the index each qubit is, and whether it's flipped. The register combines the reorderings that you request, and only makes a *pass* over the array when you ask for the items. Those can be of any plain type, such as your own record of two F64s.
+
+demo/main.stet is a tiny simulator to start from. To run it, use `stet build demo/main.stet -o tmp/demo && tmp/demo`.
+
+## What to watch for
+- **If a pass is stopped for any reason, including a cancel or a lack of memory or stack, values may be lost, and the array has to be loaded again.** That goes for `permute`, and for a register's `items`, `into_items` and `flush`.
+- **Schedule the operations on each side of a swap or NOT gate separately.** A schedule doesn't know of the register's [gates](#gates), and may move an operation past one, which gives a wrong state with no warning. So run the stages before the gate, give the register the gate, and then schedule the rest from `register.layout`. The demo's `run_circuit` does that for you.
+- **Read the array by `register.layout`,** taken each time that you call `items()`. A stage's layout is only for moving to, since a gate changes the register's and leaves the stage's as it was.
+- **Read a qubit with `value_of`,** and not straight from the index, since it may be flipped. A NOT gate flips its qubit in the layout, and a stage keeps the flips that were there when you planned or scheduled.
+- **Plan or schedule again if you request a swap or a flip.** A stage's layout is the whole layout, so moving to it undoes any that you requested since.
+
+## The calls
 | Call | What it does |
 |-|-|
-| `Mapping.of(positions, flipped)` | Moves bit `b` to `positions[b]`, and inverts the bits in `flipped`, numbered as before the move. |
+| `Mapping.of(positions, flipped)` | Makes a mapping that moves bit `b` to `positions[b]`, and inverts the bits in `flipped`, numbered as before the move. |
 | `Mapping.identity(n)`, `then`, `then_swap`, `then_flip`, `inverse` | Build and combine mappings. |
 | `destination(index)`, `position_of(bit)`, `bit_at(position)`, `is_flipped(bit)` | Say where things go. |
 | `value_of(qubit, index)` | Gives a qubit's value, 0 or 1, at an index of the reordered array. That's the bit at its position, inverted if it's flipped. |
 | `permute(edit items, mapping)` | Reorders any slice now, and returns the number of passes. `mapping.passes()` lists them beforehand. |
-| `Register.new(items)` | Takes over a list. Qubit `q` is bit `q` of its indexes at that time. |
-| `request(mapping)`, `swap(a, b)`, `flip(position)`, `move_to(layout)`, `restore()` | Ask for a reordering, without touching the array. `layout` says where each qubit will be, and `pending()` what's still to do. |
-| `swap_gate(a, b)`, `not_gate(qubit)` | Run a gate on the simulated state, without touching the array. See [Gates](#gates). |
+| `Register.new(items)` | Takes over a list. Its order at that time is the *first order*, in which qubit `q` is bit `q` of an index. |
+| `request(mapping)`, `swap(a, b)`, `flip(position)`, `move_to(layout)`, `restore()` | Ask for a reordering, without touching the array. `restore` asks for the first order, which undoes flips too. `layout` says where each qubit will be, and `pending()` what's still to do. |
+| `swap_gate(a, b)`, `not_gate(qubit)` | Run a gate on the simulated state, without touching the array. |
 | `items()`, `into_items()`, `flush()` | Carry out what's pending. The first lends the array, and the second gives it back. |
 | `get(index)` | Reads an item by its index in the first order, with no pass. |
 | `plan(layout, operations, low_count)` | Divides operations into stages, each with a layout in which its qubits are low. |
 | `schedule(layout, operations, low_count)` | Does the same for `Operation`s, which may run out of order and only need their targets low. A `ScheduledStage` has a layout and its operations' numbers, ascending. |
 
-A stage's layout is the whole layout, so moving to it undoes any swap or flip that you requested after planning or scheduling. Plan again if you make one. It keeps the flips that you requested before, so have your operations read their targets and controls with `value_of`, as the demo's do.
+An index has from 0 to 56 bits. `Mapping.of`, `permute`, `plan`, `schedule`, `Register.new` and a register's requests and gates fail with an `Error` on bad input. A Mapping's own methods panic on a bit, an index or a second mapping that doesn't fit, as indexing a list does. Your own call panics if it passes a negative `low_count`, a `tile_bits` outside 2 to 56, or a bit count outside 0 to 56 to `Mapping.identity`.
 
-## Gates
+### Schedules and plans
+An `Operation` has `targets`, which have to be low, and `controls`, which may be anywhere. A diagonal gate has only controls. Set `is_barrier` on one that nothing may move past, such as a measurement.
+
+Two operations are *tied* if either is a barrier, or a target of one is a target or control of the other. Those keep their order. Each stage goes through the remaining operations by number, and takes every one that fits, unless it's tied to one that was passed over. The first stage keeps the layout that you gave, so an operation fits if its targets are already low, and that stage is left out if it takes nothing. In a later stage, an operation fits if the low positions can hold its targets along with those already taken. So a schedule doesn't always have the fewest reorderings that any order could.
+
+A schedule fails with `no_such_bit(qubit)` for a target or control that doesn't exist, and with `too_many_qubits(number)` for an operation that has more targets than there are low positions.
+
+A plan keeps the operations in order, and brings all of their qubits low. Nothing moves until an operation needs a qubit that's high, and that pass also brings in the qubits of as many of the following operations as fit. With 14 of 28 qubits low, a Fourier transform takes 23 passes by a plan and 1 by a schedule, and 20 layers of gates on neighbors take 78 and 11.
+
+### Gates
 A register's gates are easy to confuse with its `swap` and `flip`. A gate changes the simulated state, and is part of your circuit. `swap` and `flip` only change how that state is stored.
 
 | | `swap_gate(a, b)`, `not_gate(qubit)` | `swap(a, b)`, `flip(position)` |
@@ -94,27 +97,12 @@ A register's gates are easy to confuse with its `swap` and `flip`. A gate change
 | In `layout`, two swapped qubits | Take each other's position and flip | Take each other's position, and keep their own flips |
 | `restore()` and `move_to(layout)` | Don't undo it | Undo it |
 
-A gate does change `layout`, which is how the same array comes to mean another state. A NOT gate flips its qubit there, or unflips it, so read the array with `value_of`. To have the array in the first order, call `restore`, which takes at most two passes however many gates you ran. With 14 of 28 qubits low, a Fourier transform and its closing swap gates take 1 pass before that.
+A gate changes `layout`, which is how the same array comes to mean another state, so a Fourier transform's closing swap gates add no pass. Restoring the first order, or moving to a layout from before the gates, takes up to two passes however many you ran. A gate fails with `no_such_bit(qubit)` for the first of its qubits that doesn't exist.
 
-Keep to one rule: **schedule the operations on each side of a swap or NOT gate separately.** Run the stages before the gate, give the register the gate, and then schedule the rest from `register.layout`. A schedule doesn't know of these gates, and may move an operation past one, which gives a wrong state with no warning. The demo's `run_circuit` follows the rule for you, and takes these gates anywhere in a circuit.
+## Speed and memory
+Any reordering takes at most two passes. Separate swaps take one, however many there are, and so do flips, and each stage of a plan or a schedule. A pass works on tiles of up to 2^14 items, and usually 2^11 or 2^12, with one buffer of about that size for each core. For another cache or item size, pass `tile_bits` to `permute` or `Register.new`. A tile that's as large as the array doubles the memory used.
 
-A stage's layout is only for moving to. Read the array by `register.layout`, taken each time that you call `items()`, since a gate changes it and leaves the stage's as it was. Moving to a layout from before a gate doesn't undo the gate, but may take up to two passes.
-
-A gate fails with `no_such_bit(qubit)` for the first of its qubits that doesn't exist.
-
-## Schedules
-An `Operation` has `targets`, which have to be low, and `controls`, which may be anywhere. A diagonal gate has only controls. Set `is_barrier` on one that nothing may move past, such as a measurement.
-
-Two operations are *tied* if either is a barrier, or a target of one is a target or control of the other. Those keep their order. Each stage goes through the remaining operations by number, and takes every one whose targets still fit in the low positions, unless it's tied to one that was passed over. The first stage keeps the layout that you gave, and is left out if nothing can run there.
-
-With 14 of 28 qubits low, a Fourier transform takes 1 pass where a plan takes 23, and 20 layers of gates on neighbors take 11 where a plan takes 78.
-
-A schedule fails with `no_such_bit(qubit)` for a target or control that doesn't exist, and with `too_many_qubits(number)` for an operation that has more targets than there are low positions.
-
-## Speed
-Any reordering takes one or two passes. Separate swaps take one, however many there are, and so do flips, and each stage of a plan or a schedule. A pass works on tiles of up to 2^14 items, and usually 2^11 or 2^12, with one buffer of about that size for each core. For another cache or item size, pass `tile_bits`, from 2 to 56, to `permute` or `Register.new`. A tile that's as large as the array doubles the memory used.
-
-These are for 2^30 complex doubles (16 GB) on four cores of a shared AMD EPYC, where the program used about 4 MB beyond the array, and of a shared Intel Xeon. To time your own machine, run `stet build bench/main.stet -o tmp/bench && tmp/bench 30`.
+These times are for 2^30 complex doubles (16 GB) on four cores of a shared AMD EPYC, where the program used about 4 MB beyond the array, and of a shared Intel Xeon. To time your own machine, run `stet build bench/main.stet -o tmp/bench && tmp/bench 30`.
 
 | Reordering | Passes | Seconds on the EPYC | On the Xeon |
 |-|-:|-:|-:|
@@ -129,9 +117,15 @@ These are for 2^30 complex doubles (16 GB) on four cores of a shared AMD EPYC, w
 
 bench/simulation.stet times a simulator's whole run on 2^28 items. Its 251 passes take about 28 s on the EPYC. Planning two million operations takes under 0.1 s, and a plan takes 144 bytes for each stage. On the Xeon, scheduling as many takes about 0.3 s with 14 qubits low, and up to 1.5 s if each needs a stage of its own. A million swap and NOT gates on 28 qubits take about 0.15 s.
 
+### Cores
 With the default tiles, separate swaps on a large array are shared among the cores, though a reversal only makes four jobs at a time. A pass that sends most of the top bits around longer cycles may get fewer cores, or just one.
 
-With the default tiles, separate swaps with any flips take about as long as the swaps and the flips one after the other, or less. They usually take one pass. But swapping the top bits and flipping one of a pair can leave cores idle, and then the flips get a second pass. That choice is made for four cores, however many you have. So a reversal with its low half flipped takes 2.3 times as long as one pass would on one core, and 1.3 times as long on two. With other tiles they always take one pass, which may get just one core.
+Separate swaps with flips usually take one pass. But swapping the top bits and flipping one of a pair can leave cores idle, and then the flips get a second pass. So with the default tiles, the two take about as long together as one after the other, or less. With other tiles they always take one pass, which may get just one core.
+
+The choice of that second pass is made for four cores, since a package can't ask how many you have. On fewer it costs time. A reversal with its low half flipped takes 2.3 times as long as one pass would on one core, and 1.3 times as long on two.
+
+### Stack
+A pass over small items fits in 512 KB of stack. A Stet program has 64 MB, and a library that's called from another language has 1 MB. Large items need more, since a pass keeps a few of them on the stack. In a reversal of 2^12 items with `tile_bits` 4, items of 64 KB fit in 512 KB, and ones of 256 KB didn't. Ones of 128 KB fit with those tiles, but not with the default ones.
 
 ## What's proved
 **Mappings**
@@ -165,34 +159,50 @@ With the default tiles, separate swaps with any flips take about as long as the 
 
 **Schedules**
 - A schedule is refused only for a target or control that doesn't exist, or an operation with too many targets. Otherwise it runs every operation once, with its targets low, and tied operations in their given order. No stage is empty, and each one's numbers ascend.
-- It never takes more reorderings than a plan of the same targets from the same layout. That each reordering is one pass is only tested.
+- It never takes more reorderings than a plan of the same targets from the same layout.
 - The qubits that are displaced are those whose next uses as targets are furthest away, in the order that the schedule runs.
 - A stage flips nothing. Its only moves are of a low qubit and a high one to each other's position, and it brings low only its own targets.
 
 **Panics**
-- No call panics, unless a Mapping's method is given a bit, an index or a second mapping that doesn't fit, a register has made 2^63 passes, or the stack runs out. That's for numbers that fit their types: your own call panics if it passes a negative `low_count`, a `tile_bits` outside 2 to 56, or a bit count outside 0 to 56 to `Mapping.identity`.
+- No call panics, unless a register has made 2^63 passes, the stack runs out, or an argument is one of those that [The calls](#the-calls) says will panic.
 - `permute`, `flush`, `plan` and `schedule` always end.
+
+No rule depends on a check at run time.
 
 ### Where the proofs stop
 - They don't cover a call that's canceled, or that runs out of memory or stack. Dividing a pass into jobs is a recursion, which is proved to go at most a dozen calls deep for each bit of the index.
-- Generic code is proved for the item types that this project uses: Int, u8, and records of two u64s or two F64s. The gates are proved for Int and u8. If a claim of yours relies on these, your own release proves them for your type, which takes a few minutes the first time. slow/users_claim.sh tries that with two more types. The gate doesn't run it, so run it after you change or prune a proof.
+- Generic code is proved for the item types that this project uses: Int, u8, and records of two u64s or two F64s. The gates are proved for Int and u8. If a claim of yours relies on these, your own release proves them for your type, which takes a few minutes the first time.
 - Stet has no way to tell one NaN from another, so "unchanged" only says that a NaN stays a NaN.
 - They take Stet's own library as given, including that jobs which run together act as they would one after the other.
 
-The lemmas are in proofs/. To read a file without its proofs, run `stet doc FILE --code`.
-
 ## What's only tested
-- That a pass takes only a few tiles of extra memory for each core. tiles.tests adds up the buffer and the tables of random passes, and test/memory.stet measures the real peak beside a 256 MB array of single bytes.
-- That a pass fits in 512 KB of stack, which test/stack.sh tries on up to 2^28 single bytes. Large items need more, and ones of 64 KB don't fit in that. A Stet program has 64 MB, and a library that's called from another language has 1 MB.
-- That tiles have long rows, and that separate swaps, such as a stage's, take one pass and are shared among the cores.
-- That separate swaps and flips take about as long together as one after the other. jobs.tests compares how their passes are divided, and slow/flips.stet times them. The gate doesn't run that, so run it after you change how passes are chosen or divided.
-- That a plan has the fewest reorderings, which is compared with trying every choice. Whole plans, including how ties are broken, are compared with a plain version.
-- That a schedule has exactly the stages and layouts that its rules give, which is compared with a plain version, and the pass counts above. A schedule doesn't always have the fewest reorderings that any order could.
-- That scheduling is fast however many stages there are, which test/long_circuits.stet tries on two million operations.
-- That gates stay fast on a large array, and that a Fourier transform with its swap gates takes one pass. test/large_gates.stet tries both on 28 qubits.
-- That the demo ends in the state that running its circuit in order on a plain array gives, with flipped qubits, and with swap and NOT gates anywhere. It makes no pass for those gates.
-- That the demo and the example above read the array rightly after a gate. test/readme.sh runs the example.
-- Which error a refusal gives.
-- The built program, on real threads. test/large.stet checks every value of a 256 MB array, test/large_flips.stet those of a reversal with flips on 28 qubits, and test/many.stet those of 10,000 small ones.
+- A pass takes only a few tiles of extra memory for each core. tiles.tests adds up the buffer and the tables of random passes, and test/memory.stet measures the real peak beside a 256 MB array of single bytes.
+- A pass fits in 512 KB of stack, which test/stack.sh tries on up to 2^28 single bytes. The larger items were only measured by hand.
+- Tiles have long rows. Separate swaps, such as those of a plan's or a schedule's stage, take one pass and are shared among the cores.
+- Separate swaps and flips take about as long together as one after the other. jobs.tests compares how their passes are divided, and slow/flips.stet times them.
+- A plan has the fewest reorderings, which is compared with trying every choice. Whole plans, including how ties are broken, are compared with a plain version.
+- A schedule has exactly the stages and layouts that its rules give, which is compared with a plain version. The pass counts above are tested too.
+- Scheduling is fast however many stages there are, which test/long_circuits.stet tries on two million operations.
+- Gates stay fast on a large array, and a Fourier transform with its swap gates takes one pass. test/large_gates.stet tries both on 28 qubits.
+- The demo ends in the state that running its circuit in order on a plain array gives, with flipped qubits, and with swap and NOT gates anywhere. It makes no pass for those gates.
+- The example above prints what's shown, and both it and the demo read the array rightly after a gate. test/readme.sh runs the example.
+- A refusal gives the right error, in the right words.
+- The built program is right on real threads. test/large.stet checks every value of a 256 MB array, test/large_flips.stet those of a reversal with flips on 28 qubits, and test/many.stet those of 10,000 small ones.
 
-No rule depends on a check at run time.
+## Where things are
+| Where | What's there |
+|-|-|
+| indexbits.stet | `Error`, `permute`, and `run_pass`, which every pass goes through |
+| bits.stet, mapping.stet, register.stet | An index's bits, mappings and registers |
+| planner.stet, uses.stet, scheduler.stet, staging.stet | Plans and schedules |
+| passes.stet | The choice of passes, and of their tiles |
+| jobs.stet, parity.stet, slices.stet | Sharing a pass among the cores |
+| mover.stet, tiles.stet, cycles.stet, pieces.stet, buffer.stet, sweeps.stet | Moving one core's tiles |
+| proved.stet, proofs/ | Laws about several calls, and the lemmas. To read a file without its proofs, run `stet doc FILE --code`. |
+| tests/ | Tests of the public calls. The tests of a file's private parts are beside it, as jobs.tests is. |
+| test/ | Scripts that try the built code at full size, on real threads. Stet runs each one that's directly in this folder. |
+| slow/ | Two scripts that take minutes, which you run by hand |
+| support/ | The mappings, circuits and checks that tests, scripts and benchmarks share |
+| demo/, bench/ | The simulator and the benchmarks |
+
+To check a change, run `stet prove --thorough`, and then `stet test --thorough --scripts`. After you change or prune a proof, also run slow/users_claim.sh, which proves a user's claims for two more item types. After you change how passes are chosen or divided, run slow/flips.stet.

@@ -1,24 +1,38 @@
 #!/bin/sh
-# Runs the README's example with a gate added to each stage of its schedule. Moving to a stage
-# doesn't change the state, so the gate has to give the same one just after the move as just before.
+# Checks that the README's example prints what the README shows. It then runs the example with a
+# gate added to each stage. Moving to a stage doesn't change the state, so the gate has to give the
+# same one just after the move as just before.
 set -e
 mkdir -p tmp
 
+# Prints the README's first block in the language $1.
+block() {
+  awk -v opening='```'"$1" '
+    $0 == opening { inside = 1; next }
+    inside && /^```/ { exit }
+    inside
+  ' README.md
+}
+
+# Runs the example that's on standard input, and leaves what it prints in tmp/readme.out.
+run() {
+  sed 's#lab/indexbits#indexbits#' > tmp/readme.stet
+  stet run tmp/readme.stet > tmp/readme.out
+}
+
 # Prints the example's last state, with the line in $1 put before or after each move, as $2 says.
 state() {
-  awk -v gate="    $1" -v where="$2" '
-    /^```stet/ { inside = 1; next }
-    !inside { next }
-    /^```/ { exit }
-    /indexbits.schedule/ { scheduled = 1 }
-    scheduled && /move_to/ { print (where == "before" ? gate "\n" $0 : $0 "\n" gate); moves++; next }
-    /^}/ { print "  register.restore()\n  Console.print(\"{register.items()}\")" }
-    { sub("lab/indexbits", "indexbits"); print }
+  block stet | awk -v gate="    $1" -v where="$2" '
+    /move_to/ { print (where == "before" ? gate "\n" $0 : $0 "\n" gate); moves++; next }
+    { print }
     END { exit !moves }
-  ' README.md > tmp/readme.stet
-  stet run tmp/readme.stet > tmp/readme.out
+  ' > tmp/readme.gated
+  run < tmp/readme.gated
   tail -n 1 tmp/readme.out
 }
+
+block stet | run
+block text | diff - tmp/readme.out
 
 for gate in "register.not_gate(2)" "register.swap_gate(0, 2)"; do
   before=$(state "$gate" before)
