@@ -7,6 +7,7 @@ pub proof fn combining_keeps_destinations(first: Mapping, second: Mapping, index
   require second.bit_count() == first.bit_count(), 0 <= index < 1 << first.bit_count()
   claim first.then(second).destination(index) == second.destination(first.destination(index))
 
+  // Passes and gates rely on the same fact.
   indexbits.destinations_combine(first, second)
 }
 
@@ -23,6 +24,8 @@ pub proof fn no_two_indexes_collide(mapping: Mapping, a: Int, b: Int) {
   // Each of them is the preimage of their one destination.
   indexbits.preimage_undoes_image(mapping, a)
   indexbits.preimage_undoes_image(mapping, b)
+
+  // The lemma is about images, which are destinations for both of them.
   indexbits.image_is_destination(mapping, a)
   indexbits.image_is_destination(mapping, b)
 }
