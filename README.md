@@ -202,7 +202,7 @@ No rule depends on a check at run time.
 | tests/ | Tests of the public calls. The tests of a file's private parts are beside it, as jobs.tests is. |
 | test/ | Scripts that try the built code at full size, on real threads. Stet runs each one that's directly in this folder. |
 | slow/ | Two scripts that take minutes, which you run by hand |
-| support/ | The mappings, circuits and checks that tests, scripts and benchmarks share |
+| support/ | The mappings, circuits and checks that tests, scripts and benchmarks share. The program that test/stack.sh builds with a small stack is here too, so that Stet doesn't take it for a script. |
 | demo/, bench/ | The simulator and the benchmarks |
 
 To check a change, run `stet prove --thorough`, and then `stet test --thorough --scripts`. After you change or prune a proof, also run slow/users_claim.sh, which proves a user's claims for two more item types. After you change how passes are chosen or divided, run slow/flips.stet.

@@ -1,5 +1,5 @@
-// Makes passes that are divided many times. test/stack.sh runs it on a small stack. It's in a
-// folder of its own, since a program that's directly in test/ is run as a script, on a full stack.
+// Makes passes that are divided many times. test/stack.sh runs it on a small stack. It isn't
+// beside that script, since Stet would then run it as a script of its own, on a full stack.
 import indexbits { Mapping }
 import parallel
 import random
